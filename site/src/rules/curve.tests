@@ -1,0 +1,32 @@
+fn smoothed(weights: [Weight], smoothing: Int) -> Curve {
+  smooth(weights, Ruler.around(weights), smoothing)
+}
+
+test "two equal bells merge when the smoothing is half the gap between them" {
+  expect smoothed([10000, 20000], 500).peaks() == [10000, 20000]
+  expect smoothed([10000, 20000], 4900).peaks().size == 2
+  expect smoothed([10000, 20000], 5000).peaks() == [15000]
+}
+
+test "the density is the normal distribution's" {
+  curve = smoothed([10000, 10000, 20000], 500)
+  expect curve.density_at(10000).is_near(2.0 * 0.398942 / 500.0, 1e-8)
+  expect curve.density_at(20500).is_near(0.241971 / 500.0, 1e-8)
+}
+
+test "evenly spaced weights make one flat top, with no ripples" {
+  weights = List.filled_by(201, i => Weight(10000 + i * 100))
+  expect smoothed(weights, 500).peaks() == [20000]
+}
+
+test "neighboring hills meet at the valley" {
+  curve = smoothed([10000, 20000], 2000)
+  expect curve.peaks().map(peak => curve.hill_under(peak))
+    == [Hill { from: 9000, to: 15000 }, Hill { from: 15000, to: 21000 }]
+}
+
+test "each potato is under exactly one hill" (weights: List<Weight>, share: u8) {
+  curve = smoothed(weights, max(Ruler.around(weights).spread / (3 + Int(share)), 10))
+  hills = curve.peaks().map(peak => curve.hill_under(peak))
+  for weight in weights { expect hills.count(hill => hill.holds(weight)) == 1 }
+}

@@ -1,0 +1,55 @@
+// Chooses the levels of smoothing at which a harvest is looked at. An amount of smoothing is the
+// standard deviation of the bell that each potato is blurred into, in hundredths of a gram.
+import ./ruler { Ruler }
+import ./weight { Weight }
+
+// These are round numbers that each come about an eighth after the last, and repeat tenfold.
+const rungs = [10, 11, 12, 14, 16, 18, 20, 22, 25, 28, 32, 36, 40, 45, 50, 56, 63, 70, 80, 90]
+
+// `suggested` is the position in `smoothings` at which the stated range ends, until it's moved.
+pub data Ladder { smoothings: List<Int>, suggested: Int }
+
+pub fn Ladder.for_harvest(weights: [Weight], ruler: Ruler) -> Ladder {
+  heaviest = ruler.spread / 3
+  cautious = cautious_smoothing(weights).clamp(ruler.spread / 400, heaviest)
+  lightest = min(ruler.spread / 150, cautious / 4)
+  var smoothings = List<Int>(), rung = 0
+  while (smoothings.last() else 0) < heaviest {
+    smoothing = rungs[rung % rungs.size] * 10.pow(rung / rungs.size)
+    if smoothing >= lightest { smoothings.push(smoothing) }
+    rung += 1
+  }
+
+  // A range has to have two ends, so it never stops at the first level.
+  Ladder { suggested: max(smoothings.count(smoothing => smoothing < cautious), 1), smoothings }
+}
+
+// This is Terrell's "maximal smoothing", the most that a harvest of this size and scatter could
+// call for. It's raised to the step of the scales, since rounding makes a spike at every step.
+fn cautious_smoothing(weights: [Weight]) -> Int {
+  if weights.is_empty() { return 0 }
+  crop = without_outliers(weights.sorted())
+  smoothing = 1.144 * standard_deviation(crop) * F64(crop.size).pow(-0.2)
+  max(smoothing.to_int_clamped(), step_of_scales(crop))
+}
+
+// One giant mustn't blur away the shape of all the rest, so this keeps those inside Tukey's outer
+// fences.
+fn without_outliers(sorted: [Weight]) -> List<Weight> {
+  low: Int = sorted[sorted.size / 4]
+  high: Int = sorted[sorted.size * 3 / 4]
+  reach = 3 * (high - low)
+  sorted.filter(weight => reach == 0 or low - reach <= weight <= high + reach)
+}
+
+fn standard_deviation(weights: [Weight]) -> F64 {
+  count = F64(weights.size)
+  mean = weights.sum(weight => F64(weight)) / count
+  (weights.sum(weight => (F64(weight) - mean).powi(2)) / count).sqrt()
+}
+
+// The coarsest of the steps that kitchen scales have which all the weights fit.
+fn step_of_scales(weights: [Weight]) -> Int {
+  steps = [2500, 2000, 1000, 500, 200, 100, 50, 10]
+  steps.first_where(step => weights.all(weight => weight % step == 0)) else 1
+}
