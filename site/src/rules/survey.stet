@@ -1,0 +1,98 @@
+// Everything that the smoothing shows about a harvest. None of it depends on the slots.
+import ./curve { Curve, Hill, smooth }
+import ./ladder { Ladder }
+import ./roots { Root, follows_one_peak, grow_roots }
+import ./ruler { Ruler }
+import ./weight { Weight }
+
+// One giant, far from the rest, makes a peak that outlasts a lot of smoothing. It takes at least
+// this many potatoes to count as a size.
+pub const fewest_in_a_size = 5
+
+// There's a curve for each level of smoothing, lightest first, and `levels` has their peaks.
+pub type Survey {
+  pub readonly weights: List<Weight>,
+  pub readonly ruler: Ruler,
+  pub readonly curves: List<Curve>,
+  levels: List<List<Int>>,
+  pub readonly roots: List<Root>,
+  pub readonly suggested_depth: Int,
+}
+  claim @levels.size == @curves.size
+  claim every at, peaks in @levels {
+    every peak in peaks { @curves[at].has_peak_at(peak) }
+  }
+  claim every root in @roots { follows_one_peak(@levels, root.path) }
+
+pub fn Survey.new(weights: [Weight]) -> Survey {
+  ruler = Ruler.around(weights)
+  ladder = Ladder.for_harvest(weights, ruler)
+  curves = ladder.smoothings.map(smoothing => smooth(weights, ruler, smoothing))
+  levels = curves.map(curve => curve.peaks())
+  Survey {
+    weights,
+    ruler,
+    curves,
+    roots: grow_roots(levels),
+    levels,
+    suggested_depth: ladder.suggested,
+  }
+}
+
+// A stray peak lasts through the stated range, but has too few potatoes under it.
+pub type Verdict = sturdy | stray | fleeting
+
+// A peak as it is at the end of the stated range, or at its last level if it's gone by then.
+pub data Peak { root: Root, weight: Int, hill: Hill, potatoes: Int, verdict: Verdict }
+
+// The stated range of smoothing is from level 0 to level `depth`, and includes both.
+spec fn Survey.persists(self, root: Root, depth: Int) -> Bool {
+  depth < root.path.size
+    and follows_one_peak(@levels, root.path)
+    and every level in 0..=depth { @curves[level].has_peak_at(root.path[level]) }
+}
+
+pub fn Survey.judge_peaks(self, depth: Size) -> List<Peak> {
+  claim result.size == @roots.size and every i, peak in result { peak.root == @roots[i] }
+
+  // A peak is called sturdy only if it persists across the stated range of smoothing.
+  claim every peak in result {
+    if peak.verdict == :sturdy { @persists(peak.root, depth) }
+  }
+
+  // Nobody is told that a few odd potatoes are a size of their own.
+  claim every peak in result {
+    if peak.verdict == :sturdy {
+      @weights.count(weight => peak.hill.from <= weight < peak.hill.to) >= 5
+    }
+  }
+
+  // Nothing else keeps a peak from being called sturdy.
+  claim every peak in result {
+    if @persists(peak.root, depth)
+        and @weights.count(weight => peak.hill.from <= weight < peak.hill.to) >= 5 {
+      peak.verdict == :sturdy
+    }
+  }
+
+  @roots.map(root => @judge(root, depth))
+}
+
+fn Survey.judge(self, root: Root, depth: Size) -> Peak {
+  level = min(depth, root.path.size - 1)
+  weight = root.path[level]
+  hill = @curves[level].hill_under(weight)
+  potatoes = @weights.count(potato => hill.holds(potato))
+  verdict: Verdict = if level < depth {
+    :fleeting
+  } else if potatoes < fewest_in_a_size {
+    :stray
+  } else {
+    :sturdy
+  }
+
+  Peak { root, weight, hill, potatoes, verdict }
+}
+
+// The heaviest smoothing at which a root's peak is still there.
+pub fn Survey.lasts_until(self, root: Root) -> Int { @curves[root.path.size - 1].smoothing }
