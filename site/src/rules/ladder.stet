@@ -24,12 +24,12 @@ pub fn Ladder.for_harvest(weights: [Weight], ruler: Ruler) -> Ladder {
   Ladder { suggested: max(smoothings.count(smoothing => smoothing < cautious), 1), smoothings }
 }
 
-// This is Terrell's "maximal smoothing", the most that a harvest of this size and scatter could
-// call for. It's raised to the step of the scales, since rounding makes a spike at every step.
+// This is Scott's rule of thumb, which errs toward too few peaks. It's raised to the step of the
+// scales, since rounding makes a spike at every step.
 fn cautious_smoothing(weights: [Weight]) -> Int {
   if weights.is_empty() { return 0 }
   crop = without_outliers(weights.sorted())
-  smoothing = 1.144 * standard_deviation(crop) * F64(crop.size).pow(-0.2)
+  smoothing = standard_deviation(crop) * F64(crop.size).pow(-0.2)
   max(smoothing.to_int_clamped(), step_of_scales(crop))
 }
 

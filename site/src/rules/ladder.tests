@@ -5,17 +5,17 @@ fn suggestion(weights: [Weight]) -> Int {
   ladder.smoothings[ladder.suggested]
 }
 
-// These 32 have a standard deviation of 50 g, and 1.144 × 50 g ÷ 32^0.2 is 28.6 g.
+// These 32 have a standard deviation of 50 g, and 50 g ÷ 32^0.2 is 25 g.
 fn two_heaps() -> List<Weight> { [Weight(10100), 20100].repeat(16) }
 
 test "the ladder runs from very light smoothing to a third of the spread" {
   ladder = ladder_for(two_heaps())
   expect ladder.smoothings.first() == 70 and ladder.smoothings.last() == 3600
-  expect suggestion(two_heaps()) == 3200
+  expect suggestion(two_heaps()) == 2500
 }
 
 test "one giant doesn't change the suggestion" {
-  expect suggestion(two_heaps() + [Weight(490000)]) == 3200
+  expect suggestion(two_heaps() + [Weight(490000)]) == 2500
 }
 
 test "the suggestion covers the step of coarse scales" {
