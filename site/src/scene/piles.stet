@@ -1,0 +1,63 @@
+// Lays a histogram out as crates, and gives each potato a spot in its own.
+import ../rules/bins { Bin }
+import ../rules/weight { Weight }
+import ./stage { Point, Stage }
+
+// However few potatoes there are, each takes up at most this many square pixels of its crate.
+const roomiest = 520.0
+
+pub data Crate { left: F64, right: F64, count: Int }
+
+pub fn Crate.width(self) -> F64 { @right - @left }
+
+pub fn Crate.middle(self) -> F64 { (@left + @right) / 2.0 }
+
+pub data Spot { at: Point, radius: F64, crate: Int }
+
+// Every potato makes its crate `rise` taller, so the crates are a true histogram. `spots` is in
+// the harvest's order.
+pub data Piles { crates: List<Crate>, spots: List<Spot>, rise: F64 }
+
+pub fn Piles.new(stage: Stage, weights: [Weight], bins: [Bin]) -> Piles {
+  fullest = bins.max_by(bin => bin.potatoes.size)
+    else return Piles { crates: [], spots: [], rise: 0.0 }
+  bin_width = F64(fullest.to - fullest.from) * stage.scale()
+  rise = min(stage.pile_room() / F64(fullest.potatoes.size), min(roomiest / bin_width, bin_width))
+  cell = (rise * bin_width).sqrt()
+  usual = F64(weights.sorted()[weights.size / 2])
+  crates = bins.map(bin => crate_for(stage, bin))
+  var spots =
+    List.filled(weights.size, Spot { at: Point { x: 0.0, y: 0.0 }, radius: 0.0, crate: 0 })
+  for crate, bin in bins {
+    for place, potato in bin.potatoes {
+      plumpness = (F64(weights[potato]) / usual).cbrt().clamp(0.8, 1.12)
+      at = place_in(crates[crate], place, stage.ground(), rise)
+      spots[potato] = Spot { at, radius: 0.5 * cell * plumpness, crate }
+    }
+  }
+
+  Piles { crates, spots, rise }
+}
+
+// A wide bin at either end may run off the canvas, so its crate is just the part that shows.
+fn crate_for(stage: Stage, bin: Bin) -> Crate {
+  Crate {
+    left: max(stage.x_of(bin.from), 0.0),
+    right: min(stage.x_of(bin.to), stage.width),
+    count: bin.potatoes.size,
+  }
+}
+
+// A crate fills row by row. A top row that isn't full is centered, and nestles into the one below.
+fn place_in(crate: Crate, place: Int, ground: F64, rise: F64) -> Point {
+  columns = (crate.width() / rise).sqrt().round().to_int_clamped(low: 1)
+  (row, column) = (place / columns, place % columns)
+  missing = max((row + 1) * columns - crate.count, 0)
+  stagger = if row % 2 == 0 { -0.07 } else { 0.07 }
+  across = (F64(column) + 0.5 + F64(missing) / 2.0 + stagger) / F64(columns)
+  nestle = if row == 0 { 0.0 } else { 0.4 * F64(missing) / F64(columns) }
+  Point {
+    x: crate.left + across * crate.width(),
+    y: ground - (F64(row) + 0.5 - nestle) * F64(columns) * rise,
+  }
+}
