@@ -14,7 +14,7 @@ pub fn Dials.new(ruler: Ruler) -> Dials {
 }
 
 // The slots begin on the narrow side, where there are more humps than there are sizes.
-pub fn Dials.first_setting(self) -> Slots { @setting(round_number_from(@narrowest * 3 / 2), 0) }
+pub fn Dials.first_setting(self) -> Slots { @setting(round_number_from(@narrowest * 2), 0) }
 
 // Moving the starting point by a whole width gives the same boundaries, so it wraps around.
 pub fn Dials.setting(self, width: Int, start: Int) -> Slots {

@@ -6,7 +6,8 @@ import ./stage { Point, Stage }
 // However few potatoes there are, each takes up at most this many square pixels of its crate.
 const roomiest = 520.0
 
-pub data Crate { left: F64, right: F64, count: Int }
+// `crest` is the top of the heap, which may stand a little above the crate's rim.
+pub data Crate { left: F64, right: F64, count: Int, crest: F64 }
 
 pub fn Crate.width(self) -> F64 { @right - @left }
 
@@ -25,7 +26,7 @@ pub fn Piles.new(stage: Stage, weights: [Weight], bins: [Bin]) -> Piles {
   rise = min(stage.pile_room() / F64(fullest.potatoes.size), min(roomiest / bin_width, bin_width))
   cell = (rise * bin_width).sqrt()
   usual = F64(weights.sorted()[weights.size / 2])
-  crates = bins.map(bin => crate_for(stage, bin))
+  var crates = bins.map(bin => crate_for(stage, bin, rise))
   var spots =
     List.filled(weights.size, Spot { at: Point { x: 0.0, y: 0.0 }, radius: 0.0, crate: 0 })
   for crate, bin in bins {
@@ -33,6 +34,7 @@ pub fn Piles.new(stage: Stage, weights: [Weight], bins: [Bin]) -> Piles {
       plumpness = (F64(weights[potato]) / usual).cbrt().clamp(0.8, 1.12)
       at = place_in(crates[crate], place, stage.ground(), rise)
       spots[potato] = Spot { at, radius: 0.5 * cell * plumpness, crate }
+      crates[crate].crest = min(crates[crate].crest, at.y - spots[potato].radius)
     }
   }
 
@@ -40,11 +42,12 @@ pub fn Piles.new(stage: Stage, weights: [Weight], bins: [Bin]) -> Piles {
 }
 
 // A wide bin at either end may run off the canvas, so its crate is just the part that shows.
-fn crate_for(stage: Stage, bin: Bin) -> Crate {
+fn crate_for(stage: Stage, bin: Bin, rise: F64) -> Crate {
   Crate {
     left: max(stage.x_of(bin.from), 0.0),
     right: min(stage.x_of(bin.to), stage.width),
     count: bin.potatoes.size,
+    crest: stage.ground() - F64(bin.potatoes.size) * rise,
   }
 }
 

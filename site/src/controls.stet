@@ -1,0 +1,57 @@
+// The buttons and sliders.
+import ./garden
+import ./rules/sacks { Sack }
+import ./rules/weight { grams }
+
+pub view Sacks() {
+  <div class="row sacks" role="group" aria-label="Harvest">
+    for sack in Sack.all {
+      <button aria-pressed={garden.sack == sack} on.click={garden.open_sack(sack)}>
+        {sack.label}
+      </button>
+    }
+  </div>
+}
+
+pub view SlotControls() {
+  (slots, dials) = (garden.slots, garden.dials)
+
+  <section class="panel slots">
+    <h2>"Set the slots"</h2>
+    <Dial
+      label="Bin width"
+      reading={grams(slots.width)}
+      setting={slots.width}
+      least={dials.narrowest}
+      most={dials.widest}
+      step={dials.notch}
+      on.turn={garden.set_slots(value, min(garden.slots.start, value - 1))}
+    />
+    <Dial
+      label="Starting point"
+      reading={grams(slots.start)}
+      setting={slots.start}
+      least={0}
+      most={slots.width - dials.notch}
+      step={dials.notch}
+      on.turn={garden.set_slots(garden.slots.width, value)}
+    />
+  </section>
+}
+
+view Dial(label: Str, reading: Str, setting: Int, least: Int, most: Int, step: Int, on.turn: Int) {
+  <label class="dial">
+    <span>{label}</span>
+    <b>{reading}</b>
+    <input
+      type="range"
+      aria-label={label}
+      aria-valuetext={reading}
+      min={least}
+      max={most}
+      step={step}
+      value={setting}
+      on.input={on.turn(value)}
+    />
+  </label>
+}

@@ -1,0 +1,22 @@
+// What the gardener has chosen, and all that follows from it.
+import ./rules/bins { Slots, sort_into_bins }
+import ./rules/dials { Dials }
+import ./rules/sacks { Sack }
+import ./rules/survey { Survey }
+
+pub var sack = Sack.back_bed
+pub var harvest = Sack.back_bed.harvest(0)
+var chosen_slots: Slots? = none
+
+pub live survey = Survey(@harvest.weights)
+pub live dials = Dials(@survey.ruler)
+pub live slots = @chosen_slots else @dials.first_setting()
+pub live bins = sort_into_bins(@harvest.weights, @slots)
+
+pub fn set_slots(width: Int, start: Int) { @chosen_slots = @dials.setting(width, start) }
+
+pub fn open_sack(chosen: Sack) {
+  @sack = chosen
+  @harvest = chosen.harvest(Random.below(1_000_000))
+  @chosen_slots = none
+}
