@@ -8,6 +8,9 @@ pub var sack = Sack.back_bed
 pub var harvest = Sack.back_bed.harvest(0)
 var chosen_slots: Slots? = none
 
+// This goes up each time that potatoes are tipped onto the belt.
+pub var load_number = 0
+
 pub live survey = Survey(@harvest.weights)
 pub live dials = Dials(@survey.ruler)
 pub live slots = @chosen_slots else @dials.first_setting()
@@ -19,4 +22,5 @@ pub fn open_sack(chosen: Sack) {
   @sack = chosen
   @harvest = chosen.harvest(Random.below(1_000_000))
   @chosen_slots = none
+  @load_number += 1
 }

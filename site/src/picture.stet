@@ -1,14 +1,23 @@
 // The canvas, and the order in which it's painted.
 import browser
 import ./garden
+import ./paint/belt { paint_belt, paint_hopper, paint_slots }
 import ./paint/crates { paint_crates, paint_frames }
 import ./paint/pen { Pen, prepare }
 import ./paint/potatoes { muddy, paint_potato }
 import ./paint/scenery { paint_plank, paint_sky, paint_soil }
 import ./scene/piles { Piles }
 import ./scene/stage { Stage }
+import ./scene/tumble { Tumble }
+
+// In milliseconds.
+const longest_frame = 200.0
 
 var size = (900.0, 620.0)
+var tumble = Tumble(0)
+var tumbling_load: Int? = none
+
+// Frames are only painted while something has changed or is moving.
 var is_stale = true
 
 live stage = Stage {
@@ -21,7 +30,7 @@ live stage = Stage {
 live piles = Piles(@stage, garden.harvest.weights, garden.bins)
 
 task notice_changes {
-  restart on @piles
+  restart on @piles, garden.load_number
 
   @is_stale = true
 }
@@ -36,11 +45,32 @@ fn keep_painted(canvas: HTMLCanvasElement) {
   ResizeObserver(_ => measure(canvas)).observe(canvas)
   loop {
     await until @is_stale
-    _ = await Window.next_frame()
-    @is_stale = false
-    match_screen(canvas, pen)
-    paint(pen)
+    var last_frame = await Window.next_frame()
+    while @is_stale {
+      now = await Window.next_frame()
+
+      // A hidden tab gets no frames, so a long gap counts as a short one.
+      advance(min(now - last_frame, longest_frame) / 1000.0)
+      last_frame = now
+      match_screen(canvas, pen)
+      paint(pen)
+    }
   }
+}
+
+fn advance(seconds: F64) {
+  if @tumbling_load != garden.load_number {
+    @tumbling_load = garden.load_number
+    @tumble = Tumble(@piles.spots.size)
+  }
+
+  if Window.matches_media("(prefers-reduced-motion: reduce)") {
+    @tumble.settle(@piles.spots)
+  } else {
+    @tumble.advance(seconds, @piles.spots, @stage.width)
+  }
+
+  @is_stale = not @tumble.is_still()
 }
 
 fn measure(canvas: HTMLCanvasElement) {
@@ -59,12 +89,22 @@ fn match_screen(canvas: HTMLCanvasElement, pen: Pen) {
 }
 
 fn paint(pen: Pen) {
-  counts = @piles.crates.map(crate => crate.count)
+  counts = @tumble.landed_counts(@piles)
   prepare(pen)
   paint_sky(pen, @stage)
   paint_soil(pen, @stage)
   paint_crates(pen, @stage, @piles, counts)
-  for potato, spot in @piles.spots { paint_potato(pen, potato, spot.at, spot.radius, 0.0, muddy) }
+  paint_potatoes(pen)
   paint_frames(pen, @stage, @piles, counts)
+  paint_slots(pen, @stage, @piles)
+  paint_belt(pen, @stage, @tumble.belt_travel)
+  paint_hopper(pen)
   paint_plank(pen, @stage)
+}
+
+fn paint_potatoes(pen: Pen) {
+  for i, potato in @tumble.potatoes {
+    if potato.phase == :queued { continue }
+    paint_potato(pen, i, potato.at, potato.radius, potato.angle, muddy)
+  }
 }
