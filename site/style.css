@@ -60,6 +60,8 @@ canvas {
   background: var(--card);
 }
 
+.panel > header { display: flex; align-items: center; justify-content: space-between; gap: 0.5rem }
+
 .dial { display: flex; flex-wrap: wrap; justify-content: space-between; gap: 0 }
 .dial b { font-variant-numeric: tabular-nums }
 .dial input { width: 100% }

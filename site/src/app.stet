@@ -1,4 +1,4 @@
-import ./controls { Sacks, SlotControls }
+import ./controls { RangeControls, Sacks, SlotControls }
 import ./picture { Picture }
 
 view Page() {
@@ -14,6 +14,7 @@ view Page() {
       <Picture/>
       <aside>
         <SlotControls/>
+        <RangeControls/>
       </aside>
     </div>
   </main>

@@ -18,3 +18,13 @@ test "another sack starts with its own slots" {
   expect tab.texts(css(".slots b")) == ["20 g", "0 g"]
   expect tab.value("Bin width") == "2000"
 }
+
+test "the range of smoothing is stated, and can be moved and put back" {
+  tab = open_tab("/")
+  expect tab.texts(css(".range b")) == ["1.2 g to 20 g"] and tab.is_disabled("Suggested range")
+  tab.type("Range of smoothing", "3")
+  expect tab.texts(css(".range b")) == ["1.2 g to 1.8 g"]
+  expect tab.has_text(css(".range"), "all 4 levels")
+  tab.click("Suggested range")
+  expect tab.texts(css(".range b")) == ["1.2 g to 20 g"]
+}

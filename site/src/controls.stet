@@ -1,6 +1,7 @@
 // The buttons and sliders.
 import ./garden
 import ./rules/sacks { Sack }
+import ./rules/survey { fewest_in_a_size }
 import ./rules/weight { grams }
 
 pub view Sacks() {
@@ -54,4 +55,33 @@ view Dial(label: Str, reading: Str, setting: Int, least: Int, most: Int, step: I
       on.input={on.turn(value)}
     />
   </label>
+}
+
+pub view RangeControls() {
+  suggested = garden.survey.suggested_depth
+
+  <section class="panel range">
+    <header>
+      <h2>"Test the roots"</h2>
+      <button
+        class="small"
+        disabled={garden.depth == suggested}
+        on.click={garden.set_depth(suggested)}
+      >
+        "Suggested range"
+      </button>
+    </header>
+    <Dial
+      label="Range of smoothing"
+      reading={garden.stated_range}
+      setting={garden.depth}
+      least={1}
+      most={garden.survey.curves.size - 1}
+      step={1}
+      on.turn={garden.set_depth(value)}
+    />
+    <small class="muted">
+      "A sturdy peak lasts through all {garden.depth + 1} levels, down to the dashed line, and has at least {fewest_in_a_size} potatoes."
+    </small>
+  </section>
 }

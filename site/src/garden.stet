@@ -3,10 +3,12 @@ import ./rules/bins { Slots, sort_into_bins }
 import ./rules/dials { Dials }
 import ./rules/sacks { Sack }
 import ./rules/survey { Survey }
+import ./rules/weight { grams }
 
 pub var sack = Sack.back_bed
 pub var harvest = Sack.back_bed.harvest(0)
 var chosen_slots: Slots? = none
+var chosen_depth: Int? = none
 
 // This goes up each time that potatoes are tipped onto the belt.
 pub var load_number = 0
@@ -16,11 +18,22 @@ pub live dials = Dials(@survey.ruler)
 pub live slots = @chosen_slots else @dials.first_setting()
 pub live bins = sort_into_bins(@harvest.weights, @slots)
 
+// The level at which the stated range of smoothing ends.
+pub live depth = @chosen_depth else @survey.suggested_depth
+
+pub live stated_range =
+  "{grams(@survey.curves[0].smoothing)} to {grams(@survey.curves[@depth].smoothing)}"
+
+pub live peaks = @survey.judge_peaks(@depth)
+
 pub fn set_slots(width: Int, start: Int) { @chosen_slots = @dials.setting(width, start) }
 
 pub fn open_sack(chosen: Sack) {
   @sack = chosen
   @harvest = chosen.harvest(Random.below(1_000_000))
   @chosen_slots = none
+  @chosen_depth = none
   @load_number += 1
 }
+
+pub fn set_depth(level: Int) { @chosen_depth = level.clamp(1, @survey.curves.size - 1) }

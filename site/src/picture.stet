@@ -6,16 +6,22 @@ import ./paint/crates { paint_crates, paint_frames }
 import ./paint/pen { Pen, prepare }
 import ./paint/potatoes { muddy, paint_potato }
 import ./paint/scenery { paint_plank, paint_sky, paint_soil }
+import ./paint/underground { paint_range, paint_roots }
+import ./paint/vine { paint_vine }
 import ./scene/piles { Piles }
 import ./scene/stage { Stage }
 import ./scene/tumble { Tumble }
 
-// In milliseconds.
-const longest_frame = 200.0
+// These are in seconds.
+const longest_frame = 0.2
+const growing_time = 5.5
 
 var size = (900.0, 620.0)
 var tumble = Tumble(0)
 var tumbling_load: Int? = none
+
+// This goes from 0 to 1 as the roots grow.
+var growth = 0.0
 
 // Frames are only painted while something has changed or is moving.
 var is_stale = true
@@ -30,7 +36,7 @@ live stage = Stage {
 live piles = Piles(@stage, garden.harvest.weights, garden.bins)
 
 task notice_changes {
-  restart on @piles, garden.load_number
+  restart on @piles, garden.load_number, garden.depth
 
   @is_stale = true
 }
@@ -50,7 +56,7 @@ fn keep_painted(canvas: HTMLCanvasElement) {
       now = await Window.next_frame()
 
       // A hidden tab gets no frames, so a long gap counts as a short one.
-      advance(min(now - last_frame, longest_frame) / 1000.0)
+      advance(min((now - last_frame) / 1000.0, longest_frame))
       last_frame = now
       match_screen(canvas, pen)
       paint(pen)
@@ -62,15 +68,18 @@ fn advance(seconds: F64) {
   if @tumbling_load != garden.load_number {
     @tumbling_load = garden.load_number
     @tumble = Tumble(@piles.spots.size)
+    @growth = 0.0
   }
 
   if Window.matches_media("(prefers-reduced-motion: reduce)") {
     @tumble.settle(@piles.spots)
+    @growth = 1.0
   } else {
     @tumble.advance(seconds, @piles.spots, @stage.width)
+    @growth = min(@growth + seconds / growing_time, 1.0)
   }
 
-  @is_stale = not @tumble.is_still()
+  @is_stale = @growth < 1.0 or not @tumble.is_still()
 }
 
 fn measure(canvas: HTMLCanvasElement) {
@@ -93,13 +102,24 @@ fn paint(pen: Pen) {
   prepare(pen)
   paint_sky(pen, @stage)
   paint_soil(pen, @stage)
+  paint_range(pen, @stage, garden.survey, garden.depth)
+  paint_roots(pen, @stage, garden.peaks, garden.depth, @growth)
   paint_crates(pen, @stage, @piles, counts)
   paint_potatoes(pen)
   paint_frames(pen, @stage, @piles, counts)
   paint_slots(pen, @stage, @piles)
   paint_belt(pen, @stage, @tumble.belt_travel)
   paint_hopper(pen)
+  paint_findings(pen)
   paint_plank(pen, @stage)
+}
+
+// These fade in as the roots finish growing.
+fn paint_findings(pen: Pen) {
+  pen.global_alpha = (8.0 * @growth - 7.0).clamp(0.0, 1.0)
+  lift = F64(garden.slots.width) * @piles.rise
+  paint_vine(pen, @stage, garden.survey.curves[garden.depth], garden.peaks, lift)
+  pen.global_alpha = 1
 }
 
 fn paint_potatoes(pen: Pen) {

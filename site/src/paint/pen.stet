@@ -1,6 +1,7 @@
 // Strokes that all the painters use.
 import browser
 import math { tau }
+import ../scene/stage { Point }
 
 pub type Pen = CanvasRenderingContext2D
 
@@ -53,4 +54,25 @@ pub fn write(pen: Pen, text: Str, x: F64, y: F64, color: Str, align: CanvasTextA
   pen.text_align = align
   pen.fill_style = color
   pen.fill_text(text, x, y)
+}
+
+// A few words on a rounded label. It's centered on `at`, but kept inside the canvas's width.
+pub fn tag(pen: Pen, text: Str, at: Point, canvas_width: F64, color: Str) {
+  width = min(pen.measure_text(text).width + 16.0, canvas_width - 8.0)
+  left = max(min(at.x - width / 2.0, canvas_width - width - 4.0), 4.0)
+  pen.fill_style = color
+  pen.begin_path()
+  pen.round_rect(left, at.y - 10.0, width, 20.0, 10.0)
+  pen.fill()
+  stroke(pen, 1.0, "#3a2a1c66")
+  pen.text_align = :center
+  pen.fill_style = ink
+  pen.fill_text(text, left + width / 2.0, at.y + 1.0, max_width: width - 12.0)
+}
+
+pub fn dashes(pen: Pen, from: (F64, F64), to: (F64, F64), width: F64, color: Str) {
+  pen.save()
+  pen.set_line_dash([2.0 * width, 3.5 * width])
+  line(pen, from, to, width, color)
+  pen.restore()
 }

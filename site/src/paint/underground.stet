@@ -1,0 +1,73 @@
+// The roots, and the stated range of smoothing that they have to reach through.
+import browser
+import ../rules/survey { Peak, Survey, Verdict }
+import ../rules/weight { grams }
+import ../scene/quirk { quirk }
+import ../scene/stage { Point, Stage }
+import ./pen { Pen, box, cream, dashes, disc, gold, line, stroke, tag, write }
+
+pub table color_of(verdict: Verdict) -> Str {
+  :sturdy   => gold
+  :stray    => "#b7c9f2"
+  :fleeting => "#cdb797"
+}
+
+pub fn paint_range(pen: Pen, stage: Stage, survey: Survey, depth: Int) {
+  (top, bottom) = (stage.soil_top(), stage.y_of(depth))
+  box(pen, 0.0, top, stage.width, bottom - top, "#ffd9a01c")
+  for level, curve in survey.curves {
+    y = stage.y_of(level)
+    if level % 5 == 2 and (y - bottom).abs() > 16.0 {
+      write(pen, grams(curve.smoothing), 8.0, y, "#d3bd9c", align: :left)
+    }
+  }
+
+  write(pen, "↓ more smoothing", 8.0, stage.height - 12.0, "#d3bd9c", align: :left)
+  dashes(pen, (0.0, bottom), (stage.width, bottom), 1.5, cream)
+  tag(
+    pen,
+    "↕ {grams(survey.curves[depth].smoothing)}",
+    Point { x: 0.0, y: bottom },
+    stage.width,
+    cream,
+  )
+}
+
+// `growth` goes from 0 to 1 as the roots push down.
+pub fn paint_roots(pen: Pen, stage: Stage, peaks: [Peak], depth: Int, growth: F64) {
+  grown = (growth * F64(stage.level_count)).to_int_clamped(low: 0)
+  for number, peak in peaks {
+    paint_root(pen, stage, peak, number, grown)
+    if peak.verdict != :fleeting and depth < grown {
+      (x, y) = (stage.x_of(peak.weight), stage.y_of(depth))
+      disc(pen, x, y, 11.0, "{color_of(peak.verdict)}44")
+      disc(pen, x, y, 6.0, color_of(peak.verdict))
+    }
+  }
+}
+
+fn paint_root(pen: Pen, stage: Stage, peak: Peak, number: Int, grown: Size) {
+  color = color_of(peak.verdict)
+  thickening = (if peak.verdict == :sturdy { 0.2 } else { 0.12 }) * min(stage.width / 700.0, 1.0)
+  path = peak.root.path.first_items(grown)
+  var from = (stage.x_of(peak.root.path[0]), stage.soil_top() - 2.0)
+  for level, weight in path {
+    // A root wanders by a pixel or so, or it would look like a wire.
+    wander = 1.4 * (F64(level) * 0.8 + 6.0 * quirk(number, 1)).sin()
+    to = (stage.x_of(weight) + wander, stage.y_of(level))
+    levels_left = F64(path.size - level)
+    line(pen, from, to, 0.9 + thickening * levels_left, color)
+    paint_hair(pen, to, number * 100 + level, 2.0 + 4.0 * thickening * levels_left, color)
+    from = to
+  }
+}
+
+fn paint_hair(pen: Pen, from: (F64, F64), hair: Int, longest: F64, color: Str) {
+  (x, y) = from
+  length = longest * quirk(hair, 2)
+  reach = if hair % 2 == 0 { length } else { -length }
+  pen.begin_path()
+  pen.move_to(x, y)
+  pen.quadratic_curve_to(x + 0.7 * reach, y, x + reach, y + 0.7 * length)
+  stroke(pen, 0.8, "{color}70")
+}
