@@ -27,7 +27,7 @@ main > header {
 }
 
 h1 { font-size: 2rem; line-height: 1.1 }
-h2 { font-family: var(--font-heading); font-size: 1.25rem }
+h2 { margin: 0; font-family: var(--font-heading); font-size: 1.25rem }
 
 .sacks { --gap: 0.4rem }
 .sacks button { border: 1px solid var(--border); border-radius: 2rem; background: var(--card) }
@@ -42,7 +42,8 @@ h2 { font-family: var(--font-heading); font-size: 1.25rem }
   gap: 1rem;
 }
 
-.bench aside { display: grid; gap: 0.75rem }
+/* The verdict takes up the slack, so the sliders stay put when its words change. */
+.bench aside { display: grid; grid-template-rows: 1fr; align-self: stretch; gap: 0.75rem }
 
 canvas {
   display: block;
@@ -60,7 +61,15 @@ canvas {
   background: var(--card);
 }
 
+.panel p { margin: 0 }
 .panel > header { display: flex; align-items: center; justify-content: space-between; gap: 0.5rem }
+
+.findings { border-color: light-dark(#e8c25c, #6d5620); background: light-dark(#fff3cf, #33280f) }
+.verdict { display: grid; gap: 0.25rem }
+.verdict h2 { font-size: 1.6rem }
+
+/* This keeps its height, so that what's under it doesn't jump about as the slots change. */
+.humps { min-height: 2lh }
 
 .dial { display: flex; flex-wrap: wrap; justify-content: space-between; gap: 0 }
 .dial b { font-variant-numeric: tabular-nums }
@@ -71,4 +80,7 @@ canvas {
   h1 { font-size: 1.7rem }
   .bench { grid-template-columns: minmax(0, 1fr) }
   canvas { height: 480px }
+
+  /* The sliders come first here, so that the picture is in sight while they're moved. */
+  .findings { order: 1 }
 }

@@ -1,4 +1,5 @@
 import ./controls { RangeControls, Sacks, SlotControls }
+import ./findings { Findings }
 import ./picture { Picture }
 
 view Page() {
@@ -13,6 +14,7 @@ view Page() {
     <div class="bench">
       <Picture/>
       <aside>
+        <Findings/>
         <SlotControls/>
         <RangeControls/>
       </aside>

@@ -28,3 +28,25 @@ test "the range of smoothing is stated, and can be moved and put back" {
   tab.click("Suggested range")
   expect tab.texts(css(".range b")) == ["1.2 g to 20 g"]
 }
+
+test "the humps change with the slots, and the verdict doesn't" {
+  tab = open_tab("/")
+  verdict: List<Text> = [
+    "It looks like two sizes",
+    "Sturdy peaks near 88 g and 172 g last from 1.2 g to 20 g of smoothing.",
+  ]
+  expect tab.texts(css(".verdict > *")) == verdict
+  expect tab.texts(css(".humps")) == ["These slots make 5 humps, and 2 have sturdy roots."]
+  tab.type("Bin width", "6800")
+  tab.type("Starting point", "4900")
+  expect tab.texts(css(".humps"))
+    == ["These slots make 1 hump, and 1 has a sturdy root. They hide 1 sturdy peak."]
+  expect tab.texts(css(".verdict > *")) == verdict
+}
+
+test "one giant is a stray, and not a second size" {
+  tab = open_tab("/")
+  tab.click("Prize patch")
+  expect tab.is_visible("It looks like one size")
+  expect tab.is_visible("The peak near 430 g lasts, but it's a stray, with just 1 potato.")
+}

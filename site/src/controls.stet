@@ -3,6 +3,7 @@ import ./garden
 import ./rules/sacks { Sack }
 import ./rules/survey { fewest_in_a_size }
 import ./rules/weight { grams }
+import ./words
 
 pub view Sacks() {
   <div class="row sacks" role="group" aria-label="Harvest">
@@ -37,6 +38,7 @@ pub view SlotControls() {
       step={dials.notch}
       on.turn={garden.set_slots(garden.slots.width, value)}
     />
+    <p class="humps" role="status">{words.about_humps(garden.flags, garden.peaks)}</p>
   </section>
 }
 

@@ -1,6 +1,7 @@
 // What the gardener has chosen, and all that follows from it.
 import ./rules/bins { Slots, sort_into_bins }
 import ./rules/dials { Dials }
+import ./rules/flags { flag_humps }
 import ./rules/sacks { Sack }
 import ./rules/survey { Survey }
 import ./rules/weight { grams }
@@ -25,6 +26,7 @@ pub live stated_range =
   "{grams(@survey.curves[0].smoothing)} to {grams(@survey.curves[@depth].smoothing)}"
 
 pub live peaks = @survey.judge_peaks(@depth)
+pub live flags = flag_humps(@harvest.weights, @bins, @peaks)
 
 pub fn set_slots(width: Int, start: Int) { @chosen_slots = @dials.setting(width, start) }
 

@@ -2,7 +2,7 @@
 import browser
 import ./garden
 import ./paint/belt { paint_belt, paint_hopper, paint_slots }
-import ./paint/crates { paint_crates, paint_frames }
+import ./paint/crates { paint_counts, paint_crates, paint_flags, paint_frames }
 import ./paint/pen { Pen, prepare }
 import ./paint/potatoes { muddy, paint_potato }
 import ./paint/scenery { paint_plank, paint_sky, paint_soil }
@@ -111,6 +111,7 @@ fn paint(pen: Pen) {
   paint_belt(pen, @stage, @tumble.belt_travel)
   paint_hopper(pen)
   paint_findings(pen)
+  paint_counts(pen, @piles, counts)
   paint_plank(pen, @stage)
 }
 
@@ -119,6 +120,7 @@ fn paint_findings(pen: Pen) {
   pen.global_alpha = (8.0 * @growth - 7.0).clamp(0.0, 1.0)
   lift = F64(garden.slots.width) * @piles.rise
   paint_vine(pen, @stage, garden.survey.curves[garden.depth], garden.peaks, lift)
+  paint_flags(pen, @piles, garden.flags)
   pen.global_alpha = 1
 }
 

@@ -36,19 +36,35 @@ pub fn paint_range(pen: Pen, stage: Stage, survey: Survey, depth: Int) {
 // `growth` goes from 0 to 1 as the roots push down.
 pub fn paint_roots(pen: Pen, stage: Stage, peaks: [Peak], depth: Int, growth: F64) {
   grown = (growth * F64(stage.level_count)).to_int_clamped(low: 0)
-  for number, peak in peaks {
-    paint_root(pen, stage, peak, number, grown)
-    if peak.verdict != :fleeting and depth < grown {
-      (x, y) = (stage.x_of(peak.weight), stage.y_of(depth))
-      disc(pen, x, y, 11.0, "{color_of(peak.verdict)}44")
-      disc(pen, x, y, 6.0, color_of(peak.verdict))
+  for number, peak in peaks { paint_root(pen, stage, peak, number, grown) }
+  if depth < grown {
+    paint_knots(pen, stage, peaks.filter(peak => peak.verdict != :fleeting), depth)
+  }
+}
+
+// There's a knot where a root crosses the end of the range, with a label if there's room for one.
+fn paint_knots(pen: Pen, stage: Stage, lasting: [Peak], depth: Int) {
+  for peak in lasting {
+    (x, y, color) = (stage.x_of(peak.weight), stage.y_of(depth), color_of(peak.verdict))
+    disc(pen, x, y, 11.0, "{color}44")
+    disc(pen, x, y, 6.0, color)
+    if lasting.count(other => (stage.x_of(other.weight) - x).abs() < 64.0) == 1 {
+      // It goes above if it can, where it won't hide the root's tip.
+      offset = if y - 36.0 > stage.soil_top() { -23.0 } else { 23.0 }
+      tag(
+        pen,
+        grams(stage.ruler.round(peak.weight)),
+        Point { x, y: y + offset },
+        stage.width,
+        color,
+      )
     }
   }
 }
 
 fn paint_root(pen: Pen, stage: Stage, peak: Peak, number: Int, grown: Size) {
   color = color_of(peak.verdict)
-  thickening = (if peak.verdict == :sturdy { 0.2 } else { 0.12 }) * min(stage.width / 700.0, 1.0)
+  thickening = (if peak.verdict == :sturdy { 0.24 } else { 0.16 }) * min(stage.width / 700.0, 1.0)
   path = peak.root.path.first_items(grown)
   var from = (stage.x_of(peak.root.path[0]), stage.soil_top() - 2.0)
   for level, weight in path {
@@ -56,7 +72,7 @@ fn paint_root(pen: Pen, stage: Stage, peak: Peak, number: Int, grown: Size) {
     wander = 1.4 * (F64(level) * 0.8 + 6.0 * quirk(number, 1)).sin()
     to = (stage.x_of(weight) + wander, stage.y_of(level))
     levels_left = F64(path.size - level)
-    line(pen, from, to, 0.9 + thickening * levels_left, color)
+    line(pen, from, to, 1.3 + thickening * levels_left, color)
     paint_hair(pen, to, number * 100 + level, 2.0 + 4.0 * thickening * levels_left, color)
     from = to
   }

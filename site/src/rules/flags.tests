@@ -1,0 +1,29 @@
+import ./bins { Slots, sort_into_bins }
+import ./curve { Hill }
+import ./roots { Root }
+import ./survey { Verdict }
+
+fn peak(from: Int, weight: Int, to: Int, verdict: Verdict) -> Peak {
+  Peak { root: Root { path: [weight] }, weight, hill: Hill { from, to }, potatoes: 5, verdict }
+}
+
+// In bins that are 10 wide, these pile up as 2, 0, 3, 0, 2, 0, 2.
+fn rooted(width: Weight, peaks: [Peak]) -> List<Bool> {
+  weights: List<Weight> = [11, 12, 31, 32, 33, 51, 52, 71, 72]
+  flag_humps(weights, sort_into_bins(weights, Slots { width, start: 0 }), peaks)
+    .map(flag => flag.is_rooted)
+}
+
+test "a sturdy peak roots the tallest hump on its hill, and then the nearest" {
+  expect rooted(10, [peak(0, 15, 45, :sturdy), peak(45, 70, 99, :sturdy)])
+    == [false, true, false, true]
+}
+
+test "other peaks root nothing" {
+  expect rooted(10, [peak(0, 30, 45, :fleeting), peak(45, 70, 99, :stray)]) == [false; 4]
+}
+
+test "wide bins can leave a sturdy peak with no hump" {
+  expect rooted(40, [peak(0, 30, 45, :sturdy), peak(45, 70, 99, :sturdy)]) == [true]
+  expect rooted(40, [peak(45, 70, 99, :sturdy)]) == [false]
+}

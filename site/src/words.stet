@@ -1,0 +1,64 @@
+// The sentences in which the page says what it has found.
+import ./rules/flags { Flag }
+import ./rules/ruler { Ruler }
+import ./rules/survey { Peak, fewest_in_a_size }
+import ./rules/weight { grams }
+
+// With more peaks than this, a sentence counts them and doesn't list them.
+const most_listed = 4
+
+pub fn potatoes(count: Int) -> Text { count.with_noun("potato", "potatoes") }
+
+pub fn headline(peaks: [Peak]) -> Text {
+  match peaks.count(peak => peak.verdict == :sturdy) {
+    0 => "No sturdy peak"
+    1 => "It looks like one size"
+    2 => "It looks like two sizes"
+    3 => "It looks like three sizes"
+    count => "{count} sturdy peaks"
+  }
+}
+
+pub fn about_sturdy_peaks(peaks: [Peak], ruler: Ruler, range: Str) -> Text {
+  sturdy = peaks.filter(peak => peak.verdict == :sturdy)
+  places = listed(sturdy.map(peak => grams(ruler.round(peak.weight))))
+  match sturdy.size {
+    0 => "No peak of {fewest_in_a_size} or more potatoes lasts from {range} of smoothing."
+    1 => "One sturdy peak, near {places}, lasts from {range} of smoothing."
+    count if count <= most_listed => "Sturdy peaks near {places} last from {range} of smoothing."
+    else => "They last from {range} of smoothing, which may be too easy a test."
+  }
+}
+
+pub fn about_strays(peaks: [Peak], ruler: Ruler) -> Text? {
+  match peaks.filter(peak => peak.verdict == :stray) {
+    [] => none
+    [stray] => "The peak near {grams(ruler.round(stray.weight))} lasts, but it's a stray, with just {potatoes(stray.potatoes)}."
+    strays =>
+      "{strays.size} peaks last but are strays, with under {fewest_in_a_size} potatoes each."
+  }
+}
+
+pub fn about_humps(flags: [Flag], peaks: [Peak]) -> Text {
+  rooted = flags.count(flag => flag.is_rooted)
+  hidden = peaks.count(peak => peak.verdict == :sturdy) - rooted
+  ending: Text = match rooted {
+    0 => "none has a sturdy root"
+    1 => "1 has a sturdy root"
+    else => "{rooted} have sturdy roots"
+  }
+
+  var sentence = "These slots make {flags.size.with_noun("hump", "humps")}, and {ending}."
+  if hidden > 0 {
+    sentence.add(" They hide {hidden.with_noun("sturdy peak", "sturdy peaks")}.")
+  }
+
+  sentence
+}
+
+fn listed(items: [Text]) -> Text {
+  if items.size <= 1 { return items.join("") }
+  "{items[..items.size - 1].join(", ")} and {items[items.size - 1]}"
+}
+
+expect listed(["a"]) == "a" and listed(["a", "b", "c"]) == "a, b and c"
