@@ -30,7 +30,8 @@ h1 { font-size: 2rem; line-height: 1.1 }
 h2 { margin: 0; font-family: var(--font-heading); font-size: 1.25rem }
 
 .sacks { --gap: 0.4rem }
-.sacks button { border: 1px solid var(--border); border-radius: 2rem; background: var(--card) }
+.sacks button { border-radius: 2rem }
+.sacks [aria-pressed] { border: 1px solid var(--border); background: var(--card) }
 .sacks [aria-pressed="true"] { background: var(--foreground); color: var(--background) }
 
 /* The picture, and the panels beside it. */
@@ -74,6 +75,9 @@ canvas {
 .dial { display: flex; flex-wrap: wrap; justify-content: space-between; gap: 0 }
 .dial b { font-variant-numeric: tabular-nums }
 .dial input { width: 100% }
+
+textarea { min-height: 8rem; max-height: 40svh }
+.reading { min-height: 2lh; overflow-wrap: anywhere }
 
 @media (max-width: 58rem) {
   main { padding-inline: 0.75rem }

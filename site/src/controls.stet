@@ -1,18 +1,26 @@
 // The buttons and sliders.
+import icons { Icon }
 import ./garden
 import ./rules/sacks { Sack }
 import ./rules/survey { fewest_in_a_size }
 import ./rules/weight { grams }
+import ./weighing { Weighing }
 import ./words
 
 pub view Sacks() {
+  var is_weighing = false
+
   <div class="row sacks" role="group" aria-label="Harvest">
     for sack in Sack.all {
       <button aria-pressed={garden.sack == sack} on.click={garden.open_sack(sack)}>
         {sack.label}
       </button>
     }
+    <button class="primary" on.click={@is_weighing = true}>
+      <Icon name={icons.scale}/>"Weigh your own"
+    </button>
   </div>
+  if @is_weighing { <Weighing on.close={@is_weighing = false}/> }
 }
 
 pub view SlotControls() {

@@ -2,11 +2,12 @@
 import ./rules/bins { Slots, sort_into_bins }
 import ./rules/dials { Dials }
 import ./rules/flags { flag_humps }
-import ./rules/sacks { Sack }
+import ./rules/sacks { Harvest, Sack }
 import ./rules/survey { Survey }
-import ./rules/weight { grams }
+import ./rules/weight { Weight, grams }
 
-pub var sack = Sack.back_bed
+// This is none while her own weights are on the belt.
+pub var sack: Sack? = Sack.back_bed
 pub var harvest = Sack.back_bed.harvest(0)
 var chosen_slots: Slots? = none
 var chosen_depth: Int? = none
@@ -30,9 +31,13 @@ pub live flags = flag_humps(@harvest.weights, @bins, @peaks)
 
 pub fn set_slots(width: Int, start: Int) { @chosen_slots = @dials.setting(width, start) }
 
-pub fn open_sack(chosen: Sack) {
-  @sack = chosen
-  @harvest = chosen.harvest(Random.below(1_000_000))
+pub fn open_sack(chosen: Sack) { load(chosen, chosen.harvest(Random.below(1_000_000))) }
+
+pub fn load_own(weights: [Weight]) { load(none, Harvest { weights }) }
+
+fn load(source: Sack?, potatoes: Harvest) {
+  @sack = source
+  @harvest = potatoes
   @chosen_slots = none
   @chosen_depth = none
   @load_number += 1

@@ -1,0 +1,19 @@
+import test_tabs { BrowserTab, open_blank_tab }
+
+// Five frames a second is the fewest at which the potatoes keep up with the clock.
+pub fn open_page() -> BrowserTab {
+  tab = open_blank_tab()
+  tab.set_frame_rate(5)
+  tab.visit("/")
+  tab
+}
+
+pub fn weigh(tab: BrowserTab, weights: Str) {
+  tab.click("Weigh your own")
+  tab.type("Weights in grams", "")
+  tab.paste("Weights in grams", weights)
+  tab.click("Tip them on the belt")
+}
+
+// Seven potatoes around 110 g and five around 190 g. The ruler runs from 90 g to 210 g.
+pub const two_heaps = "100 109 110 110 110 111 120 180 190 190 190 200"

@@ -1,0 +1,65 @@
+import test_tabs { css }
+import ./helpers { open_page, two_heaps, weigh }
+
+with test_tabs
+
+test "her own weights replace the sample" {
+  tab = open_page()
+  tab.type("Range of smoothing", "2")
+  weigh(tab, two_heaps)
+  expect tab.count(css("dialog")) == 0
+  expect tab.texts(css(".story")) == ["12 potatoes. Your own harvest."]
+  expect tab.count(css(".sacks [aria-pressed=true]")) == 0
+
+  // Their standard deviation is 39.9 g, and 39.9 g ÷ 12^0.2 is 24.3 g.
+  expect tab.texts(css(".range b")) == ["0.7 g to 25 g"]
+  expect tab.is_visible("It looks like two sizes")
+}
+
+test "a mistake is named, and nothing goes on the belt until it's mended" {
+  tab = open_page()
+  tab.click("Weigh your own")
+  expect tab.is_disabled("Tip them on the belt")
+  tab.type("Weights in grams", "90 1o5")
+  expect tab.texts(css(".reading")) == ["“1o5” isn't a weight in grams."]
+  expect tab.is_disabled("Tip them on the belt")
+  tab.type("Weights in grams", "105 90.5")
+  expect tab.texts(css(".reading")) == ["2 potatoes, from 90.5 g to 105 g."]
+  expect tab.is_enabled("Tip them on the belt")
+}
+
+test "a half-typed list outlasts Escape and a reload" {
+  tab = open_page()
+  tab.click("Weigh your own")
+  tab.type("Weights in grams", "90 10")
+  tab.press("escape")
+  expect tab.has_text(css(".story"), "130 potatoes.")
+  tab.reload()
+  tab.click("Weigh your own")
+  expect tab.value("Weights in grams") == "90 10"
+}
+
+test "weights can be sorted even if they can't be saved" {
+  tab = open_page()
+  tab.set_storage_full(true)
+  weigh(tab, two_heaps)
+  expect tab.texts(css(".story")) == ["12 potatoes. Your own harvest."]
+}
+
+test "a file fills the list, unless it isn't text" {
+  tab = open_page()
+  tab.add_file("crop.csv", "text/csv", "\u{feff}80\r\n95\r\n120\r\n")
+  tab.add_file("photo.txt", "text/plain", [255, 216, 255])
+  tab.click("Weigh your own")
+  tab.type(css("input[type=file]"), "crop.csv")
+  expect tab.texts(css(".reading")) == ["3 potatoes, from 80 g to 120 g."]
+  tab.type(css("input[type=file]"), "photo.txt")
+  expect tab.texts(css(".reading")) == ["That file isn't plain text."]
+}
+
+test "one potato isn't a size" {
+  tab = open_page()
+  weigh(tab, "120")
+  expect tab.is_visible("No sturdy peak")
+  expect tab.texts(css(".humps")) == ["These slots make 1 hump, and none has a sturdy root."]
+}
