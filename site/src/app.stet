@@ -1,5 +1,6 @@
 import ./controls { RangeControls, Sacks, SlotControls }
 import ./findings { Findings }
+import ./gallery { Gallery }
 import ./picture { Picture }
 
 view Page() {
@@ -19,5 +20,6 @@ view Page() {
         <RangeControls/>
       </aside>
     </div>
+    <Gallery/>
   </main>
 }

@@ -27,7 +27,10 @@ pub view SlotControls() {
   (slots, dials) = (garden.slots, garden.dials)
 
   <section class="panel slots">
-    <h2>"Set the slots"</h2>
+    <header>
+      <h2>"Set the slots"</h2>
+      <button class="small" on.click={garden.jiggle()}><Icon name={icons.shuffle}/>"Jiggle"</button>
+    </header>
     <Dial
       label="Bin width"
       reading={grams(slots.width)}

@@ -31,7 +31,9 @@ pub live flags = flag_humps(@harvest.weights, @bins, @peaks)
 
 pub fn set_slots(width: Int, start: Int) { @chosen_slots = @dials.setting(width, start) }
 
-pub fn open_sack(chosen: Sack) { load(chosen, chosen.harvest(Random.below(1_000_000))) }
+pub fn jiggle() { @chosen_slots = @dials.jiggled(@slots, luck()) }
+
+pub fn open_sack(chosen: Sack) { load(chosen, chosen.harvest(luck())) }
 
 pub fn load_own(weights: [Weight]) { load(none, Harvest { weights }) }
 
@@ -44,3 +46,5 @@ fn load(source: Sack?, potatoes: Harvest) {
 }
 
 pub fn set_depth(level: Int) { @chosen_depth = level.clamp(1, @survey.curves.size - 1) }
+
+fn luck() -> Int { Random.below(1_000_000) }

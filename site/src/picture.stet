@@ -42,7 +42,12 @@ task notice_changes {
 }
 
 pub view Picture() {
-  <canvas role="img" aria-label="The sorting belt" on.mount={await keep_painted(element)}></canvas>
+  <canvas
+    id="belt"
+    role="img"
+    aria-label="The sorting belt"
+    on.mount={await keep_painted(element)}
+  ></canvas>
 }
 
 fn keep_painted(canvas: HTMLCanvasElement) {

@@ -2,6 +2,7 @@
 import ./rules/flags { Flag }
 import ./rules/ruler { Ruler }
 import ./rules/survey { Peak, fewest_in_a_size }
+import ./rules/trials { Trial }
 import ./rules/weight { grams }
 
 // With more peaks than this, a sentence counts them and doesn't list them.
@@ -54,6 +55,27 @@ pub fn about_humps(flags: [Flag], peaks: [Peak]) -> Text {
   }
 
   sentence
+}
+
+pub fn about_trials(trials: [Trial], peaks: [Peak], ruler: Ruler) -> Text {
+  counts = trials.map(trial => trial.flags.size)
+  (fewest, most) = (counts.min() else 0, counts.max() else 0)
+  var text: Text = if fewest == most {
+    "They all make {most.with_noun("hump", "humps")}."
+  } else {
+    "They make {fewest} to {most} humps."
+  }
+
+  sturdy = peaks.filter(peak => peak.verdict == :sturdy)
+  if sturdy.size <= most_listed {
+    for i, peak in sturdy {
+      subject = if i == 0 { "The sturdy peak" } else { "The one" }
+      kept = trials.count(trial => trial.shows(peak))
+      text.add(" {subject} near {grams(ruler.round(peak.weight))} keeps a hump in {kept} of them.")
+    }
+  }
+
+  "{text} Pick one to try it."
 }
 
 fn listed(items: [Text]) -> Text {

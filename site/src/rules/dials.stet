@@ -1,4 +1,5 @@
 // The settings of the slots that suit a harvest.
+import random
 import ./bins { Slots }
 import ./ruler { Ruler, round_number_from }
 
@@ -20,4 +21,23 @@ pub fn Dials.first_setting(self) -> Slots { @setting(round_number_from(@narrowes
 pub fn Dials.setting(self, width: Int, start: Int) -> Slots {
   allowed = width.clamp(@narrowest, @widest) / @notch * @notch
   Slots { width: allowed, start: start.floor_mod(allowed) / @notch * @notch }
+}
+
+// Six widths from narrow to wide, each of them also shifted by half a bin.
+pub fn Dials.trial_settings(self) -> List<Slots> {
+  var settings = List<Slots>()
+  for percent in [9, 13, 19, 30, 50, 100] {
+    width = @widest * percent / 100
+    settings.extend([@setting(width, 0), @setting(width, width / 2)])
+  }
+
+  settings
+}
+
+// A setting picked by `luck`, whose width is fairly narrow and isn't the current one.
+pub fn Dials.jiggled(self, current: Slots, luck: Int) -> Slots {
+  var rng = random.new(luck)
+  drawn = @setting(rng.between(@widest / 10, @widest / 3), 0).width
+  width = if drawn == current.width { drawn + @notch } else { drawn }
+  @setting(width, rng.below(width))
 }

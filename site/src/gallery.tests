@@ -1,0 +1,41 @@
+import test_tabs { css }
+import ./helpers { open_page, two_heaps, weigh }
+
+with test_tabs
+
+test "a sketch shows its own setting's piles, and sets the slots" {
+  tab = open_page()
+  weigh(tab, two_heaps)
+
+  // With boundaries at 90 g, 110 g and so on, the piles are 2, 5, 0, 0, 1 and 4.
+  sketch = ".trials button:nth-of-type(10)"
+  expect tab.texts(css(sketch)) == ["2 humps 20 g bins from 10 g"]
+  heights = List.filled_by(
+    6,
+    i => tab.attribute(css("{sketch} rect:nth-of-type({i + 1})"), "height") else "?",
+  )
+  expect heights == ["2", "5", "0", "0", "1", "4"]
+  expect tab.count(css("{sketch} .rooted")) == 2
+  tab.click(css(sketch))
+  expect tab.texts(css(".slots b")) == ["20 g", "10 g"]
+  expect tab.value("Starting point") == "1000"
+}
+
+test "it counts the settings in which each sturdy peak keeps a hump" {
+  tab = open_page()
+  weigh(tab, two_heaps)
+
+  // The 3 g bins keep all six clumps apart, and even the 40 g bins have a dip in the middle.
+  expect tab.texts(css(".gallery > p")) == [
+    "They make 2 to 6 humps. The sturdy peak near 110 g keeps a hump in 12 of them. The one near 189 g keeps a hump in 12 of them. Pick one to try it.",
+  ]
+}
+
+test "every jiggle changes the slots" {
+  tab = open_page()
+  for _ in 0..5 {
+    before = tab.texts(css(".slots b"))
+    tab.click("Jiggle")
+    expect tab.texts(css(".slots b")) != before
+  }
+}

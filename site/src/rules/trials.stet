@@ -1,0 +1,24 @@
+// Sorts one harvest in many ways, to see which humps keep turning up.
+import ./bins { Bin, Slots, sort_into_bins }
+import ./flags { Flag, flag_humps }
+import ./survey { Peak }
+import ./weight { Weight }
+
+pub data Trial { slots: Slots, bins: List<Bin>, flags: List<Flag> }
+
+pub fn Trial.new(weights: [Weight], slots: Slots, peaks: [Peak]) -> Trial {
+  sorted = sort_into_bins(weights, slots)
+  Trial { slots, flags: flag_humps(weights, sorted, peaks), bins: sorted }
+}
+
+// Whether a sturdy peak has a hump of its own.
+pub fn Trial.shows(self, peak: Peak) -> Bool {
+  @flags.any(flag => flag.is_rooted and peak.hill.holds(flag.weight))
+}
+
+pub type Standing = rooted | loose | slope
+
+pub fn Trial.standing_of(self, bin: Int) -> Standing {
+  flag = @flags.first_where(it => it.hump.first <= bin <= it.hump.last) else return :slope
+  if flag.is_rooted { :rooted } else { :loose }
+}
