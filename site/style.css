@@ -46,12 +46,19 @@ h2 { margin: 0; font-family: var(--font-heading); font-size: 1.25rem }
 /* The verdict takes up the slack, so the sliders stay put when its words change. */
 .bench aside { display: grid; grid-template-rows: 1fr; align-self: stretch; gap: 0.75rem }
 
+.picture { position: relative }
+
 canvas {
   display: block;
   width: 100%;
   height: clamp(560px, 100svh - 7.5rem, 780px);
   border-radius: 14px;
+  cursor: ew-resize;
+  touch-action: pan-y;
+  user-select: none;
 }
+
+canvas.in-soil { cursor: ns-resize }
 
 .panel {
   display: grid;

@@ -1,10 +1,11 @@
 import ./controls { RangeControls, Sacks, SlotControls }
 import ./findings { Findings }
 import ./gallery { Gallery }
+import ./hand
 import ./picture { Picture }
 
 view Page() {
-  <main>
+  <main on.keydown.escape={hand.cancel()}>
     <header>
       <hgroup>
         <h1>"The Potato Sorting Belt"</h1>

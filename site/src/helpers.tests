@@ -17,3 +17,8 @@ pub fn weigh(tab: BrowserTab, weights: Str) {
 
 // Seven potatoes around 110 g and five around 190 g. The ruler runs from 90 g to 210 g.
 pub const two_heaps = "100 109 110 110 110 111 120 180 190 190 190 200"
+
+// Where a weight in grams is on the canvas, for `two_heaps`. The canvas is 880 by 680.
+pub fn x_of(grams: F64) -> F64 { (grams - 90.0) * 880.0 / 120.0 }
+
+pub const ground = 388.0

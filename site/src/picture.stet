@@ -1,6 +1,8 @@
 // The canvas, and the order in which it's painted.
 import browser
+import ./caption { Caption }
 import ./garden
+import ./hand
 import ./paint/belt { paint_belt, paint_hopper, paint_slots }
 import ./paint/crates { paint_counts, paint_crates, paint_flags, paint_frames }
 import ./paint/pen { Pen, prepare }
@@ -9,6 +11,7 @@ import ./paint/scenery { paint_plank, paint_sky, paint_soil }
 import ./paint/underground { paint_range, paint_roots }
 import ./paint/vine { paint_vine }
 import ./scene/piles { Piles }
+import ./scene/pointing { target_at }
 import ./scene/stage { Stage }
 import ./scene/tumble { Tumble }
 
@@ -42,12 +45,25 @@ task notice_changes {
 }
 
 pub view Picture() {
-  <canvas
-    id="belt"
-    role="img"
-    aria-label="The sorting belt"
-    on.mount={await keep_painted(element)}
-  ></canvas>
+  <div class="picture">
+    <canvas
+      id="belt"
+      role="img"
+      aria-label="Potatoes piled in bins under a belt, with roots below. The ledger has the figures."
+      class.in-soil={(hand.position?.y else 0.0) > @stage.soil_top()}
+      on.mount={await keep_painted(element)}
+      on.pointerdown={hand.grab(event, @stage)}
+      on.pointermove={hand.move(event, @stage)}
+      on.pointerup={hand.release(event)}
+      on.pointerleave={hand.leave(event)}
+      on.pointercancel={hand.cancel()}
+    ></canvas>
+    if not hand.is_dragging
+        and hand.position is some(point)
+        and target_at(point, @stage, @piles, garden.peaks) is some(target) {
+      <Caption target={target} piles={@piles} canvas_width={@stage.width}/>
+    }
+  </div>
 }
 
 fn keep_painted(canvas: HTMLCanvasElement) {

@@ -1,7 +1,8 @@
 // The sentences in which the page says what it has found.
+import ./rules/bins { Bin }
 import ./rules/flags { Flag }
 import ./rules/ruler { Ruler }
-import ./rules/survey { Peak, fewest_in_a_size }
+import ./rules/survey { Peak, Survey, fewest_in_a_size }
 import ./rules/trials { Trial }
 import ./rules/weight { grams }
 
@@ -76,6 +77,27 @@ pub fn about_trials(trials: [Trial], peaks: [Peak], ruler: Ruler) -> Text {
   }
 
   "{text} Pick one to try it."
+}
+
+// The first bin may begin below zero, where there can't be any potatoes.
+pub fn bin_span(bin: Bin) -> Text { "{grams(max(bin.from, 0))} to under {grams(bin.to)}" }
+
+pub fn about_potato(weight: Int, bin: Bin) -> Text {
+  if weight == bin.from {
+    "{grams(weight)} is right on a boundary, so it goes to the heavier bin, from {bin_span(bin)}."
+  } else {
+    "{grams(weight)}, in the bin from {bin_span(bin)}."
+  }
+}
+
+pub fn lifespan(peak: Peak, survey: Survey) -> Text {
+  last = grams(survey.lasts_until(peak.root))
+  if peak.root.path.size == survey.curves.size { "{last} or more" } else { last }
+}
+
+pub fn about_root(peak: Peak, survey: Survey) -> Text {
+  place = grams(survey.ruler.round(peak.weight))
+  "A {peak.verdict.name} peak near {place}. It lasts to a smoothing of {lifespan(peak, survey)}."
 }
 
 fn listed(items: [Text]) -> Text {
