@@ -72,9 +72,20 @@ canvas.in-soil { cursor: ns-resize }
 .panel p { margin: 0 }
 .panel > header { display: flex; align-items: center; justify-content: space-between; gap: 0.5rem }
 
-.findings { border-color: light-dark(#e8c25c, #6d5620); background: light-dark(#fff3cf, #33280f) }
-.verdict { display: grid; gap: 0.25rem }
+.findings {
+  grid-template-rows: auto 1fr;
+  border-color: light-dark(#e8c25c, #6d5620);
+  background: light-dark(#fff3cf, #33280f);
+}
+
+.verdict { display: grid; align-content: start; gap: 0.25rem }
 .verdict h2 { font-size: 1.6rem }
+
+.washing { align-self: end; outline: none }
+.washing button { width: 100%; border: 1px solid var(--border); background: var(--card) }
+.washing ul { margin: 0; padding: 0; list-style: none }
+.washing li { display: flex; align-items: center; gap: 0.5rem; margin: 0 }
+.skin { width: 1.1rem; height: 0.85rem; border: 1px solid #4a2f16; border-radius: 55% 45% 50% 45% }
 
 /* This keeps its height, so that what's under it doesn't jump about as the slots change. */
 .humps { min-height: 2lh }

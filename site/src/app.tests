@@ -50,3 +50,14 @@ test "one giant is a stray, and not a second size" {
   expect tab.is_visible("It looks like one size")
   expect tab.is_visible("The peak near 430 g lasts, but it's a stray, with just 1 potato.")
 }
+
+test "each mystery sack is a new one, and comes muddy" {
+  tab = open_tab("/")
+  tab.click("Mystery sack")
+  tab.click("Wash them to see what was planted")
+  first = tab.texts(css(".washing li"))
+  tab.click("Mystery sack")
+  expect tab.count(css(".washing li")) == 0
+  tab.click("Wash them to see what was planted")
+  expect tab.texts(css(".washing li")) != first
+}

@@ -1,4 +1,5 @@
 // The answer to the gardener's question.
+import icons { Icon }
 import ./garden
 import ./words
 
@@ -15,5 +16,26 @@ pub view Findings() {
       <p>{words.about_sturdy_peaks(garden.peaks, ruler, garden.stated_range)}</p>
       if words.about_strays(garden.peaks, ruler) is some(strays) { <p>{strays}</p> }
     </div>
+    if not garden.harvest.varieties.is_empty() { <Washing/> }
   </section>
+}
+
+// Under the mud, each variety of a sample has a skin of its own.
+view Washing() {
+  <div class="washing" tabindex="-1" aria-live="polite">
+    if garden.is_washed {
+      <ul aria-label="What was planted">
+        for i, planted in garden.harvest.varieties key i {
+          <li>
+            <span class="skin" style.background-color={planted.skin.color}></span>
+            "{planted.count} {planted.skin.label}, grown to about {planted.typical} g"
+          </li>
+        }
+      </ul>
+    } else {
+      <button on.click={garden.wash()}>
+        <Icon name={icons.droplets}/>"Wash them to see what was planted"
+      </button>
+    }
+  </div>
 }

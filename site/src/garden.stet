@@ -11,6 +11,7 @@ pub var sack: Sack? = Sack.back_bed
 pub var harvest = Sack.back_bed.harvest(0)
 var chosen_slots: Slots? = none
 var chosen_depth: Int? = none
+pub var is_washed = false
 
 // This goes up each time that potatoes are tipped onto the belt.
 pub var load_number = 0
@@ -42,9 +43,12 @@ fn load(source: Sack?, potatoes: Harvest) {
   @harvest = potatoes
   @chosen_slots = none
   @chosen_depth = none
+  @is_washed = false
   @load_number += 1
 }
 
 pub fn set_depth(level: Int) { @chosen_depth = level.clamp(1, @survey.curves.size - 1) }
+
+pub fn wash() { @is_washed = true }
 
 fn luck() -> Int { Random.below(1_000_000) }

@@ -39,7 +39,7 @@ live stage = Stage {
 live piles = Piles(@stage, garden.harvest.weights, garden.bins)
 
 task notice_changes {
-  restart on @piles, garden.load_number, garden.depth
+  restart on @piles, garden.load_number, garden.depth, garden.is_washed
 
   @is_stale = true
 }
@@ -148,6 +148,12 @@ fn paint_findings(pen: Pen) {
 fn paint_potatoes(pen: Pen) {
   for i, potato in @tumble.potatoes {
     if potato.phase == :queued { continue }
-    paint_potato(pen, i, potato.at, potato.radius, potato.angle, muddy)
+    color: Str = if garden.is_washed and garden.harvest.skins.get(i) is some(skin) {
+      skin.color
+    } else {
+      muddy
+    }
+
+    paint_potato(pen, i, potato.at, potato.radius, potato.angle, color)
   }
 }

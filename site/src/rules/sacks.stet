@@ -19,7 +19,7 @@ pub table Sack | label: Str     | story: Str {
   long_row     | "Long row"     | "One long row. The piles look lumpy, but do the lumps mean anything?"
   allotment    | "Allotment"    | "The whole allotment, tipped in together. Wide bins may be hiding something."
   prize_patch  | "Prize patch"  | "A small patch, and one monster for the village show."
-  mystery      | "Mystery sack" | "One, two or three varieties. Make your guess, and then wash them to see."
+  mystery      | "Mystery sack" | "One, two or three varieties. Do you believe the roots?"
 }
 
 // Only the mystery sack depends on `luck`.
