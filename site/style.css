@@ -94,13 +94,31 @@ canvas.in-soil { cursor: ns-resize }
 .dial b { font-variant-numeric: tabular-nums }
 .dial input { width: 100% }
 
+/* The legend and the ledger. */
+
+.notes { display: grid; grid-template-columns: repeat(2, minmax(0, 1fr)); gap: 1rem }
+.notes .panel { grid-template-columns: minmax(0, 1fr); align-content: start }
+
+.legend dl { display: block; margin: 0 }
+.legend dt { display: flex; align-items: center; gap: 0.5rem; color: inherit; font-weight: 600 }
+.legend dt svg { color: var(--primary-text) }
+.legend dd { margin: 0.15rem 0 0.9rem 1.5rem; color: var(--muted-foreground) }
+
+.ledger [role="tabpanel"] { margin: 0; padding: 0 }
+.ledger .sheet { --background: var(--card); max-height: 21rem }
+.ledger .weights { white-space: normal }
+.badge.sturdy { background: #ffc233; color: #3a2a1c }
+.badge.stray { background: #b7c9f2; color: #3a2a1c }
+
+/* The dialog for her own weights. */
+
 textarea { min-height: 8rem; max-height: 40svh }
 .reading { min-height: 2lh; overflow-wrap: anywhere }
 
 @media (max-width: 58rem) {
   main { padding-inline: 0.75rem }
   h1 { font-size: 1.7rem }
-  .bench { grid-template-columns: minmax(0, 1fr) }
+  .bench, .notes { grid-template-columns: minmax(0, 1fr) }
   canvas { height: 480px }
 
   /* The sliders come first here, so that the picture is in sight while they're moved. */

@@ -2,6 +2,8 @@ import ./controls { RangeControls, Sacks, SlotControls }
 import ./findings { Findings }
 import ./gallery { Gallery }
 import ./hand
+import ./ledger { Ledger }
+import ./legend { Legend }
 import ./picture { Picture }
 
 view Page() {
@@ -22,5 +24,9 @@ view Page() {
       </aside>
     </div>
     <Gallery/>
+    <div class="notes">
+      <Legend/>
+      <Ledger/>
+    </div>
   </main>
 }

@@ -1,0 +1,31 @@
+import icons { Icon }
+import ./rules/survey { fewest_in_a_size }
+
+pub view Legend() {
+  <section class="panel legend">
+    <h2>"Reading the garden"</h2>
+    <dl>
+      <dt><Icon name={icons.chart_column}/>"The piles are a histogram"</dt>
+      <dd>
+        "Every potato lands in exactly one bin, and one that's on a boundary goes to the heavier "
+        "side. Drag the piles sideways to slide the slots, or point at a potato for its weight."
+      </dd>
+      <dt><Icon name={icons.flower}/>"The vine needs no bins"</dt>
+      <dd>
+        "Each potato is blurred into a small bell curve, and the vine adds them up. The smoothing "
+        "is the bell's standard deviation. With more of it, small peaks melt into their neighbors."
+      </dd>
+      <dt><Icon name={icons.sprout}/>"A root grows for as long as its peak lasts"</dt>
+      <dd>
+        "Deeper soil is heavier smoothing. A gold root reaches the dashed line, so its peak is "
+        "sturdy. A blue one is a stray, which gets there with under {fewest_in_a_size} potatoes."
+      </dd>
+      <dt><Icon name={icons.flag_triangle_right}/>"A pennant marks a hump with a sturdy root"</dt>
+      <dd>
+        "It goes on the tallest hump around each sturdy peak, and the other humps get a question "
+        "mark. A sturdy peak is a good hint and not a proof, since luck can make one, and two "
+        "sizes that are close can pass for one."
+      </dd>
+    </dl>
+  </section>
+}
