@@ -79,7 +79,22 @@ canvas.in-soil { cursor: ns-resize }
 }
 
 .verdict { display: grid; align-content: start; gap: 0.25rem }
-.verdict h2 { font-size: 1.6rem }
+.verdict h2 { font-size: 1.75rem }
+
+.sizes { display: flex; gap: 0.4rem; margin: 0.1rem 0; padding: 0; list-style: none }
+.sizes b { display: block; font-size: 1.15rem }
+.sizes small { color: inherit }
+
+.sizes li {
+  flex: 1;
+  margin: 0;
+  padding: 0.25rem;
+  border-radius: 10px;
+  background: #ffc233;
+  color: #3a2a1c;
+  line-height: 1.15;
+  text-align: center;
+}
 
 .washing { align-self: end; outline: none }
 .washing button { width: 100%; border: 1px solid var(--border); background: var(--card) }

@@ -33,6 +33,7 @@ test "the humps change with the slots, and the verdict doesn't" {
   tab = open_tab("/")
   verdict: List<Text> = [
     "It looks like two sizes",
+    "88 g 76 potatoes 172 g 54 potatoes",
     "Sturdy peaks near 88 g and 172 g last from 1.2 g to 20 g of smoothing.",
   ]
   expect tab.texts(css(".verdict > *")) == verdict
@@ -48,7 +49,8 @@ test "one giant is a stray, and not a second size" {
   tab = open_tab("/")
   tab.click("Prize patch")
   expect tab.is_visible("It looks like one size")
-  expect tab.is_visible("The peak near 430 g lasts, but it's a stray, with just 1 potato.")
+  expect tab.texts(css(".verdict p"))
+    .has("The peak near 430 g lasts, but it's a stray, with just 1 potato.")
 }
 
 test "each mystery sack is a new one, and comes muddy" {

@@ -1,6 +1,7 @@
 // The answer to the gardener's question.
 import icons { Icon }
 import ./garden
+import ./rules/weight { grams }
 import ./words
 
 pub view Findings() {
@@ -13,11 +14,27 @@ pub view Findings() {
     </p>
     <div class="verdict" role="status">
       <h2>{words.headline(garden.peaks)}</h2>
+      <Sizes/>
       <p>{words.about_sturdy_peaks(garden.peaks, ruler, garden.stated_range)}</p>
       if words.about_strays(garden.peaks, ruler) is some(strays) { <p>{strays}</p> }
     </div>
     if not garden.harvest.varieties.is_empty() { <Washing/> }
   </section>
+}
+
+view Sizes() {
+  sturdy = garden.peaks.filter(peak => peak.verdict == :sturdy)
+
+  if 1 <= sturdy.size <= 3 {
+    <ul class="sizes">
+      for i, peak in sturdy key i {
+        <li>
+          <b>"{grams(garden.survey.ruler.round(peak.weight))} "</b>
+          <small>{words.potatoes(peak.potatoes)}</small>
+        </li>
+      }
+    </ul>
+  }
 }
 
 // Under the mud, each variety of a sample has a skin of its own.

@@ -6,7 +6,7 @@
   gap: 0.4rem;
 }
 
-button { display: grid; padding: 0.5rem; border: 2px solid transparent; border-radius: 10px }
+button { display: grid; gap: 0; padding: 0.5rem; border: 2px solid transparent; border-radius: 10px }
 button:hover { background: var(--background) }
 button[aria-pressed="true"] { border-color: var(--primary) }
 

@@ -27,7 +27,7 @@ test "it counts the settings in which each sturdy peak keeps a hump" {
 
   // The 3 g bins keep all six clumps apart, and even the 40 g bins have a dip in the middle.
   expect tab.texts(css(".gallery > p")) == [
-    "They make 2 to 6 humps. The sturdy peak near 110 g keeps a hump in 12 of them. The one near 189 g keeps a hump in 12 of them. Pick one to try it.",
+    "They make 2 to 6 humps. The sturdy peak near 110 g keeps a hump in 12 of them. The one near 189 g keeps a hump in 12 of them. Gold humps have sturdy roots. Pick a setting to try it.",
   ]
 }
 

@@ -23,7 +23,7 @@ test "a bin that begins below zero is listed from zero" {
   tab.type("Bin width", "4000")
   tab.type("Starting point", "3000")
   tab.click("Bins")
-  expect tab.is_visible("0 g to under 30 g")
+  expect tab.texts(css(".ledger tbody tr:has(.weights)"))[0] == "0 g to under 30 g 1 1"
 }
 
 test "a peak is listed as sturdy just as long as the range ends within its life" {

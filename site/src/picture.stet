@@ -8,7 +8,7 @@ import ./paint/crates { paint_counts, paint_crates, paint_flags, paint_frames }
 import ./paint/pen { Pen, prepare }
 import ./paint/potatoes { muddy, paint_potato }
 import ./paint/scenery { paint_plank, paint_sky, paint_soil }
-import ./paint/underground { paint_range, paint_roots }
+import ./paint/underground { paint_depth_marks, paint_range, paint_roots }
 import ./paint/vine { paint_vine }
 import ./scene/piles { Piles }
 import ./scene/pointing { target_at }
@@ -123,8 +123,9 @@ fn paint(pen: Pen) {
   prepare(pen)
   paint_sky(pen, @stage)
   paint_soil(pen, @stage)
-  paint_range(pen, @stage, garden.survey, garden.depth)
+  paint_range(pen, @stage, garden.depth)
   paint_roots(pen, @stage, garden.peaks, garden.depth, @growth)
+  paint_depth_marks(pen, @stage, garden.survey, garden.depth)
   paint_crates(pen, @stage, @piles, counts)
   paint_potatoes(pen)
   paint_frames(pen, @stage, @piles, counts)

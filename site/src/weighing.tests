@@ -14,6 +14,7 @@ test "her own weights replace the sample" {
   // Their standard deviation is 39.9 g, and 39.9 g ÷ 12^0.2 is 24.3 g.
   expect tab.texts(css(".range b")) == ["0.7 g to 25 g"]
   expect tab.is_visible("It looks like two sizes")
+  expect tab.texts(css(".sizes li")) == ["110 g 7 potatoes", "189 g 5 potatoes"]
 }
 
 test "a mistake is named, and nothing goes on the belt until it's mended" {

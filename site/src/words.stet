@@ -76,7 +76,7 @@ pub fn about_trials(trials: [Trial], peaks: [Peak], ruler: Ruler) -> Text {
     }
   }
 
-  "{text} Pick one to try it."
+  "{text} Gold humps have sturdy roots. Pick a setting to try it."
 }
 
 // The first bin may begin below zero, where there can't be any potatoes.

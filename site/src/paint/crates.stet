@@ -28,15 +28,11 @@ pub fn paint_frames(pen: Pen, stage: Stage, piles: Piles, counts: [Int]) {
 }
 
 pub fn paint_counts(pen: Pen, piles: Piles, counts: [Int]) {
-  pen.text_align = :center
-  pen.stroke_style = "#fbf6e2"
-  pen.line_width = 3.5
   for i, crate in piles.crates {
     if counts[i] == 0 or crate.width() < 15.0 { continue }
     still_to_come = F64(crate.count - counts[i]) * piles.rise
     y = crate.crest + still_to_come - 9.0
-    pen.stroke_text("{counts[i]}", crate.middle(), y)
-    write(pen, "{counts[i]}", crate.middle(), y, ink)
+    write(pen, "{counts[i]}", crate.middle(), y, ink, outline: "#fbf6e2")
   }
 }
 

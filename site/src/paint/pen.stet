@@ -50,8 +50,22 @@ pub fn prepare(pen: Pen) {
   pen.line_join = :round
 }
 
-pub fn write(pen: Pen, text: Str, x: F64, y: F64, color: Str, align: CanvasTextAlign = :center) {
+pub fn write(
+  pen: Pen,
+  text: Str,
+  x: F64,
+  y: F64,
+  color: Str,
+  align: CanvasTextAlign = :center,
+  outline: Str? = none,
+) {
   pen.text_align = align
+  if outline is some(edge) {
+    pen.stroke_style = edge
+    pen.line_width = 3.5
+    pen.stroke_text(text, x, y)
+  }
+
   pen.fill_style = color
   pen.fill_text(text, x, y)
 }

@@ -12,18 +12,31 @@ pub table color_of(verdict: Verdict) -> Str {
   :fleeting => "#cdb797"
 }
 
-pub fn paint_range(pen: Pen, stage: Stage, survey: Survey, depth: Int) {
+pub fn paint_range(pen: Pen, stage: Stage, depth: Int) {
   (top, bottom) = (stage.soil_top(), stage.y_of(depth))
   box(pen, 0.0, top, stage.width, bottom - top, "#ffd9a01c")
-  for level, curve in survey.curves {
+  dashes(pen, (0.0, bottom), (stage.width, bottom), 1.5, cream)
+}
+
+// The marks have a dark outline, since roots run behind them on a narrow screen.
+pub fn paint_depth_marks(pen: Pen, stage: Stage, survey: Survey, depth: Int) {
+  bottom = stage.y_of(depth)
+  for level in 2..survey.curves.size - 1 by 5 {
     y = stage.y_of(level)
-    if level % 5 == 2 and (y - bottom).abs() > 16.0 {
-      write(pen, grams(curve.smoothing), 8.0, y, "#d3bd9c", align: :left)
+    if (y - bottom).abs() > 16.0 {
+      write(
+        pen,
+        grams(survey.curves[level].smoothing),
+        8.0,
+        y,
+        "#d3bd9c",
+        align: :left,
+        outline: "#3a281b",
+      )
     }
   }
 
-  write(pen, "↓ more smoothing", 8.0, stage.height - 12.0, "#d3bd9c", align: :left)
-  dashes(pen, (0.0, bottom), (stage.width, bottom), 1.5, cream)
+  write(pen, "↓ more smoothing", 8.0, stage.height - 10.0, "#d3bd9c", align: :left)
   tag(
     pen,
     "↕ {grams(survey.curves[depth].smoothing)}",

@@ -17,7 +17,8 @@ pub fn in_grams(amount: Int) -> Text {
   if part % 10 == 0 { "{whole}.{part / 10}" } else { "{whole}.{part.zero_pad(2)}" }
 }
 
-pub fn grams(amount: Int) -> Text { "{in_grams(amount)} g" }
+// The space is one at which a line won't break.
+pub fn grams(amount: Int) -> Text { "{in_grams(amount)}\u{a0}g" }
 
 expect [0, 5, 50, 12000, 12050, 12005].map(in_grams)
   == ["0", "0.05", "0.5", "120", "120.5", "120.05"]

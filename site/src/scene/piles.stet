@@ -4,7 +4,7 @@ import ../rules/weight { Weight }
 import ./stage { Point, Stage }
 
 // However few potatoes there are, each takes up at most this many square pixels of its crate.
-const roomiest = 520.0
+const roomiest = 880.0
 
 // `crest` is the top of the heap, which may stand a little above the crate's rim.
 pub data Crate { left: F64, right: F64, count: Int, crest: F64 }
