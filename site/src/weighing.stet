@@ -33,11 +33,12 @@ pub view Weighing(on.close) {
     @notebook.set(written)
   }
 
+  // A file adds to the list, since what was typed may be the only copy.
   action open_file(file: File) {
     restart if running
 
     if await Files.read_text(file) is some(contents) {
-      write(contents)
+      write(if @text.is_blank() { contents } else { "{@text}\n{contents}" })
     } else {
       @is_file_unreadable = true
     }
@@ -78,7 +79,7 @@ pub view Weighing(on.close) {
           multiple={false}
           on.files={for file in value { open_file(file) }}
         >
-          "Open a file"
+          "Add a file"
         </uploads.FileButton>
         <button type="button" on.click={on.close()}>"Close"</button>
         <button class="primary" disabled={@reading is :refused(_)}>"Tip them on the belt"</button>

@@ -47,13 +47,14 @@ test "weights can be sorted even if they can't be saved" {
   expect tab.texts(css(".story")) == ["12 potatoes. Your own harvest."]
 }
 
-test "a file fills the list, unless it isn't text" {
+test "a file adds to the list, unless it isn't text" {
   tab = open_page()
   tab.add_file("crop.csv", "text/csv", "\u{feff}80\r\n95\r\n120\r\n")
   tab.add_file("photo.txt", "text/plain", [255, 216, 255])
   tab.click("Weigh your own")
+  tab.type("Weights in grams", "7")
   tab.type(css("input[type=file]"), "crop.csv")
-  expect tab.texts(css(".reading")) == ["3 potatoes, from 80 g to 120 g."]
+  expect tab.texts(css(".reading")) == ["4 potatoes, from 7 g to 120 g."]
   tab.type(css("input[type=file]"), "photo.txt")
   expect tab.texts(css(".reading")) == ["That file isn't plain text."]
 }
