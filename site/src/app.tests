@@ -1,9 +1,10 @@
-import test_tabs { css, open_tab }
+import test_tabs { css, wait }
+import ./helpers { open_page, weigh }
 
 with test_tabs
 
 test "narrowing the bins keeps the starting point inside one" {
-  tab = open_tab("/")
+  tab = open_page()
   tab.type("Bin width", "4000")
   tab.type("Starting point", "2500")
   expect tab.texts(css(".slots b")) == ["40 g", "25 g"]
@@ -12,7 +13,7 @@ test "narrowing the bins keeps the starting point inside one" {
 }
 
 test "another sack starts with its own slots" {
-  tab = open_tab("/")
+  tab = open_page()
   tab.type("Starting point", "300")
   tab.click("Prize patch")
   expect tab.texts(css(".slots b")) == ["20 g", "0 g"]
@@ -20,7 +21,7 @@ test "another sack starts with its own slots" {
 }
 
 test "the range of smoothing is stated, and can be moved and put back" {
-  tab = open_tab("/")
+  tab = open_page()
   expect tab.texts(css(".range b")) == ["1.2 g to 20 g"] and tab.is_disabled("Suggested range")
   tab.type("Range of smoothing", "3")
   expect tab.texts(css(".range b")) == ["1.2 g to 1.8 g"]
@@ -30,7 +31,7 @@ test "the range of smoothing is stated, and can be moved and put back" {
 }
 
 test "the humps change with the slots, and the verdict doesn't" {
-  tab = open_tab("/")
+  tab = open_page()
   verdict: List<Text> = [
     "It looks like two sizes",
     "88 g 76 potatoes 172 g 54 potatoes",
@@ -46,7 +47,7 @@ test "the humps change with the slots, and the verdict doesn't" {
 }
 
 test "one giant is a stray, and not a second size" {
-  tab = open_tab("/")
+  tab = open_page()
   tab.click("Prize patch")
   expect tab.is_visible("It looks like one size")
   expect tab.texts(css(".verdict p"))
@@ -54,7 +55,7 @@ test "one giant is a stray, and not a second size" {
 }
 
 test "each mystery sack is a new one, and comes muddy" {
-  tab = open_tab("/")
+  tab = open_page()
   tab.click("Mystery sack")
   tab.click("Wash them to see what was planted")
   first = tab.texts(css(".washing li"))
@@ -62,4 +63,31 @@ test "each mystery sack is a new one, and comes muddy" {
   expect tab.count(css(".washing li")) == 0
   tab.click("Wash them to see what was planted")
   expect tab.texts(css(".washing li")) != first
+}
+
+test "the page fits a phone" {
+  tab = open_page()
+  tab.resize(360, 740, pixel_ratio: 2.0)
+  wait(1s)
+  tab.point_at(css("canvas"), 310.0, 200.0)
+  expect tab.count(css(".caption")) == 1 and not tab.overflows_horizontally(css("html"))
+  tab.click("Bins")
+  expect not tab.overflows_horizontally(css("html"))
+}
+
+test "the largest harvest can replace one that's still on the belt, and be replaced" {
+  set_time_limit(120s)
+  tab = open_page()
+  wait(1s)
+  weigh(tab, List.filled_by(1000, i => "{60 + i % 2 * 150 + i % 31 + i % 17}").join(" "))
+  wait(1s)
+  expect tab.texts(css(".sizes small")) == ["500 potatoes", "500 potatoes"]
+  tab.click("Long row")
+  wait(1s)
+  expect tab.texts(css(".sizes small")) == ["90 potatoes"]
+}
+
+test "nothing that's done at random breaks the page" {
+  set_time_limit(120s)
+  open_page().run_random_steps(60)
 }

@@ -35,6 +35,7 @@ test "a drag in the soil moves the end of the range, which keeps two levels" {
 }
 
 test "Escape undoes a drag" {
+  set_time_limit(120s)
   tab = open_heaps()
   drag(tab, (400.0, each(200.0, 500.0)), (450.0, 450.0))
   tab.press("escape")

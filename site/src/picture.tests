@@ -1,5 +1,5 @@
-import test_tabs { TestColor, css, wait }
-import ./helpers { open_page }
+import test_tabs { BrowserTab, TestColor, css, wait }
+import ./helpers { ground, open_page, two_heaps, weigh, x_of }
 
 with test_tabs
 
@@ -27,4 +27,62 @@ test "washing shows the light potatoes red and the heavy ones gold" {
   heavy = List.filled_by(8, i => tab.color_at(css("canvas"), 640.0 + 5.0 * F64(i), 380.0))
   expect light.has(TestColor { r: 0xd2, g: 0x60, b: 0x4f, a: 255 })
   expect heavy.has(TestColor { r: 0xec, g: 0xc4, b: 0x60, a: 255 })
+}
+
+fn open_heaps() -> BrowserTab {
+  tab = open_page()
+  tab.set_reduced_motion(true)
+  weigh(tab, two_heaps)
+  tab.type("Bin width", "1000")
+  wait(1s)
+  tab
+}
+
+fn color_at(tab: BrowserTab, x: F64, y: F64) -> TestColor { tab.color_at(css("canvas"), x, y) }
+
+// Wood is dark and reddish, unlike the sky and the hills.
+fn has_rim(tab: BrowserTab, grams: F64, height: F64) -> Bool {
+  under = color_at(tab, x_of(grams), ground - height + 2.0)
+  above = color_at(tab, x_of(grams), ground - height - 4.0)
+  under.r > under.g and under.b < 120 and above.b > 130
+}
+
+test "each crate is as tall as its count, and moves with the slots" {
+  // A bin is 73.3 pixels wide, and a potato takes up 880 square pixels, so each adds 12.
+  tab = open_heaps()
+  expect has_rim(tab, 110.3, 48.0) and has_rim(tab, 190.3, 36.0)
+  tab.type("Starting point", "500")
+  wait(1s)
+  expect has_rim(tab, 105.3, 60.0) and has_rim(tab, 185.3, 36.0)
+}
+
+test "a root is gold only while it reaches the end of the range" {
+  tab = open_heaps()
+  expect color_at(tab, x_of(110.0), 440.0) == root_gold
+    and color_at(tab, x_of(190.0), 440.0) == root_gold
+  tab.press_in("Range of smoothing", "end")
+  wait(1s)
+  expect color_at(tab, x_of(110.0), 440.0) == root_gold
+  expect color_at(tab, x_of(190.0), 440.0) == TestColor { r: 0xcd, g: 0xb7, b: 0x97, a: 255 }
+}
+
+test "the vine is on the piles' scale" {
+  tab = open_heaps()
+  tab.type("Range of smoothing", "15")
+  wait(1s)
+  expect tab.texts(css(".range b")) == ["0.7 g to 4 g"]
+
+  // At 110 g the bells add up to 5.03 ÷ (4 g × √2π), or 5.01 potatoes to a bin, which is 60 pixels.
+  expect color_at(tab, x_of(110.0), ground - 60.0) == root_gold
+}
+
+test "only the humps with sturdy roots fly pennants" {
+  // In 5 g bins the piles are 1, 1, 4, 0, 1 and then 1, 0, 3, 0, 1, and each potato adds 24 pixels.
+  tab = open_heaps()
+  tab.type("Bin width", "500")
+  wait(1s)
+  humps = [(112.5, 4.0), (122.5, 1.0), (182.5, 1.0), (192.5, 3.0), (202.5, 1.0)]
+  pennants =
+    humps.map(hump => color_at(tab, x_of(hump.0) + 5.0, ground - 24.0 * hump.1 - 39.0) == root_gold)
+  expect pennants == [true, false, false, true, false]
 }
