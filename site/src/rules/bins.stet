@@ -50,6 +50,9 @@ pub fn sort_into_bins(weights: [Weight], slots: Slots) -> List<Bin> {
   claim every bin in result { bin.to - bin.from == slots.width }
   claim every i in 1..result.size { result[i].from == result[i - 1].to }
 
+  // Their boundaries line up with the starting point.
+  claim if result.size > 0 { (result[0].from - slots.start).floor_mod(slots.width) == 0 }
+
   lightest = weights.min() else return []
   heaviest = weights.max() else return []
   var bins = List<Bin>(), from = slots.boundary_under(lightest)

@@ -38,6 +38,9 @@ pub spec fn Curve.has_peak_at(self, weight: Int) -> Bool {
 // The weights at which the curve peaks, lightest first.
 pub fn Curve.peaks(self) -> List<Int> {
   claim every peak in result { @has_peak_at(peak) }
+  claim every weight: Int {
+    if @has_peak_at(weight) { result.has(weight) }
+  }
 
   find_humps(@heights).map(hump => @from + hump.middle() * @step)
 }

@@ -25,6 +25,10 @@ pub type Survey {
   claim every root in @roots { follows_one_peak(@levels, root.path) }
 
 pub fn Survey.new(weights: [Weight]) -> Survey {
+  // Every peak of the lightest smoothing gets a root.
+  claim result.weights == weights and result.roots.size == result.levels[0].size
+  claim every at, curve in result.curves { result.levels[at] == curve.peaks() }
+
   ruler = Ruler.around(weights)
   ladder = Ladder.for_harvest(weights, ruler)
   curves = ladder.smoothings.map(smoothing => smooth(weights, ruler, smoothing))
