@@ -39,3 +39,10 @@ test "every jiggle changes the slots" {
     expect tab.texts(css(".slots b")) != before
   }
 }
+
+test "a setting that hides a peak doesn't count for it" {
+  tab = open_page()
+  expect tab.count(css(".trials b", text: "1 hump")) == 2
+  expect tab.texts(css(".gallery > p"))[0]
+    .contains("88 g keeps a hump in 12 of them. The one near 172 g keeps a hump in 10 of")
+}

@@ -86,3 +86,27 @@ test "only the humps with sturdy roots fly pennants" {
     humps.map(hump => color_at(tab, x_of(hump.0) + 5.0, ground - 24.0 * hump.1 - 39.0) == root_gold)
   expect pennants == [true, false, false, true, false]
 }
+
+test "the dashed line is at the end of the range" {
+  // The range takes in 32 of the 35 levels, which share the 240 pixels below 414.
+  tab = open_heaps()
+  across = List.filled_by(8, i => color_at(tab, 440.0 + F64(i), 633.0))
+  expect across.any(color => color.b > 200)
+}
+
+// A test can't read a canvas's text, but it can tell one digit from two.
+test "the count over a pile of 10 is a digit wider than the one over a pile of 9" {
+  set_time_limit(120s)
+  tab = open_heaps()
+  weigh(tab, "{"100 ".repeat(9)}{"200 ".repeat(10)}")
+  wait(1s)
+
+  // The top potato stands 3 pixels over the rim, and the count is 9 above that.
+  expect ink_width(tab, 202.5, 240.0 + 12.0) >= ink_width(tab, 102.5, 216.0 + 12.0) + 4
+}
+
+fn ink_width(tab: BrowserTab, grams: F64, height: F64) -> Int {
+  is_ink =
+    List.filled_by(21, i => color_at(tab, x_of(grams) + F64(i - 10), ground - height).g < 150)
+  (is_ink.find_last(true) else panic("no ink")) - (is_ink.find(true) else panic("no ink"))
+}

@@ -24,7 +24,7 @@ pub fn Piles.new(stage: Stage, weights: [Weight], bins: [Bin]) -> Piles {
     else return Piles { crates: [], spots: [], rise: 0.0 }
   bin_width = F64(fullest.to - fullest.from) * stage.scale()
   rise = min(stage.pile_room() / F64(fullest.potatoes.size), min(roomiest / bin_width, bin_width))
-  cell = (rise * bin_width).sqrt()
+  cell = min((rise * bin_width).sqrt(), bin_width / F64(columns_across(bin_width, rise)))
   usual = F64(weights.sorted()[weights.size / 2])
   var crates = bins.map(bin => crate_for(stage, bin, rise))
   var spots =
@@ -51,9 +51,14 @@ fn crate_for(stage: Stage, bin: Bin, rise: F64) -> Crate {
   }
 }
 
+// This leans toward more columns, since a lone column of squashed potatoes looks worst.
+fn columns_across(width: F64, rise: F64) -> Int {
+  ((width / rise).sqrt() + 0.65).to_int_clamped(low: 1)
+}
+
 // A crate fills row by row. A top row that isn't full is centered, and nestles into the one below.
 fn place_in(crate: Crate, place: Int, ground: F64, rise: F64) -> Point {
-  columns = (crate.width() / rise).sqrt().round().to_int_clamped(low: 1)
+  columns = columns_across(crate.width(), rise)
   (row, column) = (place / columns, place % columns)
   missing = max((row + 1) * columns - crate.count, 0)
   stagger = if row % 2 == 0 { -0.07 } else { 0.07 }
