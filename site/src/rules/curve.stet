@@ -26,7 +26,24 @@ pub fn smooth(weights: [Weight], ruler: Ruler, smoothing: Int) -> Curve {
   }
 
   heights = sums.map(sum => (sum * bell_height).round().to_int_clamped())
-  Curve { smoothing, from: ruler.from, step, heights }
+  Curve { smoothing, from: ruler.from, step, heights: without_ripples(heights) }
+}
+
+// A flat top that's halfway between two whole numbers rounds up in some places and down in others.
+// So a dip that's only one deep is filled in, or it would part one peak into two.
+fn without_ripples(take heights: List<Int>) -> List<Int> {
+  var first = 0
+  for at in 1..heights.size {
+    floor = heights[first]
+    if heights[at] == floor { continue }
+    if first > 0 and min(heights[first - 1], heights[at]) == floor + 1 {
+      heights[first..at].fill(floor + 1)
+    }
+
+    first = at
+  }
+
+  heights
 }
 
 pub spec fn Curve.has_peak_at(self, weight: Int) -> Bool {

@@ -19,6 +19,18 @@ test "evenly spaced weights make one flat top, with no ripples" {
   expect smoothed(weights, 500).peaks() == [20000]
 }
 
+test "nor does a flat top ripple when it's halfway between two heights" {
+  weights = List.filled_by(26, i => Weight(5000 + i * 403))
+  expect smoothed(weights, 500).peaks().size == 1
+}
+
+test without_ripples {
+  [5, 4, 4, 5, 4, 9] => [5, 5, 5, 5, 5, 9]
+  [9, 4, 5]          => [9, 5, 5]
+  [5, 3, 5]          => [5, 3, 5]
+  [4, 5, 4, 3]       => [4, 5, 4, 3]
+}
+
 test "neighboring hills meet at the valley" {
   curve = smoothed([10000, 20000], 2000)
   expect curve.peaks().map(peak => curve.hill_under(peak))
