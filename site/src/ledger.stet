@@ -44,7 +44,7 @@ PeakRow is fields.Fields
 // A fleeting peak's potatoes belong to another by the end of the range, so they're counted there.
 fn peak_row(peak: Peak) -> PeakRow {
   PeakRow {
-    id: peak.root.path[0],
+    id: peak.root.path[0].peak,
     weight: garden.survey.ruler.round(peak.weight),
     levels: peak.root.path.size,
     lifespan: words.lifespan(peak, garden.survey),

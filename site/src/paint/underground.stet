@@ -79,11 +79,11 @@ fn paint_root(pen: Pen, stage: Stage, peak: Peak, number: Int, grown: Size) {
   color = color_of(peak.verdict)
   thickening = (if peak.verdict == :sturdy { 0.24 } else { 0.16 }) * min(stage.width / 700.0, 1.0)
   path = peak.root.path.first_items(grown)
-  var from = (stage.x_of(peak.root.path[0]), stage.soil_top() - 2.0)
-  for level, weight in path {
+  var from = (stage.x_of(peak.root.path[0].peak), stage.soil_top() - 2.0)
+  for level, hill in path {
     // A root wanders by a pixel or so, or it would look like a wire.
     wander = 1.4 * (F64(level) * 0.8 + 6.0 * quirk(number, 1)).sin()
-    to = (stage.x_of(weight) + wander, stage.y_of(level))
+    to = (stage.x_of(hill.peak) + wander, stage.y_of(level))
     levels_left = F64(path.size - level)
     line(pen, from, to, 1.3 + thickening * levels_left, color)
     paint_hair(pen, to, number * 100 + level, 2.0 + 4.0 * thickening * levels_left, color)

@@ -52,30 +52,85 @@ pub spec fn Curve.has_peak_at(self, weight: Int) -> Bool {
   }
 }
 
-// The weights at which the curve peaks, lightest first.
-pub fn Curve.peaks(self) -> List<Int> {
-  claim every peak in result { @has_peak_at(peak) }
-  claim every weight: Int {
-    if @has_peak_at(weight) { result.has(weight) }
-  }
-
-  find_humps(@heights).map(hump => @from + hump.middle() * @step)
+// The row falls to `floor`, and doesn't fall again until it has risen.
+spec fn is_valley(heights: [Int], floor: Int) -> Bool {
+  0 < floor < heights.size
+    and heights[floor - 1] > heights[floor]
+    and any top in floor + 1..heights.size {
+      heights[top - 1] < heights[top] and every at in floor..top { heights[at] <= heights[at + 1] }
+    }
 }
 
-// The lightest weight of a peak's hill, and the first weight past it.
-pub data Hill { from: Int, to: Int }
+spec fn Curve.has_valley_at(self, weight: Int) -> Bool {
+  any floor in 0..@heights.size {
+    is_valley(@heights, floor) and weight == @from + floor * @step
+  }
+}
+
+// A peak's weight, with the lightest weight of its hill and the first weight past it.
+pub data Hill { from: Int, peak: Int, to: Int } where from <= peak < to
 
 pub fn Hill.holds(self, weight: Int) -> Bool { @from <= weight < @to }
 
-// A hill runs from one valley to the next. A valley's floor belongs to its heavier side.
-pub fn Curve.hill_under(self, peak: Int) -> Hill {
-  top = @position_of(peak)
-  var left = top, right = top
-  while left > 0 and @heights[left - 1] <= @heights[left] { left -= 1 }
-  while right + 1 < @heights.size and @heights[right + 1] <= @heights[right] { right += 1 }
-  while right > top and @heights[right - 1] == @heights[right] { right -= 1 }
-  Hill { from: @from + left * @step, to: @from + right * @step }
+// There's a hill for each peak and no other, lightest first, and they meet at the valleys.
+pub spec fn Curve.divides_into(self, hills: [Hill]) -> Bool {
+  (every hill in hills { @has_peak_at(hill.peak) })
+    and (every weight: Int {
+      if @has_peak_at(weight) { hills.any(hill => hill.peak == weight) }
+    })
+    and (every i in 1..hills.size {
+      hills[i - 1].to == hills[i].from and @has_valley_at(hills[i].from)
+    })
 }
+
+// A valley's floor belongs to its heavier side.
+pub fn Curve.hills(self) -> List<Hill> {
+  claim @divides_into(result)
+
+  // No two overlap, and between them they hold every weight that the curve covers.
+  claim every later in 0..result.size {
+    every earlier in 0..later { result[earlier].to <= result[later].from }
+  }
+
+  claim every weight in @from..@from + @heights.size * @step {
+    result.is_empty() or result.any(hill => hill.from <= weight < hill.to)
+  }
+
+  humps = find_humps(@heights)
+  var hills = List<Hill>(), from = 0
+  for i, hump in humps {
+    invariant hills.size == i
+    invariant every k in 0..i { hills[k].peak == @from + humps[k].middle() * @step }
+    invariant every weight in @from..@from + from * @step {
+      hills.any(hill => hill.from <= weight < hill.to)
+    }
+
+    invariant if i > 0 and i == humps.size { from == @heights.size }
+
+    to = if i + 1 < humps.size {
+      valley_between(@heights, hump, humps[i + 1])
+    } else {
+      @heights.size
+    }
+
+    hills.push(Hill { from: @weight_at(from), peak: @weight_at(hump.middle()), to: @weight_at(to) })
+    from = to
+  }
+
+  hills
+}
+
+fn valley_between(heights: [Int], lighter: Hump, heavier: Hump) -> Int {
+  proved require is_hump(heights, lighter) and is_hump(heights, heavier)
+  proved require lighter.last + 1 < heavier.first
+  claim lighter.last < result < heavier.first and is_valley(heights, result)
+
+  var floor = heavier.first - 1
+  while heights[floor - 1] <= heights[floor] { floor -= 1 }
+  floor
+}
+
+fn Curve.weight_at(self, position: Int) -> Int { @from + position * @step }
 
 // How many potatoes there are to a hundredth of a gram, around this weight.
 pub fn Curve.density_at(self, weight: Int) -> F64 {

@@ -2,6 +2,8 @@ fn smoothed(weights: [Weight], smoothing: Int) -> Curve {
   smooth(weights, Ruler.around(weights), smoothing)
 }
 
+fn Curve.peaks(self) -> List<Int> { @hills().map(hill => hill.peak) }
+
 test "two equal bells merge when the smoothing is half the gap between them" {
   expect smoothed([10000, 20000], 500).peaks() == [10000, 20000]
   expect smoothed([10000, 20000], 4900).peaks().size == 2
@@ -33,12 +35,18 @@ test without_ripples {
 
 test "neighboring hills meet at the valley" {
   curve = smoothed([10000, 20000], 2000)
-  expect curve.peaks().map(peak => curve.hill_under(peak))
-    == [Hill { from: 9000, to: 15000 }, Hill { from: 15000, to: 21000 }]
+  expect curve.hills()
+    == [Hill { from: 9000, peak: 10000, to: 15000 }, Hill { from: 15000, peak: 20000, to: 21020 }]
+}
+
+test "a valley's floor goes to the heavier hill, and a hill at either end still holds its peak" {
+  curve = Curve { smoothing: 1, from: 100, step: 10, heights: [7, 3, 3, 1, 1, 4, 4, 9] }
+  expect curve.hills()
+    == [Hill { from: 100, peak: 100, to: 130 }, Hill { from: 130, peak: 170, to: 180 }]
 }
 
 test "each potato is under exactly one hill" (weights: List<Weight>, share: u8) {
   curve = smoothed(weights, max(Ruler.around(weights).spread / (3 + Int(share)), 10))
-  hills = curve.peaks().map(peak => curve.hill_under(peak))
+  hills = curve.hills()
   for weight in weights { expect hills.count(hill => hill.holds(weight)) == 1 }
 }

@@ -4,7 +4,8 @@ import ./roots { Root }
 import ./survey { Verdict }
 
 fn peak(from: Int, weight: Int, to: Int, verdict: Verdict) -> Peak {
-  Peak { root: Root { path: [weight] }, weight, hill: Hill { from, to }, potatoes: 5, verdict }
+  hill = Hill { from, peak: weight, to }
+  Peak { root: Root { path: [hill] }, weight, hill, potatoes: 5, verdict }
 }
 
 // In bins that are 10 wide, these pile up as 2, 0, 3, 0, 2, 0, 2.

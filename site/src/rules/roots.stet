@@ -1,26 +1,32 @@
 // Follows each peak down through the levels of smoothing, for as long as it lasts. Here a level is
-// just the list of weights at which its curve peaks, and level 0 has the lightest smoothing.
+// just the hills of its curve, and level 0 has the lightest smoothing.
+import ./curve { Hill }
 
-// `path` has the peak's weight at each level that it lasts for, from level 0 down.
-pub data Root { path: List<Int> } where path.size >= 1
+// `path` has the peak, on its hill, at each level that it lasts for, from level 0 down.
+pub data Root { path: List<Hill> } where path.size >= 1
 
 // A tie goes to the heavier peak, as it does at a bin's boundary.
-fn nearest(peaks: [Int], weight: Int) -> Int? {
-  claim (result is none) == peaks.is_empty()
+spec fn is_nearer(hill: Hill, other: Hill, to: Hill) -> Bool {
+  (gap, other_gap) = ((hill.peak - to.peak).abs(), (other.peak - to.peak).abs())
+  gap < other_gap or (gap == other_gap and hill.peak > other.peak)
+}
+
+fn nearest(hills: [Hill], to: Hill) -> Hill? {
+  claim (result is none) == hills.is_empty()
   claim if result is some(found) {
-    peaks.has(found) and every peak in peaks { (found - weight).abs() <= (peak - weight).abs() }
+    hills.has(found) and every other in hills { not is_nearer(other, found, to) }
   }
 
-  peaks.min_by(peak => ((peak - weight).abs(), -peak))
+  hills.min_by(hill => ((hill.peak - to.peak).abs(), -hill.peak))
 }
 
 // Peaks on neighboring levels are the same peak if each is the other's nearest. So when two merge,
 // just one of them goes on.
-pub spec fn is_same_peak(upper: [Int], peak: Int, lower: [Int], next: Int) -> Bool {
+pub spec fn is_same_peak(upper: [Hill], peak: Hill, lower: [Hill], next: Hill) -> Bool {
   nearest(lower, peak) == next and nearest(upper, next) == peak
 }
 
-pub spec fn follows_one_peak(levels: [List<Int>], path: [Int]) -> Bool {
+pub spec fn follows_one_peak(levels: [List<Hill>], path: [Hill]) -> Bool {
   path.size <= levels.size
     and (every at in 0..path.size { levels[at].has(path[at]) })
     and (every at in 1..path.size {
@@ -29,7 +35,7 @@ pub spec fn follows_one_peak(levels: [List<Int>], path: [Int]) -> Bool {
 }
 
 // A root ends only at the last level, or where its peak has gone.
-spec fn is_full_grown(levels: [List<Int>], path: [Int]) -> Bool {
+spec fn is_full_grown(levels: [List<Hill>], path: [Hill]) -> Bool {
   if 1 <= path.size < levels.size {
     every next in levels[path.size] {
       not is_same_peak(levels[path.size - 1], path[path.size - 1], levels[path.size], next)
@@ -39,12 +45,12 @@ spec fn is_full_grown(levels: [List<Int>], path: [Int]) -> Bool {
   }
 }
 
-fn grow_root(levels: [List<Int>], peak: Int) -> Root {
+fn grow_root(levels: [List<Hill>], peak: Hill) -> Root {
   require levels.size >= 1 and levels[0].has(peak)
   claim result.path[0] == peak
   claim follows_one_peak(levels, result.path) and is_full_grown(levels, result.path)
 
-  var path: List<Int> = [peak]
+  var path: List<Hill> = [peak]
   while path.size < levels.size {
     tip = path[path.size - 1]
     next = nearest(levels[path.size], tip) else break
@@ -56,7 +62,7 @@ fn grow_root(levels: [List<Int>], peak: Int) -> Root {
 }
 
 // Grows a root from each peak of the first level.
-pub fn grow_roots(levels: [List<Int>]) -> List<Root> {
+pub fn grow_roots(levels: [List<Hill>]) -> List<Root> {
   require levels.size >= 1
   claim result.size == levels[0].size
   claim every i, root in result { root.path[0] == levels[0][i] }
@@ -68,7 +74,7 @@ pub fn grow_roots(levels: [List<Int>]) -> List<Root> {
 }
 
 // Roots that start apart never meet, so one peak can't be counted as two sizes of potato.
-pub proof fn roots_never_meet(levels: [List<Int>], a: [Int], b: [Int], level: Size) {
+pub proof fn roots_never_meet(levels: [List<Hill>], a: [Hill], b: [Hill], level: Size) {
   require follows_one_peak(levels, a) and follows_one_peak(levels, b)
   require level < a.size and level < b.size and a[0] != b[0]
   claim a[level] != b[level]

@@ -35,7 +35,7 @@ test "no peak of a mystery sack loses its root on the way down" {
   for luck in 0..100 {
     found = Survey(Sack.mystery.harvest(luck).weights)
     for level, curve in found.curves {
-      expect found.roots.filter_map(root => root.path.get(level)) == curve.peaks()
+      expect found.roots.filter_map(root => root.path.get(level)) == curve.hills()
     }
   }
 }

@@ -9,30 +9,28 @@ import ./weight { Weight }
 // this many potatoes to count as a size.
 pub const fewest_in_a_size = 5
 
-// There's a curve for each level of smoothing, lightest first, and `levels` has their peaks.
+// There's a curve for each level of smoothing, lightest first, and `levels` has their hills.
 pub type Survey {
   pub readonly weights: List<Weight>,
   pub readonly ruler: Ruler,
   pub readonly curves: List<Curve>,
-  levels: List<List<Int>>,
+  levels: List<List<Hill>>,
   pub readonly roots: List<Root>,
   pub readonly suggested_depth: Int,
 }
   claim @levels.size == @curves.size
-  claim every at, peaks in @levels {
-    every peak in peaks { @curves[at].has_peak_at(peak) }
-  }
+  claim every at, hills in @levels { @curves[at].divides_into(hills) }
   claim every root in @roots { follows_one_peak(@levels, root.path) }
 
 pub fn Survey.new(weights: [Weight]) -> Survey {
   // Every peak of the lightest smoothing gets a root.
   claim result.weights == weights and result.roots.size == result.levels[0].size
-  claim every at, curve in result.curves { result.levels[at] == curve.peaks() }
+  claim every at, curve in result.curves { result.levels[at] == curve.hills() }
 
   ruler = Ruler.around(weights)
   ladder = Ladder.for_harvest(weights, ruler)
   curves = ladder.smoothings.map(smoothing => smooth(weights, ruler, smoothing))
-  levels = curves.map(curve => curve.peaks())
+  levels = curves.map(curve => curve.hills())
   Survey {
     weights,
     ruler,
@@ -53,7 +51,7 @@ pub data Peak { root: Root, weight: Int, hill: Hill, potatoes: Int, verdict: Ver
 spec fn Survey.persists(self, root: Root, depth: Int) -> Bool {
   depth < root.path.size
     and follows_one_peak(@levels, root.path)
-    and every level in 0..=depth { @curves[level].has_peak_at(root.path[level]) }
+    and every level in 0..=depth { @curves[level].has_peak_at(root.path[level].peak) }
 }
 
 pub fn Survey.judge_peaks(self, depth: Size) -> List<Peak> {
@@ -84,8 +82,7 @@ pub fn Survey.judge_peaks(self, depth: Size) -> List<Peak> {
 
 fn Survey.judge(self, root: Root, depth: Size) -> Peak {
   level = min(depth, root.path.size - 1)
-  weight = root.path[level]
-  hill = @curves[level].hill_under(weight)
+  hill = root.path[level]
   potatoes = @weights.count(potato => hill.holds(potato))
   verdict: Verdict = if level < depth {
     :fleeting
@@ -95,7 +92,7 @@ fn Survey.judge(self, root: Root, depth: Size) -> Peak {
     :sturdy
   }
 
-  Peak { root, weight, hill, potatoes, verdict }
+  Peak { root, weight: hill.peak, hill, potatoes, verdict }
 }
 
 // The heaviest smoothing at which a root's peak is still there.

@@ -32,7 +32,7 @@ test "every peak at every level has a root, so every potato is under one" (weigh
   survey = Survey(weights)
   for depth, curve in survey.curves {
     lasting = survey.judge_peaks(depth).filter(peak => peak.verdict != :fleeting)
-    expect lasting.map(peak => peak.weight) == curve.peaks()
+    expect lasting.map(peak => peak.weight) == curve.hills().map(hill => hill.peak)
     expect lasting.sum(peak => peak.potatoes) == weights.size
   }
 }

@@ -30,7 +30,10 @@ fn root_at(point: Point, stage: Stage, peaks: [Peak]) -> Target? {
   places = List.filled_by(peaks.size, i => {
     path = peaks[i].root.path
     level = min(stage.level_at(point.y), path.size - 1)
-    Target { subject: :root(i), at: Point { x: stage.x_of(path[level]), y: stage.y_of(level) } }
+    Target {
+      subject: :root(i),
+      at: Point { x: stage.x_of(path[level].peak), y: stage.y_of(level) },
+    }
   })
 
   nearest = try places.min_by(place => place.at.distance_to(point))
