@@ -22,8 +22,41 @@ fn nearest(hills: [Hill], to: Hill) -> Hill? {
 
 // Peaks on neighboring levels are the same peak if each is the other's nearest. So when two merge,
 // just one of them goes on.
-pub spec fn is_same_peak(upper: [Hill], peak: Hill, lower: [Hill], next: Hill) -> Bool {
-  nearest(lower, peak) == next and nearest(upper, next) == peak
+spec fn are_partners(upper: [Hill], tip: Hill, lower: [Hill], next: Hill) -> Bool {
+  nearest(lower, tip) == next and nearest(upper, next) == tip
+}
+
+// A peak that has slid more than halfway to its neighbor has no partner above it. It's the same
+// peak as the nearest of those that stood on its hill, unless that has a partner of its own.
+spec fn has_slid(upper: [Hill], tip: Hill, lower: [Hill], next: Hill) -> Bool {
+  lower.first_where(hill => hill.from <= tip.peak < hill.to) == next
+    and nearest(upper.filter(hill => next.from <= hill.peak < next.to), next) == tip
+    and (every other in upper { not are_partners(upper, other, lower, next) })
+    and (every other in lower { not are_partners(upper, tip, lower, other) })
+}
+
+pub spec fn is_same_peak(upper: [Hill], tip: Hill, lower: [Hill], next: Hill) -> Bool {
+  opaque
+
+  are_partners(upper, tip, lower, next) or has_slid(upper, tip, lower, next)
+}
+
+fn partner(own_level: [Hill], hill: Hill, other_level: [Hill]) -> Hill? {
+  found = try nearest(other_level, hill)
+  if nearest(own_level, found) == hill { found } else { none }
+}
+
+// What a peak has become at the next level, or none if it has gone.
+fn follow(upper: [Hill], tip: Hill, lower: [Hill]) -> Hill? {
+  claim if result is some(next) { lower.has(next) and is_same_peak(upper, tip, lower, next) }
+  claim if result is none {
+    every next in lower { not is_same_peak(upper, tip, lower, next) }
+  }
+
+  if partner(upper, tip, lower) is some(found) { return found }
+  next = try lower.first_where(hill => hill.holds(tip.peak))
+  if partner(lower, next, upper) is not none { return none }
+  if nearest(upper.filter(hill => next.holds(hill.peak)), next) == tip { next } else { none }
 }
 
 pub spec fn follows_one_peak(levels: [List<Hill>], path: [Hill]) -> Bool {
@@ -52,9 +85,7 @@ fn grow_root(levels: [List<Hill>], peak: Hill) -> Root {
 
   var path: List<Hill> = [peak]
   while path.size < levels.size {
-    tip = path[path.size - 1]
-    next = nearest(levels[path.size], tip) else break
-    if nearest(levels[path.size - 1], next) != tip { break }
+    next = follow(levels[path.size - 1], path[path.size - 1], levels[path.size]) else break
     path.push(next)
   }
 

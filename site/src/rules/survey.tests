@@ -1,3 +1,5 @@
+import random
+
 fn heaps(light: Int, heavy: Int) -> Survey {
   Survey([Weight(10100)].repeat(light) + [Weight(12100)].repeat(heavy) + [Weight(40100)])
 }
@@ -28,11 +30,33 @@ test "potatoes that all weigh the same are one size at every depth" {
   }
 }
 
-test "every peak at every level has a root, so every potato is under one" (weights: List<Weight>) {
+fn expect_a_root_for_every_peak(weights: [Weight]) {
   survey = Survey(weights)
   for depth, curve in survey.curves {
     lasting = survey.judge_peaks(depth).filter(peak => peak.verdict != :fleeting)
     expect lasting.map(peak => peak.weight) == curve.hills().map(hill => hill.peak)
     expect lasting.sum(peak => peak.potatoes) == weights.size
   }
+}
+
+test "every peak at every level has a root, so every potato is under one" (weights: List<Weight>) {
+  expect_a_root_for_every_peak(weights)
+}
+
+// On a curve that's nearly flat, the peaks move a long way from one level to the next.
+test "no peak loses its root when the weights are about evenly spaced" (count: u8, luck: Int) {
+  var rng = random.new(luck)
+  gap = rng.between(300, 1900)
+  expect_a_root_for_every_peak(List.filled_by(count, i => Weight(5000 + i * gap + rng.below(100))))
+}
+
+test "a peak that slides most of the way to its neighbor keeps its root" {
+  // From 18 g to 20 g of smoothing, the peak at 86 g moves to 101 g, toward the one at 114 g.
+  weights = [Weight(5000), 6800, 8600, 10500, 12300, 14200, 16000, 17800].repeat(2)
+  expect verdicts(Survey(weights), 2000).count(verdict => verdict == :sturdy) == 2
+  expect_a_root_for_every_peak(weights)
+}
+
+test "rounding makes no new peaks on a flat top" {
+  expect_a_root_for_every_peak(List.filled_by(26, i => Weight(5000 + i * 403)))
 }
