@@ -9,19 +9,54 @@ const rungs = [10, 11, 12, 14, 16, 18, 20, 22, 25, 28, 32, 36, 40, 45, 50, 56, 6
 // `suggested` is the position in `smoothings` at which the stated range ends, until it's moved.
 pub data Ladder { smoothings: List<Int>, suggested: Int }
 
+// One level is heavier than the last, by at most a sixth, so a range has no stretch that's untried.
+pub spec fn is_next_level(lighter: Int, heavier: Int) -> Bool {
+  lighter < heavier and 6 * heavier <= 7 * lighter
+}
+
 pub fn Ladder.for_harvest(weights: [Weight], ruler: Ruler) -> Ladder {
+  claim 1 <= result.suggested < result.smoothings.size
+  claim every i in 1..result.smoothings.size {
+    is_next_level(result.smoothings[i - 1], result.smoothings[i])
+  }
+
+  // It runs from a hundredth of the spread or less, to a third of it.
+  claim 0 < result.smoothings[0] <= ruler.spread / 100
+  claim result.smoothings[result.smoothings.size - 1] >= ruler.spread / 3
+
   heaviest = ruler.spread / 3
   cautious = cautious_smoothing(weights).clamp(ruler.spread / 400, heaviest)
   lightest = min(ruler.spread / 150, cautious / 4)
   var smoothings = List<Int>(), rung = 0
   while (smoothings.last() else 0) < heaviest {
+    invariant rung >= 0 and (rung > 0 or smoothings.is_empty())
+    invariant if rung > 0 and smoothings.is_empty() { smoothing_at(rung - 1) < lightest }
+    invariant if smoothings.last() is some(last) {
+      last == smoothing_at(rung - 1) and last >= lightest
+    }
+
+    invariant if smoothings.first() is some(first) { 0 < first <= ruler.spread / 100 }
+
+    proof rungs_are_close(max(rung - 1, 0))
     smoothing = rungs[rung % rungs.size] * 10.pow(rung / rungs.size)
+    prove smoothing == smoothing_at(rung)
     if smoothing >= lightest { smoothings.push(smoothing) }
     rung += 1
   }
 
   // A range has to have two ends, so it never stops at the first level.
   Ladder { suggested: max(smoothings.count(smoothing => smoothing < cautious), 1), smoothings }
+}
+
+spec fn smoothing_at(rung: Int) -> Int {
+  require rung >= 0
+
+  rungs[rung % rungs.size] * 10.power(rung / rungs.size)
+}
+
+proof fn rungs_are_close(rung: Int) {
+  require rung >= 0
+  claim is_next_level(smoothing_at(rung), smoothing_at(rung + 1)) by { cases rung % 20 }
 }
 
 // This is Scott's rule of thumb, which errs toward too few peaks. It's raised to the step of the

@@ -6,6 +6,7 @@ const narrowest_spread = 10 * gram
 
 // `spread` is from the lightest potato to the heaviest. A `notch` is the finest step of a control.
 pub data Ruler { from: Int, to: Int, spread: Int, notch: Int }
+  where spread >= narrowest_spread and notch >= 1
 
 pub fn Ruler.around(weights: [Weight]) -> Ruler {
   claim every weight in weights { result.from < weight < result.to }
