@@ -13,25 +13,82 @@ const bell_reach = 8
 // `heights` are taken every `step`, beginning at the weight `from`.
 pub data Curve { smoothing: Int, from: Int, step: Weight, heights: List<Int> }
 
+// A proof's numbers have no limit, but one has to fit an Int to become a float.
+spec fn fits(number: Int) -> Bool { Int.min_value() <= number <= Int.max_value() }
+
+// Each potato's bell, added up at one position. A bell is left out only if it's more than eight
+// standard deviations away.
+spec fn bells_at(weights: [Weight], smoothing: Int, from: Int, step: Weight, at: Int) -> F64 {
+  weight = weights.last() else return 0.0
+  others = bells_at(weights[..weights.size - 1], smoothing, from, step, at)
+  gap = from + at * step - weight
+  is_in_reach = ((weight - from) / step - at).abs() <= 8 * smoothing / step + 1
+  if not (is_in_reach and fits(gap) and fits(smoothing)) { return others }
+  deviations = F64(gap) / F64(smoothing)
+  others + (-0.5 * deviations * deviations).exp()
+}
+
+// Each height is the sum of this harvest's bells, to the nearest billionth of a bell or one more.
+pub spec fn Curve.is_smoothing_of(self, weights: [Weight]) -> Bool {
+  opaque
+
+  every at, height in @heights {
+    exact = bells_at(weights, @smoothing, @from, @step, at) * 1e9
+    0 <= height - exact.round().to_int_clamped() <= 1
+  }
+}
+
+pub spec fn Curve.covers(self, weight: Int) -> Bool {
+  @from <= weight < @from + @heights.size * @step
+}
+
 pub fn smooth(weights: [Weight], ruler: Ruler, smoothing: Int) -> Curve {
+  claim result.smoothing == smoothing and result.is_smoothing_of(weights)
+  claim every weight in ruler.from..ruler.to { result.covers(weight) }
+
+  // There are at least twelve heights to a standard deviation, or else one for every weight.
+  claim result.step == 1 or 12 * result.step <= smoothing
+
   step = Weight(max(min(smoothing / 12, ruler.spread / 500), 1))
+  heights = add_up_bells(weights, ruler, smoothing, step)
+    .map(sum => (sum * bell_height).round().to_int_clamped())
+  Curve { smoothing, from: ruler.from, step, heights: without_ripples(heights) }
+}
+
+fn add_up_bells(weights: [Weight], ruler: Ruler, smoothing: Int, step: Weight) -> List<F64> {
+  claim (result.size - 1) * step >= ruler.to - ruler.from
+  claim every at, sum in result {
+    identical(sum, bells_at(weights, smoothing, ruler.from, step, at))
+  }
+
   reach = bell_reach * smoothing / step + 1
   var sums = List.filled((ruler.to - ruler.from).ceil_div(step) + 1, 0.0)
-  for weight in weights {
+  for potato, weight in weights {
+    invariant every at, sum in sums {
+      identical(sum, bells_at(weights[..potato], smoothing, ruler.from, step, at))
+    }
+
     middle = (weight - ruler.from) / step
     for at in max(middle - reach, 0)..min(middle + reach + 1, sums.size) {
+      invariant every i, sum in sums {
+        added = if i < at { potato + 1 } else { potato }
+        identical(sum, bells_at(weights[..added], smoothing, ruler.from, step, i))
+      }
+
       distance = F64(ruler.from + at * step - weight) / F64(smoothing)
       sums[at] += (-0.5 * distance * distance).exp()
     }
   }
 
-  heights = sums.map(sum => (sum * bell_height).round().to_int_clamped())
-  Curve { smoothing, from: ruler.from, step, heights: without_ripples(heights) }
+  sums
 }
 
 // A flat top that's halfway between two whole numbers rounds up in some places and down in others.
 // So a dip that's only one deep is filled in, or it would part one peak into two.
 fn without_ripples(take heights: List<Int>) -> List<Int> {
+  claim result.size == heights.size
+  claim every at, height in result { 0 <= height - heights[at] <= 1 }
+
   var first = 0
   for at in 1..heights.size {
     floor = heights[first]
@@ -92,8 +149,8 @@ pub fn Curve.hills(self) -> List<Hill> {
     every earlier in 0..later { result[earlier].to <= result[later].from }
   }
 
-  claim every weight in @from..@from + @heights.size * @step {
-    result.is_empty() or result.any(hill => hill.from <= weight < hill.to)
+  claim every weight: Int {
+    if @covers(weight) and result.size > 0 { result.any(hill => hill.from <= weight < hill.to) }
   }
 
   humps = find_humps(@heights)

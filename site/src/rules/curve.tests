@@ -16,6 +16,20 @@ test "the density is the normal distribution's" {
   expect curve.density_at(20500).is_near(0.241971 / 500.0, 1e-8)
 }
 
+// The proof leaves out far bells just as the code does, so this checks that they don't matter.
+test "a curve is the sum of its potatoes' whole bells" (weights: List<Weight>, share: u8) {
+  curve = smoothed(weights, max(Ruler.around(weights).spread / (3 + Int(share)), 10))
+  for at in 0..curve.heights.size by 7 {
+    exact = weights.sum(weight => {
+      gap = F64(curve.from + at * curve.step - weight)
+      (-gap * gap / F64(2 * curve.smoothing * curve.smoothing)).exp()
+    })
+
+    // Rounding moves a height by up to a half, and filling a ripple adds one.
+    expect -0.52 <= F64(curve.heights[at]) - 1e9 * exact <= 1.52
+  }
+}
+
 test "evenly spaced weights make one flat top, with no ripples" {
   weights = List.filled_by(201, i => Weight(10000 + i * 100))
   expect smoothed(weights, 500).peaks() == [20000]
