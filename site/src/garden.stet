@@ -24,8 +24,8 @@ pub live bins = sort_into_bins(@harvest.weights, @slots)
 // The level at which the stated range of smoothing ends.
 pub live depth = @chosen_depth else @survey.suggested_depth
 
-pub live stated_range =
-  "{grams(@survey.curves[0].smoothing)} to {grams(@survey.curves[@depth].smoothing)}"
+live range = @survey.range_to(@depth)
+pub live stated_range = "{grams(@range.lightest)} to {grams(@range.heaviest)}"
 
 pub live peaks = @survey.judge_peaks(@depth)
 pub live flags = flag_humps(@harvest.weights, @bins, @peaks)

@@ -1,6 +1,6 @@
 // Everything that the smoothing shows about a harvest. None of it depends on the slots.
 import ./curve { Curve, Hill, smooth }
-import ./ladder { Ladder }
+import ./ladder { Ladder, is_next_level }
 import ./roots { Root, follows_one_peak, grow_roots }
 import ./ruler { Ruler }
 import ./weight { Weight }
@@ -18,6 +18,19 @@ pub type Survey {
   pub readonly roots: List<Root>,
   pub readonly suggested_depth: Int,
 }
+  // The curves are this harvest's, and none cuts a potato off.
+  claim every curve in @curves { curve.is_smoothing_of(@weights) }
+  claim every curve in @curves {
+    every weight in @weights { curve.covers(weight) }
+  }
+
+  // Their smoothing rises in small steps, and the suggested range takes in at least two.
+  claim every at in 1..@curves.size {
+    is_next_level(@curves[at - 1].smoothing, @curves[at].smoothing)
+  }
+  claim 1 <= @suggested_depth < @curves.size
+
+  // The roots follow these curves' peaks.
   claim @levels.size == @curves.size
   claim every at, hills in @levels { @curves[at].divides_into(hills) }
   claim every root in @roots { follows_one_peak(@levels, root.path) }
@@ -47,7 +60,18 @@ pub type Verdict = sturdy | stray | fleeting
 // A peak as it is at the end of the stated range, or at its last level if it's gone by then.
 pub data Peak { root: Root, weight: Int, hill: Hill, potatoes: Int, verdict: Verdict }
 
+pub data Range { lightest: Int, heaviest: Int }
+
 // The stated range of smoothing is from level 0 to level `depth`, and includes both.
+pub fn Survey.range_to(self, depth: Size) -> Range {
+  claim result.lightest == @curves[0].smoothing and result.heaviest == @curves[depth].smoothing
+  claim every level, curve in @curves {
+    (result.lightest <= curve.smoothing <= result.heaviest) == (level <= depth)
+  }
+
+  Range { lightest: @curves[0].smoothing, heaviest: @curves[depth].smoothing }
+}
+
 spec fn Survey.persists(self, root: Root, depth: Int) -> Bool {
   depth < root.path.size
     and follows_one_peak(@levels, root.path)
@@ -60,6 +84,18 @@ pub fn Survey.judge_peaks(self, depth: Size) -> List<Peak> {
   // A peak is called sturdy only if it persists across the stated range of smoothing.
   claim every peak in result {
     if peak.verdict == :sturdy { @persists(peak.root, depth) }
+  }
+
+  // So whichever level she picks between the range's two ends, her harvest has that peak there.
+  claim every peak in result {
+    if peak.verdict == :sturdy {
+      range = @range_to(depth)
+      every level, curve in @curves {
+        if range.lightest <= curve.smoothing <= range.heaviest {
+          curve.is_smoothing_of(@weights) and curve.has_peak_at(peak.root.path[level].peak)
+        }
+      }
+    }
   }
 
   // Nobody is told that a few odd potatoes are a size of their own.
