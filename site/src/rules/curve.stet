@@ -140,15 +140,18 @@ pub spec fn Curve.divides_into(self, hills: [Hill]) -> Bool {
     })
 }
 
+pub spec fn are_apart(hills: [Hill]) -> Bool {
+  every later in 0..hills.size {
+    every earlier in 0..later { hills[earlier].to <= hills[later].from }
+  }
+}
+
 // A valley's floor belongs to its heavier side.
 pub fn Curve.hills(self) -> List<Hill> {
   claim @divides_into(result)
 
   // No two overlap, and between them they hold every weight that the curve covers.
-  claim every later in 0..result.size {
-    every earlier in 0..later { result[earlier].to <= result[later].from }
-  }
-
+  claim are_apart(result)
   claim every weight: Int {
     if @covers(weight) and result.size > 0 { result.any(hill => hill.from <= weight < hill.to) }
   }

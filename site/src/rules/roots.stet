@@ -68,7 +68,7 @@ pub spec fn follows_one_peak(levels: [List<Hill>], path: [Hill]) -> Bool {
 }
 
 // A root ends only at the last level, or where its peak has gone.
-spec fn is_full_grown(levels: [List<Hill>], path: [Hill]) -> Bool {
+pub spec fn is_full_grown(levels: [List<Hill>], path: [Hill]) -> Bool {
   if 1 <= path.size < levels.size {
     every next in levels[path.size] {
       not is_same_peak(levels[path.size - 1], path[path.size - 1], levels[path.size], next)

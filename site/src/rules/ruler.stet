@@ -10,6 +10,11 @@ pub data Ruler { from: Int, to: Int, spread: Int, notch: Int }
 
 pub fn Ruler.around(weights: [Weight]) -> Ruler {
   claim every weight in weights { result.from < weight < result.to }
+  claim if weights.min() is some(least) and weights.max() is some(most) {
+    result.spread == max(most - least, 10 * gram)
+  }
+
+  claim 60 * result.notch <= result.spread
 
   lightest: Int = weights.min() else gram
   heaviest: Int = weights.max() else gram
@@ -24,7 +29,12 @@ pub fn Ruler.around(weights: [Weight]) -> Ruler {
 }
 
 // The nearest notch to a weight, which is as exactly as a peak is worth naming.
-pub fn Ruler.round(self, weight: Int) -> Int { max(weight + @notch / 2, 0) / @notch * @notch }
+pub fn Ruler.round(self, weight: Int) -> Int {
+  claim result >= 0 and result % @notch == 0
+  claim if weight >= 0 { 2 * (result - weight).abs() <= @notch }
+
+  max(weight + @notch / 2, 0) / @notch * @notch
+}
 
 // Round weights to write along the ruler, at most `most_gaps` steps from end to end.
 pub fn Ruler.marks(self, most_gaps: Int) -> List<Int> {

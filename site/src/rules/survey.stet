@@ -1,7 +1,7 @@
 // Everything that the smoothing shows about a harvest. None of it depends on the slots.
-import ./curve { Curve, Hill, smooth }
+import ./curve { Curve, Hill, are_apart, smooth }
 import ./ladder { Ladder, is_next_level }
-import ./roots { Root, follows_one_peak, grow_roots }
+import ./roots { Root, follows_one_peak, grow_roots, is_full_grown, roots_never_meet }
 import ./ruler { Ruler }
 import ./weight { Weight }
 
@@ -32,8 +32,12 @@ pub type Survey {
 
   // The roots follow these curves' peaks.
   claim @levels.size == @curves.size
-  claim every at, hills in @levels { @curves[at].divides_into(hills) }
+  claim every at, hills in @levels { @curves[at].divides_into(hills) and are_apart(hills) }
   claim every root in @roots { follows_one_peak(@levels, root.path) }
+
+  // Each peak of the lightest smoothing has a root of its own, which is as long as it can be.
+  claim @roots.size == @levels[0].size and every i, root in @roots { root.path[0] == @levels[0][i] }
+  claim every root in @roots { is_full_grown(@levels, root.path) }
 
 pub fn Survey.new(weights: [Weight]) -> Survey {
   // Every peak of the lightest smoothing gets a root.
@@ -59,6 +63,26 @@ pub type Verdict = sturdy | stray | fleeting
 
 // A peak as it is at the end of the stated range, or at its last level if it's gone by then.
 pub data Peak { root: Root, weight: Int, hill: Hill, potatoes: Int, verdict: Verdict }
+
+spec fn overlap(a: Hill, b: Hill) -> Bool { a.from < b.to and b.from < a.to }
+
+// The peaks that last each have a hill to themselves.
+pub spec fn stand_apart(peaks: [Peak]) -> Bool {
+  every i, a in peaks {
+    every j, b in peaks {
+      i == j or a.verdict == :fleeting or b.verdict == :fleeting or not overlap(a.hill, b.hill)
+    }
+  }
+}
+
+// No potato counts toward two sizes, or toward a size and a stray.
+pub proof fn none_is_counted_twice(peaks: [Peak], weight: Int) {
+  require stand_apart(peaks)
+  claim peaks.count(peak => peak.verdict != :fleeting and peak.hill.from <= weight < peak.hill.to)
+    <= 1
+
+  if peaks.size > 0 { none_is_counted_twice(peaks[1..], weight) }
+}
 
 pub data Range { lightest: Int, heaviest: Int }
 
@@ -113,7 +137,45 @@ pub fn Survey.judge_peaks(self, depth: Size) -> List<Peak> {
     }
   }
 
+  // It's fleeting just when it doesn't persist, which leaves the strays.
+  claim every peak in result {
+    (peak.verdict == :fleeting) == not @persists(peak.root, depth)
+  }
+
+  // Its weight and its hill are where its root is at the end of the range, or else at its tip.
+  claim every peak in result {
+    level = min(depth, peak.root.path.size - 1)
+    peak.hill == peak.root.path[level]
+      and peak.weight == peak.hill.peak
+      and @curves[level].has_peak_at(peak.weight)
+  }
+
+  // Its count is of the potatoes on that hill, which overlaps no other that lasts.
+  claim every peak in result {
+    peak.potatoes == @weights.count(weight => peak.hill.from <= weight < peak.hill.to)
+  }
+
+  claim stand_apart(result)
+
+  prove every i, a in @roots {
+    every j, b in @roots {
+      if i != j and depth < a.path.size and depth < b.path.size {
+        not overlap(a.path[depth], b.path[depth])
+      }
+    }
+  } by {
+    @roots_keep_apart(i, j, depth)
+  }
+
   @roots.map(root => @judge(root, depth))
+}
+
+proof fn Survey.roots_keep_apart(self, i: Size, j: Size, level: Size) {
+  require i != j and i < @roots.size and j < @roots.size
+  require level < @roots[i].path.size and level < @roots[j].path.size
+  claim not overlap(@roots[i].path[level], @roots[j].path[level])
+
+  roots_never_meet(@levels, @roots[i].path, @roots[j].path, level)
 }
 
 fn Survey.judge(self, root: Root, depth: Size) -> Peak {
@@ -132,4 +194,9 @@ fn Survey.judge(self, root: Root, depth: Size) -> Peak {
 }
 
 // The heaviest smoothing at which a root's peak is still there.
-pub fn Survey.lasts_until(self, root: Root) -> Int { @curves[root.path.size - 1].smoothing }
+pub fn Survey.lasts_until(self, root: Root) -> Int {
+  claim every level, curve in @curves { (curve.smoothing <= result) == (level < root.path.size) }
+  claim @curves.any(curve => curve.smoothing == result)
+
+  @curves[root.path.size - 1].smoothing
+}
