@@ -26,13 +26,12 @@ spec fn are_partners(upper: [Hill], tip: Hill, lower: [Hill], next: Hill) -> Boo
   nearest(lower, tip) == next and nearest(upper, next) == tip
 }
 
-// A peak that has slid more than halfway to its neighbor has no partner above it. It's the same
-// peak as the nearest of those that stood on its hill, unless that has a partner of its own.
+// A peak that has slid a long way may have no partner above it. It's then the same peak as the
+// nearest of those that stood on its hill and have no partner either.
 spec fn has_slid(upper: [Hill], tip: Hill, lower: [Hill], next: Hill) -> Bool {
   lower.first_where(hill => hill.from <= tip.peak < hill.to) == next
-    and nearest(upper.filter(hill => next.from <= hill.peak < next.to), next) == tip
     and (every other in upper { not are_partners(upper, other, lower, next) })
-    and (every other in lower { not are_partners(upper, tip, lower, other) })
+    and nearest(left_over_on(next, upper, lower), next) == tip
 }
 
 pub spec fn is_same_peak(upper: [Hill], tip: Hill, lower: [Hill], next: Hill) -> Bool {
@@ -46,6 +45,17 @@ fn partner(own_level: [Hill], hill: Hill, other_level: [Hill]) -> Hill? {
   if nearest(own_level, found) == hill { found } else { none }
 }
 
+fn left_over_on(next: Hill, upper: [Hill], lower: [Hill]) -> List<Hill> {
+  claim every hill: Hill {
+    result.has(hill)
+      == (upper.has(hill)
+        and next.from <= hill.peak < next.to
+        and every other in lower { not are_partners(upper, hill, lower, other) })
+  }
+
+  upper.filter(hill => next.holds(hill.peak) and partner(upper, hill, lower) is none)
+}
+
 // What a peak has become at the next level, or none if it has gone.
 fn follow(upper: [Hill], tip: Hill, lower: [Hill]) -> Hill? {
   claim if result is some(next) { lower.has(next) and is_same_peak(upper, tip, lower, next) }
@@ -56,7 +66,7 @@ fn follow(upper: [Hill], tip: Hill, lower: [Hill]) -> Hill? {
   if partner(upper, tip, lower) is some(found) { return found }
   next = try lower.first_where(hill => hill.holds(tip.peak))
   if partner(lower, next, upper) is not none { return none }
-  if nearest(upper.filter(hill => next.holds(hill.peak)), next) == tip { next } else { none }
+  if nearest(left_over_on(next, upper, lower), next) == tip { next } else { none }
 }
 
 pub spec fn follows_one_peak(levels: [List<Hill>], path: [Hill]) -> Bool {

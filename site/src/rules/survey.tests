@@ -66,6 +66,12 @@ test "a peak that slides most of the way to its neighbor keeps its root" {
   expect_a_root_for_every_peak(weights)
 }
 
+test "when three peaks become two, both keep a root, though the middle one was nearest to both" {
+  expect_a_root_for_every_peak([
+    5000, 5300, 5700, 6000, 6400, 6800, 7100, 7500, 7900, 8200, 8600, 8900,
+  ])
+}
+
 test "rounding makes no new peaks on a flat top" {
   expect_a_root_for_every_peak(List.filled_by(26, i => Weight(5000 + i * 403)))
 }
