@@ -28,3 +28,14 @@ test "wide bins can leave a sturdy peak with no hump" {
   expect rooted(40, [peak(0, 30, 45, :sturdy), peak(45, 70, 99, :sturdy)]) == [true]
   expect rooted(40, [peak(45, 70, 99, :sturdy)]) == [false]
 }
+
+test "a flat hump's weight is that of the middle potato in all its bins" {
+  weights: List<Weight> = [28, 11, 35, 21, 19]
+  flags = flag_humps(weights, sort_into_bins(weights, Slots { width: 10, start: 0 }), [])
+  expect flags == [Flag { hump: Hump { first: 0, last: 1 }, weight: 21, height: 2 }]
+}
+
+test "a hump that's right in a valley belongs to the heavier hill" {
+  expect rooted(10, [peak(0, 30, 32, :sturdy), peak(32, 70, 99, :sturdy)])
+    == [true, true, false, false]
+}
