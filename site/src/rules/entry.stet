@@ -23,16 +23,68 @@ pub fn Mistake.advice(self) -> Text {
   }
 }
 
+// Words are parted by spaces, new lines and semicolons.
+spec fn words_in(text: [u8]) -> List<List<u8>> {
+  text.replace(";", " ").replace("\u{a0}", " ").word_list()
+}
+
+// All that's between a word's commas is an entry, apart from a "g" that stands alone.
+spec fn entries_in(word: [u8]) -> List<List<u8>> {
+  word.parts(',').filter(part => part.size > 0 and part != "g")
+}
+
+// Such as 85,5 or 1,200.
+spec fn is_unclear(word: [u8]) -> Bool {
+  entries_in(word).size == 2 and every byte in entries_in(word)[0] { '0' <= byte <= '9' }
+}
+
+spec fn digit_at(decimals: [u8], place: Size) -> Int {
+  if place < decimals.size { digit_of(decimals[place]) } else { 0 }
+}
+
+// Exactly how many hundredths of a gram an entry says, if it says a whole number of them.
+spec fn hundredths_in(entry: [u8]) -> Int? {
+  opaque
+
+  (whole, after_point) = (entry.strip_suffix("g") else entry).cut('.')
+  decimals = after_point else []
+  if whole.size + decimals.size == 0 { return none }
+  if not every byte in whole + decimals { '0' <= byte <= '9' } { return none }
+  if not every place in 2..decimals.size { decimals[place] == '0' } { return none }
+  100 * value_of_digits(whole, 10) + 10 * digit_at(decimals, 0) + digit_at(decimals, 1)
+}
+
+// From 0.01 g to 5,000 g.
+spec fn is_weight(entry: [u8]) -> Bool { 1 <= (hundredths_in(entry) else 0) <= 500_000 }
+
+spec fn says(entries: [List<u8>], weights: [Weight]) -> Bool {
+  entries.size == weights.size
+    and every i, weight in weights { hundredths_in(entries[i]) == weight }
+}
+
 // Nothing is skipped or rounded, since either could change a pile without anyone noticing.
 pub fn read_weights(text: Str) -> List<Weight> fails Mistake {
+  spec entries = words_in(text).flat_map(word => entries_in(word))
   claim if succeeds { 1 <= result.size <= most_potatoes }
+
+  // Each entry becomes one potato, in order, of exactly the weight that was typed.
+  claim if succeeds { says(entries, result) }
+
+  // No good list is refused.
+  claim succeeds
+    == (1 <= entries.size <= 1000
+      and (every entry in entries { is_weight(entry) })
+      and (every word in words_in(text) { not is_unclear(word) }))
 
   var weights = List<Weight>()
   spaced = text.replace(";", " ").replace("\u{a0}", " ")
-  for word in spaced.words() {
-    parts = word.split(',').list().filter(part => not part.is_empty() and part != "g")
-    if parts.size == 2 and is_digits(parts[0]) { fail Mistake.unclear_comma(word) }
-    for part in parts { weights.push(read_weight(part)) }
+  for done, word in spaced.words().list() {
+    invariant says(words_in(text)[..done].flat_map(earlier => entries_in(earlier)), weights)
+    invariant every i in 0..done { not is_unclear(words_in(text)[i]) }
+
+    prove word == words_in(text)[done]
+    prove every entry in entries_in(word) { entries.has(entry) }
+    weights.append(read_word(word))
   }
 
   if weights.is_empty() { fail Mistake.no_weights }
@@ -40,7 +92,37 @@ pub fn read_weights(text: Str) -> List<Weight> fails Mistake {
   weights
 }
 
+fn read_word(word: Str) -> List<Weight> fails Mistake {
+  claim succeeds == (not is_unclear(word) and every entry in entries_in(word) { is_weight(entry) })
+  claim if succeeds { says(entries_in(word), result) }
+
+  parts = split_at_commas(word)
+  if parts.size == 2 and is_digits(parts[0]) { fail Mistake.unclear_comma(word) }
+  var weights = List<Weight>()
+  for part in parts { weights.push(read_weight(part)) }
+  weights
+}
+
+fn split_at_commas(word: Str) -> List<Str> {
+  claim result.size == entries_in(word).size
+    and every i, part in result { part == entries_in(word)[i] }
+
+  var parts = List<Str>()
+  for done, part in word.split(',').list() {
+    spec kept = word.parts(',')[..done].filter(earlier => earlier.size > 0 and earlier != "g")
+
+    invariant parts.size == kept.size and every i in 0..parts.size { parts[i] == kept[i] }
+
+    if not part.is_empty() and part != "g" { parts.push(part) }
+  }
+
+  parts
+}
+
 fn read_weight(word: Str) -> Weight fails Mistake {
+  claim succeeds == is_weight(word)
+  claim if succeeds { hundredths_in(word) == result }
+
   (whole, after_point) = (word.strip_suffix("g") else word).cut('.')
   decimals = after_point else ""
   if not is_digits("{whole}{decimals}") { fail Mistake.not_a_number(word) }

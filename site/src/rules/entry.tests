@@ -31,3 +31,16 @@ test "the limits" {
 test "any weight reads back as it's shown" (first: Weight, second: Weight) {
   expect read_weights("{grams(first)}, {in_grams(second)}") == [first, second]
 }
+
+test "a list reads back whole, however its weights are written and parted" (
+  typed: List<(Weight, u8, u8)>,
+) {
+  var text = "7 "
+  for (weight, style, gap) in typed.first_items(999) {
+    (whole, decimals) = (weight / 100, (weight % 100).zero_pad(2))
+    text.add([in_grams(weight), grams(weight), "00{whole}.{decimals}00g"][style % 3])
+    text.add([" ", "\r\n", "\t", ";", ", ", " ,; "][gap % 6])
+  }
+
+  expect read_weights(text)[1..] == typed.first_items(999).map(potato => potato.0)
+}
