@@ -19,6 +19,11 @@ pub fn Dials.first_setting(self) -> Slots { @setting(round_number_from(@narrowes
 
 // Moving the starting point by a whole width gives the same boundaries, so it wraps around.
 pub fn Dials.setting(self, width: Int, start: Int) -> Slots {
+  // A setting that's on the dials is used just as she chose it.
+  claim if @narrowest <= width <= @widest and 0 <= start < width and @notch > 0 {
+    width % @notch != 0 or start % @notch != 0 or (result.width == width and result.start == start)
+  }
+
   allowed = width.clamp(@narrowest, @widest) / @notch * @notch
   Slots { width: allowed, start: start.floor_mod(allowed) / @notch * @notch }
 }

@@ -19,7 +19,20 @@ pub data Spot { at: Point, radius: F64, crate: Int }
 // the harvest's order.
 pub data Piles { crates: List<Crate>, spots: List<Spot>, rise: F64 }
 
+spec fn are_placed(potatoes: [Int], spots: [Spot], bins: [Bin]) -> Bool {
+  every potato in potatoes {
+    spots.get(potato) is some(spot)
+      and bins.get(spot.crate) is some(bin)
+      and bin.potatoes.has(potato)
+  }
+}
+
 pub fn Piles.new(stage: Stage, weights: [Weight], bins: [Bin]) -> Piles {
+  // Each crate shows its own bin's count, and a potato is sent only to the crate of a bin that has
+  // it.
+  claim result.crates.map(crate => crate.count) == bins.map(bin => bin.potatoes.size)
+  claim every bin in bins { are_placed(bin.potatoes, result.spots, bins) }
+
   fullest = bins.max_by(bin => bin.potatoes.size)
     else return Piles { crates: [], spots: [], rise: 0.0 }
   bin_width = F64(fullest.to - fullest.from) * stage.scale()
@@ -30,7 +43,12 @@ pub fn Piles.new(stage: Stage, weights: [Weight], bins: [Bin]) -> Piles {
   var spots =
     List.filled(weights.size, Spot { at: Point { x: 0.0, y: 0.0 }, radius: 0.0, crate: 0 })
   for crate, bin in bins {
+    invariant every done in bins[..crate] { are_placed(done.potatoes, spots, bins) }
+
     for place, potato in bin.potatoes {
+      invariant every done in bins[..crate] { are_placed(done.potatoes, spots, bins) }
+      invariant are_placed(bin.potatoes[..place], spots, bins)
+
       plumpness = (F64(weights[potato]) / usual).cbrt().clamp(0.8, 1.12)
       at = place_in(crates[crate], place, stage.ground(), rise)
       spots[potato] = Spot { at, radius: 0.5 * cell * plumpness, crate }
