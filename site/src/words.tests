@@ -1,0 +1,54 @@
+import ./rules/curve { Hill }
+import ./rules/roots { Root }
+import ./rules/survey { Verdict }
+
+// Its notch is a gram.
+const by_grams = Ruler.around([5000, 55000])
+
+// The peaks are at 100.6 g, 200.6 g and so on, and have 1 potato, 2 potatoes and so on.
+fn peaks_of(verdicts: [Verdict]) -> List<Peak> {
+  List.filled_by(verdicts.size, i => {
+    weight = 10060 + 10000 * i
+    hill = Hill { from: weight - 5000, peak: weight, to: weight + 5000 }
+    Peak { root: Root { path: [hill] }, weight, hill, potatoes: i + 1, verdict: verdicts[i] }
+  })
+}
+
+fn plain(text: Str) -> Text { text.replace("\u{a0}", " ") }
+
+test "the headline counts the sturdy peaks and no others" {
+  headlines = List.filled_by(5, count => {
+    headline(peaks_of([Verdict.sturdy].repeat(count) + [Verdict.stray, :fleeting]))
+  })
+
+  expect headlines == [
+    "No sturdy peak",
+    "It looks like one size",
+    "It looks like two sizes",
+    "It looks like three sizes",
+    "4 sturdy peaks",
+  ]
+}
+
+fn about_sturdy(verdicts: [Verdict]) -> Text {
+  plain(about_sturdy_peaks(peaks_of(verdicts), by_grams, "1 g to 9 g"))
+}
+
+test "only sturdy peaks are named as sturdy, and the range is always stated" {
+  expect about_sturdy([:stray, :fleeting])
+    == "No peak of 5 or more potatoes lasts from 1 g to 9 g of smoothing."
+  expect about_sturdy([:stray, :sturdy, :fleeting])
+    == "One sturdy peak, near 201 g, lasts from 1 g to 9 g of smoothing."
+  expect about_sturdy([:sturdy, :stray, :sturdy, :sturdy, :sturdy])
+    == "Sturdy peaks near 101 g, 301 g, 401 g and 501 g last from 1 g to 9 g of smoothing."
+  expect about_sturdy([Verdict.sturdy; 5])
+    == "They last from 1 g to 9 g of smoothing, which may be too easy a test."
+}
+
+test "one stray is named, and several are counted" {
+  expect about_strays(peaks_of([:sturdy, :fleeting]), by_grams) is none
+  expect about_strays(peaks_of([:fleeting, :stray]), by_grams).map(text => plain(text))
+    == "The peak near 201 g lasts, but it's a stray, with just 2 potatoes."
+  expect about_strays(peaks_of([:stray, :sturdy, :stray]), by_grams)
+    == "2 peaks last but are strays, with under 5 potatoes each."
+}
