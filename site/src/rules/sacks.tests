@@ -1,4 +1,4 @@
-import ./survey { Survey }
+import ./survey { Peak, Survey }
 
 fn sturdy_weights(harvest: Harvest) -> List<Int> {
   found = Survey(harvest.weights)
@@ -28,6 +28,30 @@ test "the roots are right about most mystery sacks, and seldom see a size that i
   }
 
   expect right >= 80 and too_many <= 3
+}
+
+// This records a weakness that README.md gives figures for. The heavy variety is so wide that the
+// suggested smoothing blurs the two light ones together.
+test "sizes of very different widths pass for two, until the range is shortened" {
+  set_time_limit(120s)
+  planted = [variety(:purple, 40, 30, 6), variety(:gold, 40, 100, 20), variety(:red, 40, 300, 60)]
+  var can_be_seen = 0
+  for luck in 0..100 {
+    found = Survey(dig(planted, luck).weights)
+    sizes = List.filled_by(found.suggested_depth + 1, depth => {
+      found.judge_peaks(depth).filter(peak => peak.verdict == :sturdy)
+    })
+
+    expect sizes[found.suggested_depth].size == 2
+    if sizes[1..].any(peaks => has_a_hill_each(planted, peaks)) { can_be_seen += 1 }
+  }
+
+  expect can_be_seen >= 80
+}
+
+fn has_a_hill_each(planted: [Variety], peaks: [Peak]) -> Bool {
+  peaks.size == planted.size
+    and peaks.all(peak => planted.count(it => peak.hill.holds(it.typical * gram)) == 1)
 }
 
 test "no peak of a mystery sack loses its root on the way down" {
