@@ -80,7 +80,6 @@ pub fn read_weights(text: Str) -> List<Weight> fails Mistake {
   spaced = text.replace(";", " ").replace("\u{a0}", " ")
   for done, word in spaced.words().list() {
     invariant says(words_in(text)[..done].flat_map(earlier => entries_in(earlier)), weights)
-    invariant every i in 0..done { not is_unclear(words_in(text)[i]) }
 
     prove word == words_in(text)[done]
     prove every entry in entries_in(word) { entries.has(entry) }

@@ -54,7 +54,6 @@ pub fn flag_humps(weights: [Weight], bins: [Bin], peaks: [Peak]) -> List<Flag> {
     find_humps(bins.map(bin => bin.potatoes.size)).map(hump => plain_flag(weights, bins, hump))
   var flags: List<Flag> = plain
   for done, peak in peaks {
-    invariant flags.size == plain.size
     invariant every i, flag in flags { Flag { ..flag, is_rooted: false } == plain[i] }
     invariant every i, flag in flags {
       if flag.is_rooted {
@@ -78,6 +77,7 @@ pub fn flag_humps(weights: [Weight], bins: [Bin], peaks: [Peak]) -> List<Flag> {
     }
 
     if peak.verdict == :sturdy and best_on_hill(plain, peak) is some(best) {
+      // Hills that are apart can't share a hump, so each pennant is a new one.
       prove if stand_apart(peaks) { not flags[best].is_rooted }
       flags[best].is_rooted = true
     }
@@ -110,12 +110,7 @@ spec fn is_middle_of(weights: [Weight], middle: Int) -> Bool {
 fn middle_of(weights: [Weight]) -> Weight {
   claim is_middle_of(weights, result)
 
-  sorted = weights.sorted()
-  half = sorted.size / 2
-  middle = sorted[half]
-  prove sorted[half..].count(weight => weight < middle) == 0
-  prove sorted[..half + 1].count(weight => weight > middle) == 0
-  middle
+  weights.sorted()[weights.size / 2]
 }
 
 fn best_on_hill(flags: [Flag], peak: Peak) -> Int? {

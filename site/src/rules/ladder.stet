@@ -29,7 +29,6 @@ pub fn Ladder.for_harvest(weights: [Weight], ruler: Ruler) -> Ladder {
   lightest = min(ruler.spread / 150, cautious / 4)
   var smoothings = List<Int>(), rung = 0
   while (smoothings.last() else 0) < heaviest {
-    invariant rung >= 0 and (rung > 0 or smoothings.is_empty())
     invariant if rung > 0 and smoothings.is_empty() { smoothing_at(rung - 1) < lightest }
     invariant if smoothings.last() is some(last) {
       last == smoothing_at(rung - 1) and last >= lightest
@@ -56,7 +55,7 @@ spec fn smoothing_at(rung: Int) -> Int {
 
 proof fn rungs_are_close(rung: Int) {
   require rung >= 0
-  claim is_next_level(smoothing_at(rung), smoothing_at(rung + 1)) by { cases rung % 20 }
+  claim is_next_level(smoothing_at(rung), smoothing_at(rung + 1))
 }
 
 // This is Scott's rule of thumb, which errs toward too few peaks. It's raised to the step of the

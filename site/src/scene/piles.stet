@@ -43,8 +43,6 @@ pub fn Piles.new(stage: Stage, weights: [Weight], bins: [Bin]) -> Piles {
   var spots =
     List.filled(weights.size, Spot { at: Point { x: 0.0, y: 0.0 }, radius: 0.0, crate: 0 })
   for crate, bin in bins {
-    invariant every done in bins[..crate] { are_placed(done.potatoes, spots, bins) }
-
     for place, potato in bin.potatoes {
       invariant every done in bins[..crate] { are_placed(done.potatoes, spots, bins) }
       invariant are_placed(bin.potatoes[..place], spots, bins)
