@@ -3,7 +3,11 @@
 // The positions from `first` to `last` are all at one height, so a flat top is a single hump.
 pub data Hump { first: Int, last: Int }
 
-pub fn Hump.middle(self) -> Int { (@first + @last) / 2 }
+pub fn Hump.middle(self) -> Int {
+  claim ((result - @first) - (@last - result)).abs() <= 1
+
+  (@first + @last) / 2
+}
 
 // Beyond its ends, a row is at ground level.
 spec fn height_at(heights: [Int], at: Int) -> Int {

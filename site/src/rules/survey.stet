@@ -44,6 +44,12 @@ pub fn Survey.new(weights: [Weight]) -> Survey {
   claim result.weights == weights and result.roots.size == result.levels[0].size
   claim every at, curve in result.curves { result.levels[at] == curve.hills() }
 
+  // It has a curve for every level of the harvest's ladder.
+  spec chosen = Ladder.for_harvest(weights, result.ruler)
+  claim result.ruler == Ruler.around(weights) and result.suggested_depth == chosen.suggested
+  claim result.curves
+    == chosen.smoothings.map(smoothing => smooth(weights, result.ruler, smoothing))
+
   ruler = Ruler.around(weights)
   ladder = Ladder.for_harvest(weights, ruler)
   curves = ladder.smoothings.map(smoothing => smooth(weights, ruler, smoothing))
