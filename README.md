@@ -27,27 +27,52 @@ The brief left these open, and this is what was decided:
 - The stated range begins at the lightest level, and you choose where it ends. The suggested end is Scott's rule of thumb, leaving out far outliers, and raised to the step of coarse scales.
 - A sturdy peak also needs five potatoes. Otherwise one giant, whose peak lasts a long way, would be a size of its own. Such a peak is called a stray.
 - A sturdy peak's pennant goes on the tallest hump between its two valleys.
-- The belt takes up to 1,000 potatoes, of 0.01 g to 5,000 g. Every number in your list is taken as a weight. Nothing is skipped or rounded, and `85,5` is refused, since it could be one weight or two.
+- The belt takes up to 1,000 potatoes, of 0.01 g to 5,000 g. Every number in your list is taken as a weight. Nothing is skipped or rounded, and `85,5` is refused, since it could be one weight or two. Three or more numbers with commas between are a list, so `85,5,90,5` is four weights.
 
 Sturdy doesn't mean statistically significant. Luck can make a sturdy peak, and close sizes can pass for one.
 
 ## What's proved
 
-These hold for every input, whenever the functions return.
+These hold for every input, whenever the functions return. It isn't proved that they never panic.
+
+**Typed weights.** Each entry becomes one potato, in order, of exactly the weight that was typed. Only separators and the unit `g` are passed over. A list is accepted exactly when it has 1 to 1,000 entries, all of them weights that the belt takes, and no unclear comma.
+
+**Bins.**
 
 - Rules 1 and 2. The piles add up to the harvest, and the bins have the chosen width, line up with the starting point and leave no gaps.
+- Each crate has its bin's count, and each potato is sent to its own bin's crate.
 - In a row of heights, every hump is found and nothing else is. A flat top is one hump.
-- Rule 3, for the curves as they're computed: a sturdy peak is a peak of each curve in the range, and the same peak from each level to the next.
-- A sturdy peak has at least five potatoes on its hill, and any root that lasts through the range with five is called sturdy. Finding the hill's edges is only tested.
-- A root ends only where its peak does, or at the last level, and two roots that start apart never meet.
-- A hump gets a pennant only on a sturdy peak's hill, and there are never more pennants than sturdy peaks. Working out a hump's weight, and choosing among humps, are only tested.
+
+**Smoothing.**
+
+- The curves are this harvest's, and reach past every potato. Each height adds up one bell for each potato within about eight standard deviations, and is then rounded to billionths of a bell, or one above that.
+- Each level is heavier than the last, by at most a sixth. The stated range takes in just the levels that a sturdy peak has to last through, and the suggested range has at least two.
+- Each peak of a curve has a hill that holds it. The hills meet at the valleys, with no gap or overlap.
+
+**Peaks.**
+
+- Rule 3. A sturdy peak is a peak of the harvest's curve at every level in the stated range, and the same peak from each level to the next, as that's defined above. Nothing is proved about smoothing between two levels.
+- Every peak of the lightest level has a root, which ends only at the last level, or where the next has no peak that's the same. Two roots never meet.
+- A peak's weight is where its root is at the end of the range, or at its tip if it's fleeting. Rounding it for the page moves it by at most half a step of the slots' sliders.
+- A peak's count is the number of potatoes on its hill there. No potato counts toward two peaks that last.
+- A peak that lasts through the range is sturdy if that count is five or more, and a stray if it isn't. All the others are fleeting.
+
+**Pennants.** A sturdy peak with any hump on its hill gets exactly one pennant, on the tallest, or on the nearest of those that are tallest. No other hump gets one. A hump is where its middle potato is.
 
 ## What's only tested
 
-- The smoothing itself, the choice of levels and the suggested range.
-- That every peak at a heavier level has a root. One that appeared partway down would get none, and wouldn't be called sturdy.
-- That the verdict is useful. Of 100 mystery sacks, it has to give the number of varieties planted for at least 80, and too many for at most 3. Its usual mistake is to see two where there are three.
-- Reading typed weights, the potatoes' motion, the gestures, and all that the page says and draws. Page tests read back its sentences and tables, and sample the canvas's pixels.
+- That the bells which are left out of a height are too small to matter, and that rounding doesn't ripple a flat top.
+- That there are 20 to 60 levels, and where the suggested range ends.
+- That every peak at a heavier level has a root, so that the counts of the peaks that last add up to the harvest. One that appeared partway down would get none, and wouldn't be called sturdy.
+- Which mistake is named when a list is refused.
+- All that's on the page, since the proofs stop at the values that the rules return. That's passing her choices to the rules, the sentences and figures, the drawing, the potatoes' motion and the gestures. Page tests read back its sentences and tables, and sample the canvas's pixels.
+
+## How good the verdict is
+
+This is only tested, at the suggested range, on two kinds of made-up harvest. The figures say nothing about other kinds.
+
+- **Mystery sacks,** whose varieties are bells of like count and width. Of 100, it has to give the number of varieties planted for at least 80, and too many for at most 3. Its usual mistake is to see two where there are three.
+- **Sizes of very different widths,** where it does badly. Of 100 harvests with 40 potatoes each near 30 g, 100 g and 300 g, each scattered by a fifth of its weight, all are called two sizes and none three. The suggested smoothing goes by the whole harvest's spread, and blurs the two light sizes together. In at least 80 of them, some shorter range shows the three.
 
 ## The code
 
