@@ -40,6 +40,17 @@ test "a half-typed list outlasts Escape and a reload" {
   expect tab.value("Weights in grams") == "90 10"
 }
 
+test "a dialog that was left open doesn't erase what's been weighed in another tab" {
+  (left_open, other) = (open_page(), open_page())
+  left_open.click("Weigh your own")
+  weigh(other, "90 91 92")
+  left_open.press_in("Weights in grams", "end")
+  left_open.paste("Weights in grams", " 93")
+  other.reload()
+  other.click("Weigh your own")
+  expect other.value("Weights in grams") == "90 91 92 93"
+}
+
 test "weights can be sorted even if they can't be saved" {
   tab = open_page()
   tab.set_storage_full(true)
