@@ -1,3 +1,4 @@
+import random
 import test_tabs { css }
 import ./helpers { open_page, two_heaps, weigh }
 
@@ -49,6 +50,46 @@ test "a dialog that was left open doesn't erase what's been weighed in another t
   other.reload()
   other.click("Weigh your own")
   expect other.value("Weights in grams") == "90 91 92 93"
+}
+
+type Step = paste | add_file | reopen | reload
+
+test "whatever she does in whichever tab, each shows every weight that she has added" {
+  set_time_limit(120s)
+  tabs = [open_page(), open_page()]
+  for tab in tabs {
+    tab.set_reduced_motion(true)
+    tab.click("Weigh your own")
+  }
+
+  var rng = random.new(1), added = List<Text>()
+  for turn in 1..=24 {
+    (tab, weight) = (tabs[rng.below(2)], "{turn}")
+    match Step.all[rng.below(Step.all.size)] {
+      :paste => {
+        tab.press_in("Weights in grams", "ctrl+end")
+        tab.paste("Weights in grams", " {weight}")
+        added.push(weight)
+      }
+      :add_file => {
+        tab.add_file("{turn}.txt", "text/plain", weight)
+        tab.type(css("input[type=file]"), "{turn}.txt")
+        added.push(weight)
+      }
+      :reopen => {
+        tab.click("Close")
+        tab.click("Weigh your own")
+      }
+      :reload => {
+        tab.reload()
+        tab.click("Weigh your own")
+      }
+    }
+
+    for shown in tabs {
+      expect shown.value("Weights in grams").words().list().join(" ") == added.join(" ")
+    }
+  }
 }
 
 test "weights can be sorted even if they can't be saved" {
