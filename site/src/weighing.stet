@@ -8,6 +8,7 @@ import ./rules/weight { Weight, grams }
 import ./words
 
 // What's typed is kept at every key, so that closing the dialog or the page loses nothing.
+// Another tab may change it at any time, so the dialog keeps no copy of its own.
 live notebook = storage.slot<Text>("weights", "")
 
 type Reading = ready(List<Weight>) | refused(advice: Text)
@@ -23,12 +24,11 @@ fn summary(weights: [Weight]) -> Text {
 }
 
 pub view Weighing(on.close) {
-  var text = @notebook.value
   var is_file_unreadable = false
+  live text = @notebook.value
   live reading = read_notebook(@text)
 
   fn write(written: Text) {
-    @text = written
     @is_file_unreadable = false
     @notebook.set(written)
   }
