@@ -52,6 +52,16 @@ test "a dialog that was left open doesn't erase what's been weighed in another t
   expect other.value("Weights in grams") == "90 91 92 93"
 }
 
+test "a tab that slept through another's changes has them when she comes back" {
+  tab = open_page()
+  tab.click("Weigh your own")
+  tab.type("Weights in grams", "90")
+  tab.hide()
+  tab.store(:local, "weights", `"90 91"`, is_heard: false)
+  tab.show()
+  expect tab.value("Weights in grams") == "90 91"
+}
+
 type Step = paste | add_file | reopen | reload
 
 test "whatever she does in whichever tab, each shows every weight that she has added" {
@@ -97,6 +107,17 @@ test "weights can be sorted even if they can't be saved" {
   tab.set_storage_full(true)
   weigh(tab, two_heaps)
   expect tab.texts(css(".story")) == ["12 potatoes. Your own harvest."]
+}
+
+test "a list that can't be saved lasts for as long as the page is open" {
+  tab = open_page()
+  weigh(tab, "90")
+  tab.set_storage_full(true)
+  weigh(tab, two_heaps)
+  tab.hide()
+  tab.show()
+  tab.click("Weigh your own")
+  expect tab.value("Weights in grams") == two_heaps
 }
 
 test "a file adds to the list, unless it isn't text" {
