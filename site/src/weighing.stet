@@ -11,6 +11,16 @@ import ./words
 // Another tab may change it at any time, so the dialog keeps no copy of its own.
 live notebook = storage.slot<Text>("weights", "")
 
+// A tab that was asleep may have missed such a change.
+task catch_up {
+  loop {
+    await Window.wait_for(["visibilitychange"])
+
+    // If the last save failed, the list here is newer than the saved one.
+    if not @notebook.has_failed { @notebook.read_again() }
+  }
+}
+
 type Reading = ready(List<Weight>) | refused(advice: Text)
 
 fn read_notebook(text: Str) -> Reading {

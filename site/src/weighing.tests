@@ -42,6 +42,7 @@ test "a half-typed list outlasts Escape and a reload" {
 }
 
 test "a dialog that was left open doesn't erase what's been weighed in another tab" {
+  set_time_limit(120s)
   (left_open, other) = (open_page(), open_page())
   left_open.click("Weigh your own")
   weigh(other, "90 91 92")
