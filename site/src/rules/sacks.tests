@@ -30,6 +30,17 @@ test "the roots are right about most mystery sacks, and seldom see a size that i
   expect right >= 80 and too_many <= 3
 }
 
+test "a few dozen bakers among many small potatoes are one size, and not several" {
+  set_time_limit(120s)
+  planted = [variety(:red, 160, 60, 12), variety(:gold, 40, 250, 40)]
+  var right = 0
+  for luck in 0..100 {
+    if sturdy_weights(dig(planted, luck)).size == 2 { right += 1 }
+  }
+
+  expect right >= 80
+}
+
 // This records a weakness that README.md gives figures for. The heavy variety is so wide that the
 // suggested smoothing blurs the two light ones together.
 test "sizes of very different widths pass for two, until the range is shortened" {
