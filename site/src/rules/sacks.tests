@@ -41,6 +41,28 @@ test "a few dozen bakers among many small potatoes are one size, and not several
   expect right >= 80
 }
 
+fn lasting_weights(weights: [Weight]) -> List<Int> {
+  found = Survey(weights)
+  found.judge_peaks(found.suggested_depth)
+    .filter(peak => peak.verdict != :fleeting)
+    .map(peak => peak.weight)
+}
+
+// Fewer than ten potatoes can't be taken for two sizes.
+test "a size of ten or more has no more peaks beside a far one than it has alone" {
+  set_time_limit(120s)
+  for luck in 0..60 {
+    var rng = random.new(luck)
+    (few, many) = (rng.between(10, 60), rng.between(60, 200))
+    (light_count, heavy_count) = if luck % 2 == 0 { (few, many) } else { (many, few) }
+    light = dig([variety(:red, light_count, 150, rng.between(3, 40))], luck).weights
+    heavy = dig([variety(:gold, heavy_count, 850, rng.between(3, 40))], luck + 1).weights
+    together = lasting_weights(light + heavy)
+    expect 1 <= together.count(weight => weight < 500 * gram) <= lasting_weights(light).size
+    expect 1 <= together.count(weight => weight >= 500 * gram) <= lasting_weights(heavy).size
+  }
+}
+
 // This records a weakness that README.md gives figures for. The heavy variety is so wide that the
 // suggested smoothing blurs the two light ones together.
 test "sizes of very different widths pass for two, until the range is shortened" {
