@@ -24,7 +24,7 @@ It's written in Stet, whose pages are experimental. It has only been tried in Ch
 The brief left these open, and this is what was decided:
 
 - Smoothing is a Gaussian kernel estimate, at 20 to 60 levels that are each about an eighth heavier than the last. "Persists" means at each of those levels. Peaks on neighboring levels are the same peak if each is the other's nearest. A peak that has slid too far for that goes on from the nearest unmatched one that stood on its hill.
-- The stated range begins at the lightest level, and you choose where it ends. The suggested end is Scott's rule of thumb, leaving out far outliers, and raised to the step of coarse scales.
+- The stated range begins at the lightest level, and you choose where it ends. The suggested end is Scott's rule of thumb, leaving out far outliers, and raised to the step of coarse scales. Ten or more outliers on one side could pass for two sizes, so it's also raised to what they would get alone.
 - A sturdy peak also needs five potatoes. Otherwise one giant, whose peak lasts a long way, would be a size of its own. Such a peak is called a stray.
 - A sturdy peak's pennant goes on the tallest hump between its two valleys.
 - The belt takes up to 1,000 potatoes, of 0.01 g to 5,000 g. Every number in your list is taken as a weight. Nothing is skipped or rounded, and `85,5` is refused, since it could be one weight or two. Three or more numbers with commas between are a list, so `85,5,90,5` is four weights.
@@ -69,9 +69,10 @@ These hold for every input, whenever the functions return. It isn't proved that 
 
 ## How good the verdict is
 
-This is only tested, at the suggested range, on two kinds of made-up harvest. The figures say nothing about other kinds.
+This is only tested, at the suggested range, on three kinds of made-up harvest. The figures say nothing about other kinds.
 
 - **Mystery sacks,** whose varieties are bells of like count and width. Of 100, it has to give the number of varieties planted for at least 80, and too many for at most 3. Its usual mistake is to see two where there are three.
+- **Many small and a few large.** Of 100 harvests with 160 potatoes near 60 g and 40 near 250 g, at least 80 are called two sizes.
 - **Sizes of very different widths,** where it does badly. Of 100 harvests with 40 potatoes each near 30 g, 100 g and 300 g, each scattered by a fifth of its weight, all are called two sizes and none three. The suggested smoothing goes by the whole harvest's spread, and blurs the two light sizes together. In at least 80 of them, some shorter range shows the three.
 
 ## The code

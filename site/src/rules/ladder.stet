@@ -1,6 +1,7 @@
 // Chooses the levels of smoothing at which a harvest is looked at. An amount of smoothing is the
 // standard deviation of the bell that each potato is blurred into, in hundredths of a gram.
 import ./ruler { Ruler }
+import ./survey { fewest_in_a_size }
 import ./weight { Weight }
 
 // These are round numbers that each come about an eighth after the last, and repeat tenfold.
@@ -62,18 +63,29 @@ proof fn rungs_are_close(rung: Int) {
 // scales, since rounding makes a spike at every step.
 fn cautious_smoothing(weights: [Weight]) -> Int {
   if weights.is_empty() { return 0 }
-  crop = without_outliers(weights.sorted())
+  (too_light, crop, too_heavy) = split_at_fences(weights.sorted())
   smoothing = standard_deviation(crop) * F64(crop.size).pow(-0.2)
-  max(smoothing.to_int_clamped(), step_of_scales(crop))
+  for_crop = max(smoothing.to_int_clamped(), step_of_scales(crop))
+  max(for_crop, max(smoothing_for_outliers(too_light), smoothing_for_outliers(too_heavy)))
 }
 
-// One giant mustn't blur away the shape of all the rest, so this keeps those inside Tukey's outer
-// fences.
-fn without_outliers(sorted: [Weight]) -> List<Weight> {
+// One giant mustn't blur away the shape of all the rest. But outliers that are enough to pass for
+// two sizes are a crop of their own, which too little smoothing would break up.
+fn smoothing_for_outliers(outliers: [Weight]) -> Int {
+  if outliers.size < 2 * fewest_in_a_size { 0 } else { cautious_smoothing(outliers) }
+}
+
+// Returns the weights that are below Tukey's outer fences, those between them, and those above.
+fn split_at_fences(sorted: [Weight]) -> (List<Weight>, List<Weight>, List<Weight>) {
   low: Int = sorted[sorted.size / 4]
   high: Int = sorted[sorted.size * 3 / 4]
-  reach = 3 * (high - low)
-  sorted.filter(weight => reach == 0 or low - reach <= weight <= high + reach)
+  if low == high { return ([], sorted, []) }
+  (from, to) = (low - 3 * (high - low), high + 3 * (high - low))
+  (
+    sorted.filter(weight => weight < from),
+    sorted.filter(weight => from <= weight <= to),
+    sorted.filter(weight => weight > to),
+  )
 }
 
 fn standard_deviation(weights: [Weight]) -> F64 {

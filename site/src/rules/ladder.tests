@@ -18,6 +18,15 @@ test "one giant doesn't change the suggestion" {
   expect suggestion(two_heaps() + [Weight(490000)]) == 2500
 }
 
+test "ten outliers get the smoothing that they need, even beside a giant, and nine don't" {
+  // These ten have a standard deviation of 100 g, and 100 g ÷ 10^0.2 is 63.1 g.
+  bakers = [Weight(70100), 90100].repeat(5)
+  crop = two_heaps().repeat(2)
+  expect suggestion(crop + bakers) == 7000
+  expect suggestion(crop + bakers + [Weight(490000)]) == 7000
+  expect suggestion(crop + bakers[1..]) == suggestion(crop)
+}
+
 test "the suggestion covers the step of coarse scales" {
   expect suggestion([Weight(8000), 9000, 10000, 11000, 12000].repeat(100)) == 1000
 }
