@@ -30,6 +30,14 @@ test "a peak's weight and count are those at the end of the range, or at its roo
   expect shown == [(10400, 8), (11100, 16), (40100, 1)]
 }
 
+test "one giant doesn't blur two small sizes into one" {
+  small = [18, 19, 20, 21, 22, 38, 39, 40, 41, 42].map(it => Weight(100 * it)).repeat(4)
+  survey = Survey(small + [Weight(400000)])
+  lasting = survey.judge_peaks(survey.suggested_depth).filter(peak => peak.verdict != :fleeting)
+  expect lasting.map(peak => (peak.verdict, peak.potatoes))
+    == [(:sturdy, 20), (:sturdy, 20), (:stray, 1)]
+}
+
 test "an empty harvest has no peaks" { expect Survey([]).judge_peaks(3).is_empty() }
 
 test "potatoes that all weigh the same are one size at every depth" {
