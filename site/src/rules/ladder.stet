@@ -25,6 +25,12 @@ pub fn Ladder.for_harvest(weights: [Weight], ruler: Ruler) -> Ladder {
   claim 0 < result.smoothings[0] <= ruler.spread / 100
   claim result.smoothings[result.smoothings.size - 1] >= ruler.spread / 3
 
+  // However far off a giant is, the suggestion is no heavier than the rest of the harvest needs.
+  // It can't be lighter than the second level, though, which is at most 5 g.
+  spec suggestion = result.smoothings[result.suggested]
+  claim 6 * suggestion <= 7 * cautious_smoothing(weights)
+    or suggestion <= max(ruler.spread / 1000, 11)
+
   heaviest = ruler.spread / 3
   cautious = cautious_smoothing(weights).clamp(ruler.spread / 400, heaviest)
   lightest = min(ruler.spread / 150, cautious / 4)
