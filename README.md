@@ -47,6 +47,7 @@ These hold for every input, whenever the functions return. It isn't proved that 
 
 - The curves are this harvest's, and reach past every potato. Each height adds up one bell for each potato within about eight standard deviations, and is then rounded to billionths of a bell, or one above that.
 - Each level is heavier than the last, by at most a sixth. The stated range takes in just the levels that a sturdy peak has to last through, and the suggested range has at least two.
+- However heavy a giant is, the suggested range ends at most a sixth past the rule of thumb, or else by 5 g.
 - Each peak of a curve has a hill that holds it. The hills meet at the valleys, with no gap or overlap.
 
 **Peaks.**
@@ -62,7 +63,7 @@ These hold for every input, whenever the functions return. It isn't proved that 
 ## What's only tested
 
 - That the bells which are left out of a height are too small to matter, and that rounding doesn't ripple a flat top.
-- That there are 20 to 60 levels, and where the suggested range ends.
+- That there are 20 to 60 levels, and the rule of thumb itself, with which potatoes it leaves out.
 - That every peak at a heavier level has a root, so that the counts of the peaks that last add up to the harvest. One that appeared partway down would get none, and wouldn't be called sturdy.
 - Which mistake is named when a list is refused.
 - All that's on the page, since the proofs stop at the values that the rules return. That's passing her choices to the rules, the sentences and figures, the drawing, the potatoes' motion and the gestures. Page tests read back its sentences and tables, and sample the canvas's pixels.

@@ -32,8 +32,10 @@ pub fn Ladder.for_harvest(weights: [Weight], ruler: Ruler) -> Ladder {
     or suggestion <= max(ruler.spread / 1000, 11)
 
   heaviest = ruler.spread / 3
-  cautious = cautious_smoothing(weights).clamp(ruler.spread / 400, heaviest)
-  lightest = min(ruler.spread / 150, cautious / 4)
+  cautious = min(cautious_smoothing(weights), heaviest)
+
+  // The lighter a level is, the more heights its curve has, so there's a limit.
+  lightest = (cautious / 4).clamp(ruler.spread / 1600, ruler.spread / 150)
   var smoothings = List<Int>(), rung = 0
   while (smoothings.last() else 0) < heaviest {
     invariant if rung > 0 and smoothings.is_empty() { smoothing_at(rung - 1) < lightest }
@@ -41,7 +43,9 @@ pub fn Ladder.for_harvest(weights: [Weight], ruler: Ruler) -> Ladder {
       last == smoothing_at(rung - 1) and last >= lightest
     }
 
-    invariant if smoothings.first() is some(first) { 0 < first <= ruler.spread / 100 }
+    invariant if smoothings.first() is some(first) {
+      0 < first <= ruler.spread / 100 and (first == 10 or 6 * first <= 7 * lightest)
+    }
 
     proof rungs_are_close(max(rung - 1, 0))
     smoothing = rungs[rung % rungs.size] * 10.pow(rung / rungs.size)
@@ -50,8 +54,11 @@ pub fn Ladder.for_harvest(weights: [Weight], ruler: Ruler) -> Ladder {
     rung += 1
   }
 
+  enough = smoothings.find_where(smoothing => smoothing >= cautious)
+    else panic("the last level is heavy enough")
+
   // A range has to have two ends, so it never stops at the first level.
-  Ladder { suggested: max(smoothings.count(smoothing => smoothing < cautious), 1), smoothings }
+  Ladder { suggested: max(enough, 1), smoothings }
 }
 
 spec fn smoothing_at(rung: Int) -> Int {
