@@ -38,6 +38,11 @@ test "one giant doesn't blur two small sizes into one" {
     == [(:sturdy, 20), (:sturdy, 20), (:stray, 1)]
 }
 
+test "two neighboring marks on coarse scales aren't two sizes" {
+  survey = Survey([Weight(5000), 7500].repeat(10))
+  expect survey.judge_peaks(survey.suggested_depth).count(peak => peak.verdict == :sturdy) == 1
+}
+
 test "an empty harvest has no peaks" { expect Survey([]).judge_peaks(3).is_empty() }
 
 test "potatoes that all weigh the same are one size at every depth" {
