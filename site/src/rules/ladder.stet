@@ -31,6 +31,14 @@ pub fn Ladder.for_harvest(weights: [Weight], ruler: Ruler) -> Ladder {
   claim 6 * suggestion <= 7 * cautious_smoothing(weights)
     or suggestion <= max(ruler.spread / 1000, 11)
 
+  // Nor is it lighter than that, unless it's past a third of the spread.
+  claim suggestion >= min(cautious_smoothing(weights), ruler.spread / 3)
+
+  // Two bells merge at half the gap between them, so neighboring marks on the scales always do.
+  claim every step in [100, 200, 500, 1000, 2000, 2500] {
+    if weights.size > 0 and weights.all(weight => weight % step == 0) { 2 * suggestion >= step }
+  }
+
   heaviest = ruler.spread / 3
   cautious = min(cautious_smoothing(weights), heaviest)
 
