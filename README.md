@@ -24,7 +24,7 @@ It's written in Stet, whose pages are experimental. It has only been tried in Ch
 The brief left these open, and this is what was decided:
 
 - Smoothing is a Gaussian kernel estimate, at 20 to 60 levels that are each about an eighth heavier than the last. "Persists" means at each of those levels. Peaks on neighboring levels are the same peak if each is the other's nearest. A peak that has slid too far for that goes on from the nearest unmatched one that stood on its hill.
-- The stated range begins at the lightest level, and you choose where it ends. The suggested end is Scott's rule of thumb, leaving out far outliers, and raised to the step of coarse scales. Ten or more outliers on one side could pass for two sizes, so it's also raised to what they would get alone.
+- The stated range begins at the lightest level, and you choose where it ends. The suggested end is Scott's rule of thumb, leaving out far outliers, and raised to the step of coarse scales. Ten or more outliers on one side could pass for two sizes, so it's also raised to what they would get alone. It goes no further than the last level, which is at a third of the harvest's spread, or half a step of the scales if that's more.
 - A sturdy peak also needs five potatoes. Otherwise one giant, whose peak lasts a long way, would be a size of its own. Such a peak is called a stray.
 - A sturdy peak's pennant goes on the tallest hump between its two valleys.
 - The belt takes up to 1,000 potatoes, of 0.01 g to 5,000 g. Every number in your list is taken as a weight. Nothing is skipped or rounded, and `85,5` is refused, since it could be one weight or two. Three or more numbers with commas between are a list, so `85,5,90,5` is four weights.
@@ -47,7 +47,8 @@ These hold for every input, whenever the functions return. It isn't proved that 
 
 - The curves are this harvest's, and reach past every potato. Each height adds up one bell for each potato within about eight standard deviations, and is then rounded to billionths of a bell, or one above that.
 - Each level is heavier than the last, by at most a sixth. The stated range takes in just the levels that a sturdy peak has to last through, and the suggested range has at least two.
-- However heavy a giant is, the suggested range ends at most a sixth past the rule of thumb, or else by 5 g.
+- The suggested range reaches the rule of thumb, or a third of the spread if that's less. However heavy a giant is, it ends at most a sixth past the rule, or else by 5 g.
+- If every weight is a multiple of 1, 2, 5, 10, 20 or 25 g, the suggested range reaches at least half that step.
 - Each peak of a curve has a hill that holds it. The hills meet at the valleys, with no gap or overlap.
 
 **Peaks.**
@@ -63,7 +64,8 @@ These hold for every input, whenever the functions return. It isn't proved that 
 ## What's only tested
 
 - That the bells which are left out of a height are too small to matter, and that rounding doesn't ripple a flat top.
-- That there are 20 to 60 levels, and the rule of thumb itself, with which potatoes it leaves out.
+- That there are 20 to 60 levels, how the rule of thumb is worked out, and which outliers it leaves out.
+- That half a step is enough to merge two neighboring marks on the scales.
 - That every peak at a heavier level has a root, so that the counts of the peaks that last add up to the harvest. One that appeared partway down would get none, and wouldn't be called sturdy.
 - Which mistake is named when a list is refused.
 - All that's on the page, since the proofs stop at the values that the rules return. That's passing her choices to the rules, the sentences and figures, the drawing, the potatoes' motion and the gestures. Page tests read back its sentences and tables, and sample the canvas's pixels.

@@ -21,7 +21,7 @@ pub fn Ladder.for_harvest(weights: [Weight], ruler: Ruler) -> Ladder {
     is_next_level(result.smoothings[i - 1], result.smoothings[i])
   }
 
-  // It runs from a hundredth of the spread or less, to a third of it.
+  // It runs from a hundredth of the spread or less, to a third of it or more.
   claim 0 < result.smoothings[0] <= ruler.spread / 100
   claim result.smoothings[result.smoothings.size - 1] >= ruler.spread / 3
 
@@ -39,7 +39,7 @@ pub fn Ladder.for_harvest(weights: [Weight], ruler: Ruler) -> Ladder {
     if weights.size > 0 and weights.all(weight => weight % step == 0) { 2 * suggestion >= step }
   }
 
-  heaviest = ruler.spread / 3
+  heaviest = max(ruler.spread / 3, step_of_scales(weights) / 2)
   cautious = min(cautious_smoothing(weights), heaviest)
 
   // The lighter a level is, the more heights its curve has, so there's a limit.
@@ -83,6 +83,8 @@ proof fn rungs_are_close(rung: Int) {
 // This is Scott's rule of thumb, which errs toward too few peaks. It's raised to the step of the
 // scales, since rounding makes a spike at every step.
 fn cautious_smoothing(weights: [Weight]) -> Int {
+  claim if weights.size > 0 { result >= step_of_scales(weights) }
+
   if weights.is_empty() { return 0 }
   (too_light, crop, too_heavy) = split_at_fences(weights.sorted())
   smoothing = standard_deviation(crop) * F64(crop.size).pow(-0.2)
