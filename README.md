@@ -8,9 +8,16 @@ It's written in Stet, whose pages are experimental. It has only been tried in Ch
     stet prove --thorough
     stet test --thorough --scripts    # needs Node 22.15 or later, and Chromium
 
+## Open questions for the owner
+
+- **Should lists that may be misread be refused?** `85,5,90,5` is four weights, `1 200` is two even with a no-break space, `1.200` is 1.2 g, and a column of row numbers is taken for potatoes. The only warning is the dialog's count and range. Refusing them would refuse some good lists too.
+- **Should the suggested range suit each size?** There's one for the whole harvest. So a wide size can blur two light ones together, one variety with a long heavy tail can pass for two, and nine or fewer far potatoes can be split into strays. The page could instead say when the verdict changes with the range.
+- **Should she say what step her scales have?** It's guessed, up to 25 g. On scales that read by 100 g, or with whole ounces turned into grams, each mark can pass for a size. But heaps at just 100 g and 200 g may really be two.
+- **Should a peak be named more exactly when the spread is wide?** Over a spread of 600 g it's rounded to 10 g, so one of 3 g is "near 0 g".
+
 ## Using it
 
-- **Pick a sack,** or press **Weigh your own** to type, paste or add a file of weights in grams. Your list is kept in the browser. The sacks are made up, so you can **wash** one to see what was really planted.
+- **Pick a sack,** or press **Weigh your own** to type, paste or add a file of weights in grams. Your list is kept in the browser, and is the same in every tab. The sacks are made up, so you can **wash** one to see what was really planted.
 - **Set the slots** with the sliders, with **Jiggle**, by dragging the piles sideways, or by picking one of the twelve sketches.
 - **Test the roots** with the slider, or with a mouse by dragging in the soil. Escape undoes a drag.
 - **Point at or tap** a potato, a bin or a root to name it. The ledger has the figures as tables.
@@ -24,7 +31,7 @@ It's written in Stet, whose pages are experimental. It has only been tried in Ch
 The brief left these open, and this is what was decided:
 
 - Smoothing is a Gaussian kernel estimate, at 20 to 60 levels that are each about an eighth heavier than the last. "Persists" means at each of those levels. Peaks on neighboring levels are the same peak if each is the other's nearest. A peak that has slid too far for that goes on from the nearest unmatched one that stood on its hill.
-- The stated range begins at the lightest level, and you choose where it ends. The suggested end is Scott's rule of thumb, leaving out far outliers, and raised to the step of coarse scales. Ten or more outliers on one side could pass for two sizes, so it's also raised to what they would get alone. It goes no further than the last level, which is at a third of the harvest's spread, or half a step of the scales if that's more.
+- The stated range begins at the lightest level, and you choose where it ends. The suggested end is Scott's rule of thumb, leaving out far outliers, and raised to the step of coarse scales, up to 25 g. Ten or more outliers on one side could pass for two sizes, so it's also raised to what they would get alone. It goes no further than the last level, which is at a third of the harvest's spread, or half a step of the scales if that's more.
 - A sturdy peak also needs five potatoes. Otherwise one giant, whose peak lasts a long way, would be a size of its own. Such a peak is called a stray.
 - A sturdy peak's pennant goes on the tallest hump between its two valleys.
 - The belt takes up to 1,000 potatoes, of 0.01 g to 5,000 g. Every number in your list is taken as a weight. Nothing is skipped or rounded, and `85,5` is refused, since it could be one weight or two. Three or more numbers with commas between are a list, so `85,5,90,5` is four weights.
@@ -47,7 +54,7 @@ These hold for every input, whenever the functions return. It isn't proved that 
 
 - The curves are this harvest's, and reach past every potato. Each height adds up one bell for each potato within about eight standard deviations, and is then rounded to billionths of a bell, or one above that.
 - Each level is heavier than the last, by at most a sixth. The stated range takes in just the levels that a sturdy peak has to last through, and the suggested range has at least two.
-- The suggested range reaches the rule of thumb, or a third of the spread if that's less. However heavy a giant is, it ends at most a sixth past the rule, or else by 5 g.
+- The suggested range reaches the rule of thumb, or a third of the spread if that's less. It ends at most a sixth past that rule, or at 5 g or less, however wide the spread is.
 - If every weight is a multiple of 1, 2, 5, 10, 20 or 25 g, the suggested range reaches at least half that step.
 - Each peak of a curve has a hill that holds it. The hills meet at the valleys, with no gap or overlap.
 
@@ -68,7 +75,7 @@ These hold for every input, whenever the functions return. It isn't proved that 
 - That half a step is enough to merge two neighboring marks on the scales.
 - That every peak at a heavier level has a root, so that the counts of the peaks that last add up to the harvest. One that appeared partway down would get none, and wouldn't be called sturdy.
 - Which mistake is named when a list is refused.
-- All that's on the page, since the proofs stop at the values that the rules return. That's passing her choices to the rules, the sentences and figures, the drawing, the potatoes' motion and the gestures. Page tests read back its sentences and tables, and sample the canvas's pixels.
+- All that's on the page, since the proofs stop at the values that the rules return. That's keeping her list, passing her choices to the rules, the sentences and figures, the drawing, the potatoes' motion and the gestures. Page tests read back its sentences and tables, and sample the canvas's pixels.
 
 ## How good the verdict is
 
