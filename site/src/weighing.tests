@@ -30,6 +30,18 @@ test "a mistake is named, and nothing goes on the belt until it's mended" {
   expect tab.is_enabled("Tip them on the belt")
 }
 
+test "a numbered list that was saved stays as she typed it, and can't be tipped on the belt" {
+  typed = "1. 148\n2. 152\n3. 139\n4. 161\n5. 150\n6. 144\n7. 156\n8. 149"
+  tab = open_page()
+  tab.store(:local, "weights", "\"{typed.replace("\n", "\\n")}\"")
+  tab.reload()
+  tab.click("Weigh your own")
+  expect tab.value("Weights in grams") == typed
+  expect tab.texts(css(".reading"))
+    == ["These lines look numbered. Take out the line numbers, and leave only the weights."]
+  expect tab.is_disabled("Tip them on the belt")
+}
+
 test "a half-typed list outlasts Escape and a reload" {
   tab = open_page()
   tab.click("Weigh your own")

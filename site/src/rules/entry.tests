@@ -11,6 +11,53 @@ test "a comma that might be a decimal mark is refused" {
   expect read_weights("60 {word}") fails Mistake.unclear_comma(_)
 }
 
+fn advice_on(text: Str) -> Text? {
+  _ = read_weights(text) catch mistake { return mistake.advice() }
+  none
+}
+
+const numbered_advice =
+  "These lines look numbered. Take out the line numbers, and leave only the weights."
+
+test "a numbered list is refused, whatever follows its numbers or ends its lines" {
+  (gap, ending) = (each(". ", "\t", ";", ", ", ",", "\u{a0}"), each("\n", "\r\n", "\r"))
+  weights = [148, 152, 139, 161, 150, 144, 156, 149]
+  lines = List.filled_by(8, i => "{i + 1}{gap}{weights[i]}")
+  expect advice_on(lines.join(ending)) == numbered_advice
+}
+
+test "the numbering may begin partway down, and have blank lines in it" {
+  blank = each("", " \t", "\n", ",", ";")
+  expect advice_on("90 95\n1 148\n{blank}\n2 152\n3 139") == numbered_advice
+  expect advice_on("1 90\n2 95\n1 148\n{blank}\n2 152\n3 139") == numbered_advice
+}
+
+test "numbering is named before any other mistake" {
+  other = each("Row Weight", "85,5", "0", "1.234", "5 ".repeat(1001))
+  expect advice_on("{other}\n1 148\n2 big\n3 139") == numbered_advice
+}
+
+test "potatoes may weigh 1 g, 2 g and 3 g" {
+  expect read_weights(each("1\n2\n3\n148", "1 2 3 148", "1 g\n2 g\n3 g\n148 g"))
+    == [100, 200, 300, 14800]
+  expect read_weights("1 148\n2 152") == [100, 14800, 200, 15200]
+}
+
+test "numbering of any other form is read as weights" {
+  text = each(
+    "2 148\n3 152\n4 139",
+    "3 148\n2 152\n1 139",
+    "01 148\n02 152\n03 139",
+    "1.0 148\n2.0 152\n3.0 139",
+    "1g 148\n2g 152\n3g 139",
+    "148 1\n152 2\n139 3",
+    "1 148 2 152 3 139",
+    "1 148\n2 152\n139\n3",
+  )
+  expect read_weights(text).size == 6
+  expect read_weights("1 148\n2 152\n90\n3 139").size == 7
+}
+
 test "whatever isn't a weight is refused" {
   word = each("big", "-4", "1e3", "1.2.3", ".", "4oz", "1.5kg", "é")
   expect read_weights("60 {word} 70") fails Mistake.not_a_number(_)
