@@ -23,14 +23,37 @@ pub fn Mistake.advice(self) -> Text {
   }
 }
 
+spec fn with_plain_spaces(text: [u8]) -> List<u8> { text.replace(";", " ").replace("\u{a0}", " ") }
+
 // Words are parted by spaces, new lines and semicolons.
-spec fn words_in(text: [u8]) -> List<List<u8>> {
-  text.replace(";", " ").replace("\u{a0}", " ").word_list()
-}
+spec fn words_in(text: [u8]) -> List<List<u8>> { with_plain_spaces(text).word_list() }
 
 // All that's between a word's commas is an entry, apart from a "g" that stands alone.
 spec fn entries_in(word: [u8]) -> List<List<u8>> {
   word.parts(',').filter(part => part.size > 0 and part != "g")
+}
+
+spec fn entries_on(line: [u8]) -> List<List<u8>> {
+  line.word_list().flat_map(word => entries_in(word))
+}
+
+// The entries of each line that has any.
+spec fn rows_in(text: [u8]) -> List<List<List<u8>>> {
+  lines = with_plain_spaces(text).replace("\r", "\n").parts('\n')
+  lines.map(line => entries_on(line)).filter(row => row.size > 0)
+}
+
+spec fn is_row_number(row: [List<u8>], number: [u8]) -> Bool {
+  row.size >= 2 and (row[0] == number or row[0] == number + ".")
+}
+
+spec fn is_numbered(text: [u8]) -> Bool {
+  rows = rows_in(text)
+  any third in 2..rows.size {
+    is_row_number(rows[third - 2], "1")
+      and is_row_number(rows[third - 1], "2")
+      and is_row_number(rows[third], "3")
+  }
 }
 
 // Such as 85,5 or 1,200.
@@ -70,9 +93,10 @@ pub fn read_weights(text: Str) -> List<Weight> fails Mistake {
   // Each entry becomes one potato, in order, of exactly the weight that was typed.
   claim if succeeds { says(entries, result) }
 
-  // No good list is refused.
+  // No good list is refused, and no other is accepted.
   claim succeeds
     == (1 <= entries.size <= 1000
+      and not is_numbered(text)
       and (every entry in entries { is_weight(entry) })
       and (every word in words_in(text) { not is_unclear(word) }))
 
