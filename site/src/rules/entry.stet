@@ -5,6 +5,7 @@ import ./weight { Weight, gram, grams, heaviest_potato }
 pub const most_potatoes = 1000
 
 pub type Mistake =
+  | numbered
   | no_weights
   | too_many
   | not_a_number(word: Text)
@@ -14,6 +15,7 @@ pub type Mistake =
 
 pub fn Mistake.advice(self) -> Text {
   match self {
+    :numbered => "These lines look numbered. Take out the line numbers, and leave only the weights."
     :no_weights => "Type or paste at least one weight."
     :too_many => "The belt holds up to {most_potatoes} potatoes."
     :not_a_number(word) => "“{word}” isn't a weight in grams."
@@ -48,6 +50,8 @@ spec fn is_row_number(row: [List<u8>], number: [u8]) -> Bool {
 }
 
 spec fn is_numbered(text: [u8]) -> Bool {
+  opaque
+
   rows = rows_in(text)
   any third in 2..rows.size {
     is_row_number(rows[third - 2], "1")
@@ -100,8 +104,12 @@ pub fn read_weights(text: Str) -> List<Weight> fails Mistake {
       and (every entry in entries { is_weight(entry) })
       and (every word in words_in(text) { not is_unclear(word) }))
 
+  // A numbered list is called that, whatever else is wrong with it, and no other list is.
+  claim (fails :numbered) == is_numbered(text)
+
+  if looks_numbered(text) { fail Mistake.numbered }
   var weights = List<Weight>()
-  spaced = text.replace(";", " ").replace("\u{a0}", " ")
+  spaced = replace_separators(text)
   for done, word in spaced.words().list() {
     invariant says(words_in(text)[..done].flat_map(earlier => entries_in(earlier)), weights)
 
@@ -113,6 +121,58 @@ pub fn read_weights(text: Str) -> List<Weight> fails Mistake {
   if weights.is_empty() { fail Mistake.no_weights }
   if weights.size > most_potatoes { fail Mistake.too_many }
   weights
+}
+
+fn looks_numbered(text: Str) -> Bool {
+  claim result == is_numbered(text)
+
+  rows = split_into_rows(text)
+  for third in 2..rows.size {
+    if has_number(rows[third - 2], "1")
+        and has_number(rows[third - 1], "2")
+        and has_number(rows[third], "3") {
+      return true
+    }
+  }
+
+  false
+}
+
+fn has_number(row: [Text], number: Str) -> Bool {
+  row.size >= 2 and (row[0] == number or row[0] == "{number}.")
+}
+
+fn replace_separators(text: Str) -> Text { text.replace(";", " ").replace("\u{a0}", " ") }
+
+// A file's lines may end with just a carriage return, and a spreadsheet's blank row has commas.
+fn split_into_rows(text: Str) -> List<List<Text>> {
+  claim result == rows_in(text)
+
+  var rows = List<List<Text>>()
+  lines = replace_separators(text).replace("\r", "\n")
+  for done, line in lines.split('\n').list() {
+    spec so_far = lines.parts('\n')[..done].map(earlier => entries_on(earlier))
+
+    invariant rows == so_far.filter(row => row.size > 0)
+
+    row = split_line(line)
+    if not row.is_empty() { rows.push(row) }
+  }
+
+  rows
+}
+
+fn split_line(line: Str) -> List<Text> {
+  claim result == entries_on(line)
+
+  var entries = List<Text>()
+  for done, word in line.words().list() {
+    invariant entries == line.word_list()[..done].flat_map(earlier => entries_in(earlier))
+
+    entries.append(split_at_commas(word).map(entry => Text(entry)))
+  }
+
+  entries
 }
 
 fn read_word(word: Str) -> List<Weight> fails Mistake {
