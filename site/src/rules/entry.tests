@@ -16,6 +16,26 @@ fn advice_on(text: Str) -> Text? {
   none
 }
 
+test "decimal commas are refused in a word of any length, and the first pair is quoted" {
+  text = each("120,85,5,90,5", "85,5,90,5,88,5,92,5,87,5,91,5", "85,5, 90,5", "120,85,,5")
+  expect advice_on(text)
+    == "“85,5” could be one weight or two. Use a point for decimals, or put a space after the comma."
+  expect read_weights("12.5,85,5g,90") fails Mistake.unclear_comma("85,5g")
+  expect read_weights("1,200, 85,5,90") fails Mistake.unclear_comma("1,200,")
+}
+
+test "other commas part weights" {
+  expect read_weights("120, 135, 8") == [12000, 13500, 800]
+  expect read_weights("120,12.5,8") == [12000, 1250, 800]
+  expect read_weights("120,135g,8") == [12000, 13500, 800]
+  expect read_weights("8,120,08,7.") == [800, 12000, 800, 700]
+  expect read_weights("85,25,90,75") == [8500, 2500, 9000, 7500]
+}
+
+test "a space or a point is never taken to mark thousands" {
+  expect read_weights("1 200") == [100, 20000] and read_weights("1.200") == [120]
+}
+
 const numbered_advice =
   "These lines look numbered. Take out the line numbers, and leave only the weights."
 
