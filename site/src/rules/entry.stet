@@ -60,9 +60,20 @@ spec fn is_numbered(text: [u8]) -> Bool {
   }
 }
 
-// Such as 85,5 or 1,200.
+spec fn is_whole(entry: [u8]) -> Bool {
+  every byte in entry { '0' <= byte <= '9' }
+}
+
+spec fn is_one_digit(entry: [u8]) -> Bool {
+  entry.size >= 1 and '0' <= entry[0] <= '9' and (entry.size == 1 or entry[1..] == "g")
+}
+
+// Such as 85,5 or 1,200, or the second comma of 120,85,5.
 spec fn is_unclear(word: [u8]) -> Bool {
-  entries_in(word).size == 2 and every byte in entries_in(word)[0] { '0' <= byte <= '9' }
+  entries = entries_in(word)
+  (entries.size == 2 and is_whole(entries[0])) or any after in 1..entries.size {
+    is_whole(entries[after - 1]) and is_one_digit(entries[after])
+  }
 }
 
 spec fn digit_at(decimals: [u8], place: Size) -> Int {
