@@ -10,7 +10,6 @@ It's written in Stet, whose pages are experimental. It has only been tried in Ch
 
 ## Open questions for the owner
 
-- **Should lists that may be misread be refused?** `85,5,90,5` is four weights, `1 200` is two even with a no-break space, and `1.200` is 1.2 g. The only warning is the dialog's count and range. Refusing them would refuse some good lists too.
 - **Should the suggested range suit each size?** There's one for the whole harvest. So a wide size can blur two light ones together, one variety with a long heavy tail can pass for two, and nine or fewer far potatoes can be split into strays. The page could instead say when the verdict changes with the range.
 - **Should she say what step her scales have?** It's guessed, up to 25 g. On scales that read by 100 g, or with whole ounces turned into grams, each mark can pass for a size. But heaps at just 100 g and 200 g may really be two.
 - **Should a peak be named more exactly when the spread is wide?** Over a spread of 600 g it's rounded to 10 g, so one of 3 g is "near 0 g".
@@ -34,8 +33,10 @@ The brief left these open, and this is what was decided:
 - The stated range begins at the lightest level, and you choose where it ends. The suggested end is Scott's rule of thumb, leaving out far outliers, and raised to the step of coarse scales, up to 25 g. Ten or more outliers on one side could pass for two sizes, so it's also raised to what they would get alone. It goes no further than the last level, which is at a third of the harvest's spread, or half a step of the scales if that's more.
 - A sturdy peak also needs five potatoes. Otherwise one giant, whose peak lasts a long way, would be a size of its own. Such a peak is called a stray.
 - A sturdy peak's pennant goes on the tallest hump between its two valleys.
-- The belt takes up to 1,000 potatoes, of 0.01 g to 5,000 g. Every number in your list is taken as a weight. Nothing is skipped or rounded, and `85,5` is refused, since it could be one weight or two. Three or more numbers with commas between are a list, so `85,5,90,5` is four weights.
+- The belt takes up to 1,000 potatoes, of 0.01 g to 5,000 g. A list is either refused with a reason, or read whole and exactly. Nothing is skipped or rounded.
+- A comma is refused as unclear where it could be a decimal mark. That's after an entry of all digits, if the word has just two entries, as `85,25` does, or if the next entry in the word is a single digit, with or without `g`. The advice quotes the first such pair, so `120,85,5,90,5` is refused for `85,5`. Two commas together count as one, and a comma followed by a space is a plain separator.
 - A list is refused as numbered if three lines in a row begin with the entries 1, 2 and 3, in that order, and each holds a further entry. `1.` counts as 1. A blank line doesn't break the row, and nor does any other line with no entry, such as a spreadsheet's `,`. This advice comes before any other.
+- No other guess is made about a list. `1 200` is two weights, even with a no-break space, `1.200` is 1.2 g, `85,25,90,75` is four weights, and numbering of any other form is taken for potatoes. The only warning is the dialog's count and range.
 - A saved list that's refused stays in the dialog, as you typed it.
 
 Sturdy doesn't mean statistically significant. Luck can make a sturdy peak, and close sizes can pass for one.
@@ -76,7 +77,7 @@ These hold for every input, whenever the functions return. It isn't proved that 
 - That there are 20 to 60 levels, how the rule of thumb is worked out, and which outliers it leaves out.
 - That half a step is enough to merge two neighboring marks on the scales.
 - That every peak at a heavier level has a root, so that the counts of the peaks that last add up to the harvest. One that appeared partway down would get none, and wouldn't be called sturdy.
-- Which mistake is named when a list is refused, unless it's numbered.
+- Which mistake is named when a list is refused, unless it's numbered, and what the advice quotes.
 - All that's on the page, since the proofs stop at the values that the rules return. That's keeping her list, passing her choices to the rules, the sentences and figures, the drawing, the potatoes' motion and the gestures. Page tests read back its sentences and tables, and sample the canvas's pixels.
 
 ## How good the verdict is

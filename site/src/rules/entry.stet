@@ -191,10 +191,21 @@ fn read_word(word: Str) -> List<Weight> fails Mistake {
   claim if succeeds { says(entries_in(word), result) }
 
   parts = split_at_commas(word)
+  for after in 1..parts.size {
+    if is_digits(parts[after - 1]) and could_be_tenths(parts[after]) {
+      fail Mistake.unclear_comma("{parts[after - 1]},{parts[after]}")
+    }
+  }
+
   if parts.size == 2 and is_digits(parts[0]) { fail Mistake.unclear_comma(word) }
   var weights = List<Weight>()
   for part in parts { weights.push(read_weight(part)) }
   weights
+}
+
+fn could_be_tenths(entry: Str) -> Bool {
+  number = entry.strip_suffix("g") else entry
+  number.size == 1 and is_digits(number)
 }
 
 fn split_at_commas(word: Str) -> List<Str> {
