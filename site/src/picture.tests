@@ -110,3 +110,18 @@ fn ink_width(tab: BrowserTab, grams: F64, height: F64) -> Int {
     List.filled_by(21, i => color_at(tab, x_of(grams) + F64(i - 10), ground - height).g < 150)
   (is_ink.find_last(true) else panic("no ink")) - (is_ink.find(true) else panic("no ink"))
 }
+
+test "the label on a root near 0.35 g is wider than the one on a root near 3 g" {
+  set_time_limit(120s)
+  tab = open_heaps()
+  expect end_of_label(tab, "0.35") >= end_of_label(tab, "3") + 6
+}
+
+// Beside a 700 g potato, a light size's root is 73 pixels along, whatever it weighs.
+fn end_of_label(tab: BrowserTab, weight: Str) -> Int {
+  weigh(tab, "{"{weight} ".repeat(5)} 700")
+  tab.type("Range of smoothing", "1")
+  wait(1s)
+  is_gold = List.filled_by(24, i => color_at(tab, 84.0 + F64(i), 442.0) == root_gold)
+  is_gold.find_last(true) else panic("no label")
+}
