@@ -5,8 +5,6 @@ import ./rules/weight { grams }
 import ./words
 
 pub view Findings() {
-  ruler = garden.survey.ruler
-
   <section class="panel findings">
     <p class="story">
       <b>"{words.potatoes(garden.harvest.weights.size)}. "</b>
@@ -15,8 +13,8 @@ pub view Findings() {
     <div class="verdict" role="status">
       <h2>{words.headline(garden.peaks)}</h2>
       <Sizes/>
-      <p>{words.about_sturdy_peaks(garden.peaks, ruler, garden.stated_range)}</p>
-      if words.about_strays(garden.peaks, ruler) is some(strays) { <p>{strays}</p> }
+      <p>{words.about_sturdy_peaks(garden.peaks, garden.stated_range)}</p>
+      if words.about_strays(garden.peaks) is some(strays) { <p>{strays}</p> }
     </div>
     if not garden.harvest.varieties.is_empty() { <Washing/> }
   </section>
@@ -29,7 +27,7 @@ view Sizes() {
     <ul class="sizes">
       for i, peak in sturdy key i {
         <li>
-          <b>"{grams(garden.survey.ruler.round(peak.weight))} "</b>
+          <b>"{grams(peak.name)} "</b>
           <small>{words.potatoes(peak.potatoes)}</small>
         </li>
       }

@@ -11,7 +11,7 @@ pub view Gallery() {
 
   <section class="panel gallery">
     <h2>"The same potatoes, sorted twelve ways"</h2>
-    <p>{words.about_trials(@tried, garden.peaks, garden.survey.ruler)}</p>
+    <p>{words.about_trials(@tried, garden.peaks)}</p>
     <div class="trials">
       for i, trial in @tried key i {
         <button class="plain" aria-pressed={trial.slots == garden.slots} on.click={choose(trial)}>

@@ -45,7 +45,7 @@ PeakRow is fields.Fields
 fn peak_row(peak: Peak) -> PeakRow {
   PeakRow {
     id: peak.root.path[0].peak,
-    weight: garden.survey.ruler.round(peak.weight),
+    weight: peak.name,
     levels: peak.root.path.size,
     lifespan: words.lifespan(peak, garden.survey),
     potatoes: if peak.verdict == :fleeting { none } else { peak.potatoes },

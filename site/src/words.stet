@@ -1,7 +1,6 @@
 // The sentences in which the page says what it has found.
 import ./rules/bins { Bin }
 import ./rules/flags { Flag }
-import ./rules/ruler { Ruler }
 import ./rules/survey { Peak, Survey, fewest_in_a_size }
 import ./rules/trials { Trial }
 import ./rules/weight { grams }
@@ -21,9 +20,9 @@ pub fn headline(peaks: [Peak]) -> Text {
   }
 }
 
-pub fn about_sturdy_peaks(peaks: [Peak], ruler: Ruler, range: Str) -> Text {
+pub fn about_sturdy_peaks(peaks: [Peak], range: Str) -> Text {
   sturdy = peaks.filter(peak => peak.verdict == :sturdy)
-  places = listed(sturdy.map(peak => grams(ruler.round(peak.weight))))
+  places = listed(sturdy.map(peak => grams(peak.name)))
   match sturdy.size {
     0 => "No peak of {fewest_in_a_size} or more potatoes lasts from {range} of smoothing."
     1 => "One sturdy peak, near {places}, lasts from {range} of smoothing."
@@ -32,10 +31,10 @@ pub fn about_sturdy_peaks(peaks: [Peak], ruler: Ruler, range: Str) -> Text {
   }
 }
 
-pub fn about_strays(peaks: [Peak], ruler: Ruler) -> Text? {
+pub fn about_strays(peaks: [Peak]) -> Text? {
   match peaks.filter(peak => peak.verdict == :stray) {
     [] => none
-    [stray] => "The peak near {grams(ruler.round(stray.weight))} lasts, but it's a stray, with just {potatoes(stray.potatoes)}."
+    [stray] => "The peak near {grams(stray.name)} lasts, but it's a stray, with just {potatoes(stray.potatoes)}."
     strays =>
       "{strays.size} peaks last but are strays, with under {fewest_in_a_size} potatoes each."
   }
@@ -58,7 +57,7 @@ pub fn about_humps(flags: [Flag], peaks: [Peak]) -> Text {
   sentence
 }
 
-pub fn about_trials(trials: [Trial], peaks: [Peak], ruler: Ruler) -> Text {
+pub fn about_trials(trials: [Trial], peaks: [Peak]) -> Text {
   counts = trials.map(trial => trial.flags.size)
   (fewest, most) = (counts.min() else 0, counts.max() else 0)
   var text: Text = if fewest == most {
@@ -72,7 +71,7 @@ pub fn about_trials(trials: [Trial], peaks: [Peak], ruler: Ruler) -> Text {
     for i, peak in sturdy {
       subject = if i == 0 { "The sturdy peak" } else { "The one" }
       kept = trials.count(trial => trial.shows(peak))
-      text.add(" {subject} near {grams(ruler.round(peak.weight))} keeps a hump in {kept} of them.")
+      text.add(" {subject} near {grams(peak.name)} keeps a hump in {kept} of them.")
     }
   }
 
@@ -96,8 +95,7 @@ pub fn lifespan(peak: Peak, survey: Survey) -> Text {
 }
 
 pub fn about_root(peak: Peak, survey: Survey) -> Text {
-  place = grams(survey.ruler.round(peak.weight))
-  "A {peak.verdict.name} peak near {place}. It lasts to a smoothing of {lifespan(peak, survey)}."
+  "A {peak.verdict.name} peak near {grams(peak.name)}. It lasts to a smoothing of {lifespan(peak, survey)}."
 }
 
 fn listed(items: [Text]) -> Text {

@@ -2,15 +2,19 @@ import ./rules/curve { Hill }
 import ./rules/roots { Root }
 import ./rules/survey { Verdict }
 
-// Its notch is a gram.
-const by_grams = Ruler.around([5000, 55000])
-
-// The peaks are at 100.6 g, 200.6 g and so on, and have 1 potato, 2 potatoes and so on.
+// The first peak is at 100.6 g, is named 101 g and has 1 potato. Each adds 100 g and a potato.
 fn peaks_of(verdicts: [Verdict]) -> List<Peak> {
   List.filled_by(verdicts.size, i => {
     weight = 10060 + 10000 * i
     hill = Hill { from: weight - 5000, peak: weight, to: weight + 5000 }
-    Peak { root: Root { path: [hill] }, weight, hill, potatoes: i + 1, verdict: verdicts[i] }
+    Peak {
+      root: Root { path: [hill] },
+      weight,
+      name: weight + 40,
+      hill,
+      potatoes: i + 1,
+      verdict: verdicts[i],
+    }
   })
 }
 
@@ -31,7 +35,7 @@ test "the headline counts the sturdy peaks and no others" {
 }
 
 fn about_sturdy(verdicts: [Verdict]) -> Text {
-  plain(about_sturdy_peaks(peaks_of(verdicts), by_grams, "1 g to 9 g"))
+  plain(about_sturdy_peaks(peaks_of(verdicts), "1 g to 9 g"))
 }
 
 test "only sturdy peaks are named as sturdy, and the range is always stated" {
@@ -46,9 +50,9 @@ test "only sturdy peaks are named as sturdy, and the range is always stated" {
 }
 
 test "one stray is named, and several are counted" {
-  expect about_strays(peaks_of([:sturdy, :fleeting]), by_grams) is none
-  expect about_strays(peaks_of([:fleeting, :stray]), by_grams).map(text => plain(text))
+  expect about_strays(peaks_of([:sturdy, :fleeting])) is none
+  expect about_strays(peaks_of([:fleeting, :stray])).map(text => plain(text))
     == "The peak near 201 g lasts, but it's a stray, with just 2 potatoes."
-  expect about_strays(peaks_of([:stray, :sturdy, :stray]), by_grams)
+  expect about_strays(peaks_of([:stray, :sturdy, :stray]))
     == "2 peaks last but are strays, with under 5 potatoes each."
 }

@@ -64,13 +64,7 @@ fn paint_knots(pen: Pen, stage: Stage, lasting: [Peak], depth: Int) {
     if lasting.count(other => (stage.x_of(other.weight) - x).abs() < 64.0) == 1 {
       // It goes above if it can, where it won't hide the root's tip.
       offset = if y - 36.0 > stage.soil_top() { -23.0 } else { 23.0 }
-      tag(
-        pen,
-        grams(stage.ruler.round(peak.weight)),
-        Point { x, y: y + offset },
-        stage.width,
-        color,
-      )
+      tag(pen, grams(peak.name), Point { x, y: y + offset }, stage.width, color)
     }
   }
 }

@@ -5,7 +5,7 @@ import ./survey { Verdict }
 
 fn peak(from: Int, weight: Int, to: Int, verdict: Verdict) -> Peak {
   hill = Hill { from, peak: weight, to }
-  Peak { root: Root { path: [hill] }, weight, hill, potatoes: 5, verdict }
+  Peak { root: Root { path: [hill] }, weight, name: weight, hill, potatoes: 5, verdict }
 }
 
 // In bins that are 10 wide, these pile up as 2, 0, 3, 0, 2, 0, 2.

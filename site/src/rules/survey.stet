@@ -68,7 +68,8 @@ pub fn Survey.new(weights: [Weight]) -> Survey {
 pub type Verdict = sturdy | stray | fleeting
 
 // A peak as it is at the end of the stated range, or at its last level if it's gone by then.
-pub data Peak { root: Root, weight: Int, hill: Hill, potatoes: Int, verdict: Verdict }
+// Its `name` is the rounded weight that the page says it's near.
+pub data Peak { root: Root, weight: Int, name: Int, hill: Hill, potatoes: Int, verdict: Verdict }
 
 spec fn overlap(a: Hill, b: Hill) -> Bool { a.from < b.to and b.from < a.to }
 
@@ -163,6 +164,26 @@ pub fn Survey.judge_peaks(self, depth: Size) -> List<Peak> {
 
   claim stand_apart(result)
 
+  // No peak is named 0 g, or further off than a twentieth of its weight or half a notch. A curve's
+  // steps can put a very light peak at 0 g or below, and it then gets the lightest name.
+  claim every peak in result {
+    off_by = (peak.name - peak.weight).abs()
+    if peak.weight >= 1 {
+      20 * off_by <= peak.weight and 2 * off_by <= @ruler.notch
+    } else {
+      peak.name == 1
+    }
+  }
+
+  // Two peaks that last never share a name, unless neither is over 0.01 g.
+  claim every i, a in result {
+    every j, b in result {
+      if i != j and a.verdict != :fleeting and b.verdict != :fleeting and a.name == b.name {
+        a.weight <= 1 and b.weight <= 1
+      }
+    }
+  }
+
   prove every i, a in @roots {
     every j, b in @roots {
       if i != j and depth < a.path.size and depth < b.path.size {
@@ -196,7 +217,7 @@ fn Survey.judge(self, root: Root, depth: Size) -> Peak {
     :sturdy
   }
 
-  Peak { root, weight: hill.peak, hill, potatoes, verdict }
+  Peak { root, weight: hill.peak, name: @ruler.round(hill.peak), hill, potatoes, verdict }
 }
 
 // The heaviest smoothing at which a root's peak is still there.

@@ -24,7 +24,7 @@ test "it takes five potatoes to make a size" {
 test "a peak's weight and count are those at the end of the range, or at its root's tip" {
   survey = heaps(8, 8)
   depth = survey.curves.find_where(curve => curve.smoothing == 2000) else panic("no such level")
-  shown = survey.judge_peaks(depth).map(peak => (survey.ruler.round(peak.weight), peak.potatoes))
+  shown = survey.judge_peaks(depth).map(peak => (peak.name, peak.potatoes))
 
   // At 9 g, which is their last level apart, each heap's peak has moved 3 g toward the other.
   expect shown == [(10400, 8), (11100, 16), (40100, 1)]
