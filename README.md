@@ -12,7 +12,6 @@ It's written in Stet, whose pages are experimental. It has only been tried in Ch
 
 - **Should the suggested range suit each size?** There's one for the whole harvest. So a wide size can blur two light ones together, one variety with a long heavy tail can pass for two, and nine or fewer far potatoes can be split into strays. The page could instead say when the verdict changes with the range.
 - **Should she say what step her scales have?** It's guessed, up to 25 g. On scales that read by 100 g, or with whole ounces turned into grams, each mark can pass for a size. But heaps at just 100 g and 200 g may really be two.
-- **Should a peak be named more exactly when the spread is wide?** Over a spread of 600 g it's rounded to 10 g, so one of 3 g is "near 0 g".
 
 ## Using it
 
@@ -32,6 +31,8 @@ The brief left these open, and this is what was decided:
 - Smoothing is a Gaussian kernel estimate, at 20 to 60 levels that are each about an eighth heavier than the last. "Persists" means at each of those levels. Peaks on neighboring levels are the same peak if each is the other's nearest. A peak that has slid too far for that goes on from the nearest unmatched one that stood on its hill.
 - The stated range begins at the lightest level, and you choose where it ends. The suggested end is Scott's rule of thumb, leaving out far outliers, and raised to the step of coarse scales, up to 25 g. Ten or more outliers on one side could pass for two sizes, so it's also raised to what they would get alone. It goes no further than the last level, which is at a third of the harvest's spread, or half a step of the scales if that's more.
 - A sturdy peak also needs five potatoes. Otherwise one giant, whose peak lasts a long way, would be a size of its own. Such a peak is called a stray.
+- A peak's name is its weight, rounded. The step begins as the slots' sliders' step, and is made ten times finer for as long as it's over a tenth of the weight. Peaks that last through the range and would share a name are then made finer until they differ, but never finer than 0.01 g. The name is the same in the verdict, on the root, in the captions and in the ledger.
+- A peak is placed only to within about a twentieth of the smoothing, so a very light one's name can be finer than it's known. Beside a giant, a size of a gram or two can even be placed at 0 g or below. It's then named 0.01 g.
 - A sturdy peak's pennant goes on the tallest hump between its two valleys.
 - The belt takes up to 1,000 potatoes, of 0.01 g to 5,000 g. A list is either refused with a reason, or read whole and exactly. Nothing is skipped or rounded.
 - A comma is refused as unclear where it could be a decimal mark. That's after an entry of all digits, if the word has just two entries, as `85,25` does, or if the next entry in the word is a single digit, with or without `g`. The advice quotes the first such pair, so `120,85,5,90,5` is refused for `85,5`. Two commas together count as one, and a comma followed by a space is a plain separator.
@@ -65,7 +66,9 @@ These hold for every input, whenever the functions return. It isn't proved that 
 
 - Rule 3. A sturdy peak is a peak of the harvest's curve at every level in the stated range, and the same peak from each level to the next, as that's defined above. Nothing is proved about smoothing between two levels.
 - Every peak of the lightest level has a root, which ends only at the last level, or where the next has no peak that's the same. Two roots never meet.
-- A peak's weight is where its root is at the end of the range, or at its tip if it's fleeting. Rounding it for the page moves it by at most half a step of the slots' sliders.
+- A peak's weight is where its root is at the end of the range, or at its tip if it's fleeting.
+- No peak is named 0 g. A name is within a twentieth of the peak's weight, and within half a step of the slots' sliders, except that a peak at 0 g or below is named 0.01 g.
+- Two peaks that last through the range never share a name, unless both are at 0.01 g or below.
 - A peak's count is the number of potatoes on its hill there. No potato counts toward two peaks that last.
 - A peak that lasts through the range is sturdy if that count is five or more, and a stray if it isn't. All the others are fleeting.
 
@@ -77,6 +80,7 @@ These hold for every input, whenever the functions return. It isn't proved that 
 - That there are 20 to 60 levels, how the rule of thumb is worked out, and which outliers it leaves out.
 - That half a step is enough to merge two neighboring marks on the scales.
 - That every peak at a heavier level has a root, so that the counts of the peaks that last add up to the harvest. One that appeared partway down would get none, and wouldn't be called sturdy.
+- That no curve has two peaks at 0.01 g or below, and that a name is rounded by just the step that the rule gives, and no finer.
 - Which mistake is named when a list is refused, unless it's numbered, and what the advice quotes.
 - All that's on the page, since the proofs stop at the values that the rules return. That's keeping her list, passing her choices to the rules, the sentences and figures, the drawing, the potatoes' motion and the gestures. Page tests read back its sentences and tables, and sample the canvas's pixels.
 

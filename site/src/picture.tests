@@ -111,10 +111,10 @@ fn ink_width(tab: BrowserTab, grams: F64, height: F64) -> Int {
   (is_ink.find_last(true) else panic("no ink")) - (is_ink.find(true) else panic("no ink"))
 }
 
-test "the label on a root near 0.35 g is wider than the one on a root near 3 g" {
+test "the label on a root under 1 g has decimals, and so is wider than one near 30 g" {
   set_time_limit(120s)
   tab = open_heaps()
-  expect end_of_label(tab, "0.35") >= end_of_label(tab, "3") + 6
+  expect end_of_label(tab, "0.35") >= end_of_label(tab, "30") + 6
 }
 
 // Beside a 700 g potato, a light size's root is 73 pixels along, whatever it weighs.

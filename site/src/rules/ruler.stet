@@ -28,13 +28,15 @@ pub fn Ruler.around(weights: [Weight]) -> Ruler {
   }
 }
 
-// The nearest notch to a weight, which is as exactly as a peak is worth naming.
+// The nearest notch to a weight.
 pub fn Ruler.round(self, weight: Int) -> Int {
   claim result >= 0 and result % @notch == 0
   claim if weight >= 0 { 2 * (result - weight).abs() <= @notch }
 
-  max(weight + @notch / 2, 0) / @notch * @notch
+  round_to(weight, @notch)
 }
+
+pub fn round_to(weight: Int, step: Int) -> Int { max(weight + step / 2, 0) / step * step }
 
 // Round weights to write along the ruler, at most `most_gaps` steps from end to end.
 pub fn Ruler.marks(self, most_gaps: Int) -> List<Int> {

@@ -1,6 +1,7 @@
 // Everything that the smoothing shows about a harvest. None of it depends on the slots.
 import ./curve { Curve, Hill, are_apart, smooth }
 import ./ladder { Ladder, is_next_level }
+import ./names { Summit, is_close_name, name_summits }
 import ./roots { Root, follows_one_peak, grow_roots, is_full_grown, roots_never_meet }
 import ./ruler { Ruler }
 import ./weight { Weight }
@@ -164,16 +165,8 @@ pub fn Survey.judge_peaks(self, depth: Size) -> List<Peak> {
 
   claim stand_apart(result)
 
-  // No peak is named 0 g, or further off than a twentieth of its weight or half a notch. A curve's
-  // steps can put a very light peak at 0 g or below, and it then gets the lightest name.
-  claim every peak in result {
-    off_by = (peak.name - peak.weight).abs()
-    if peak.weight >= 1 {
-      20 * off_by <= peak.weight and 2 * off_by <= @ruler.notch
-    } else {
-      peak.name == 1
-    }
-  }
+  // No peak is named 0 g, or further off than a twentieth of its weight or half a notch.
+  claim every peak in result { is_close_name(peak.name, peak.weight, @ruler.notch) }
 
   // Two peaks that last never share a name, unless neither is over 0.01 g.
   claim every i, a in result {
@@ -194,7 +187,8 @@ pub fn Survey.judge_peaks(self, depth: Size) -> List<Peak> {
     @roots_keep_apart(i, j, depth)
   }
 
-  @roots.map(root => @judge(root, depth))
+  names = name_summits(@roots.map(root => summit_of(root, depth)), @ruler.notch)
+  List.filled_by(@roots.size, i => @judge(@roots[i], depth, names[i]))
 }
 
 proof fn Survey.roots_keep_apart(self, i: Size, j: Size, level: Size) {
@@ -205,11 +199,16 @@ proof fn Survey.roots_keep_apart(self, i: Size, j: Size, level: Size) {
   roots_never_meet(@levels, @roots[i].path, @roots[j].path, level)
 }
 
-fn Survey.judge(self, root: Root, depth: Size) -> Peak {
-  level = min(depth, root.path.size - 1)
-  hill = root.path[level]
+fn hill_at(root: Root, depth: Size) -> Hill { root.path[min(depth, root.path.size - 1)] }
+
+fn summit_of(root: Root, depth: Size) -> Summit {
+  Summit { weight: hill_at(root, depth).peak, is_lasting: depth < root.path.size }
+}
+
+fn Survey.judge(self, root: Root, depth: Size, name: Int) -> Peak {
+  hill = hill_at(root, depth)
   potatoes = @weights.count(potato => hill.holds(potato))
-  verdict: Verdict = if level < depth {
+  verdict: Verdict = if depth >= root.path.size {
     :fleeting
   } else if potatoes < fewest_in_a_size {
     :stray
@@ -217,7 +216,7 @@ fn Survey.judge(self, root: Root, depth: Size) -> Peak {
     :sturdy
   }
 
-  Peak { root, weight: hill.peak, name: @ruler.round(hill.peak), hill, potatoes, verdict }
+  Peak { root, weight: hill.peak, name, hill, potatoes, verdict }
 }
 
 // The heaviest smoothing at which a root's peak is still there.

@@ -43,6 +43,30 @@ test "two neighboring marks on coarse scales aren't two sizes" {
   expect survey.judge_peaks(survey.suggested_depth).count(peak => peak.verdict == :sturdy) == 1
 }
 
+test "two close peaks have finer names only while both last" {
+  survey = Survey([Weight(11600), 12400].repeat(10) + [Weight(80000)])
+  expect survey.judge_peaks(1).map(peak => peak.name) == [11600, 12400, 80000]
+  expect survey.judge_peaks(25).map(peak => peak.name) == [12000, 12000, 80000]
+  expect survey.judge_peaks(25).count(peak => peak.verdict == :fleeting) == 1
+}
+
+test "a peak that's found below 0 g beside a giant is named 0.01 g" {
+  survey = Survey([Weight(1)].repeat(6) + [Weight(500000)])
+  lightest = survey.judge_peaks(survey.suggested_depth)[0]
+  expect lightest.weight < 0 and lightest.name == 1
+}
+
+// The claims leave out two peaks that are both at 0.01 g or below, which no curve should have.
+test "even the lightest peaks have names of their own" (light: List<u8>, heavy: Weight) {
+  set_time_limit(120s)
+  survey = Survey(light.map(it => Weight(Int(it) + 1)) + [Weight(1), heavy])
+  for depth in 0..survey.curves.size {
+    peaks = survey.judge_peaks(depth)
+    names = peaks.filter(peak => peak.verdict != :fleeting).map(peak => peak.name)
+    expect Set.of(names).size == names.size and peaks.all(peak => peak.name > 0)
+  }
+}
+
 test "an empty harvest has no peaks" { expect Survey([]).judge_peaks(3).is_empty() }
 
 test "potatoes that all weigh the same are one size at every depth" {
