@@ -8,11 +8,6 @@ It's written in Stet, whose pages are experimental. It has only been tried in Ch
     stet prove --thorough
     stet test --thorough --scripts    # needs Node 22.15 or later, and Chromium
 
-## Open questions for the owner
-
-- **Should the suggested range suit each size?** There's one for the whole harvest. So a wide size can blur two light ones together, one variety with a long heavy tail can pass for two, and nine or fewer far potatoes can be split into strays. The page could instead say when the verdict changes with the range.
-- **Should she say what step her scales have?** It's guessed, up to 25 g. On scales that read by 100 g, or with whole ounces turned into grams, each mark can pass for a size. But heaps at just 100 g and 200 g may really be two.
-
 ## Using it
 
 - **Pick a sack,** or press **Weigh your own** to type, paste or add a file of weights in grams. Your list is kept in the browser, and is the same in every tab. The sacks are made up, so you can **wash** one to see what was really planted.
@@ -30,6 +25,8 @@ The brief left these open, and this is what was decided:
 
 - Smoothing is a Gaussian kernel estimate, at 20 to 60 levels that are each about an eighth heavier than the last. "Persists" means at each of those levels. Peaks on neighboring levels are the same peak if each is the other's nearest. A peak that has slid too far for that goes on from the nearest unmatched one that stood on its hill.
 - The stated range begins at the lightest level, and you choose where it ends. The suggested end is Scott's rule of thumb, leaving out far outliers, and raised to the step of coarse scales, up to 25 g. Ten or more outliers on one side could pass for two sizes, so it's also raised to what they would get alone. It goes no further than the last level, which is at a third of the harvest's spread, or half a step of the scales if that's more.
+- There's one suggested range for the whole harvest. So a wide size can blur two light ones together, one variety with a long heavy tail can pass for two, and nine or fewer far potatoes can be split into strays.
+- The step of your scales is guessed, and you aren't asked for it. Steps over 25 g, and ounces turned into grams, aren't recognized, so on such scales each mark can pass for a size.
 - A sturdy peak also needs five potatoes. Otherwise one giant, whose peak lasts a long way, would be a size of its own. Such a peak is called a stray.
 - A peak's name is its weight, rounded. The step begins as the slots' sliders' step, and is made ten times finer for as long as it's over a tenth of the weight. Peaks that last through the range and would share a name are then made finer until they differ, but never finer than 0.01 g. The name is the same in the verdict, on the root, in the captions and in the ledger.
 - A peak is placed only to within about a twentieth of the smoothing, so a very light one's name can be finer than it's known. Beside a giant, a size of a gram or two can even be placed at 0 g or below. It's then named 0.01 g.
