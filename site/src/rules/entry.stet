@@ -177,9 +177,7 @@ fn split_line(line: Str) -> List<Text> {
   claim result == entries_on(line)
 
   var entries = List<Text>()
-  for done, word in line.words().list() {
-    invariant entries == line.word_list()[..done].flat_map(earlier => entries_in(earlier))
-
+  for word in line.words().list() {
     entries.append(split_at_commas(word).map(entry => Text(entry)))
   }
 
