@@ -11,6 +11,7 @@ It's written in Stet, whose pages are experimental. It has only been tried in Ch
 ## Using it
 
 - **Pick a sack,** or press **Weigh your own** to type, paste or add a file of weights in grams. Your list is kept in the browser, and is the same in every tab. The sacks are made up, so you can **wash** one to see what was really planted.
+- **Choose a ruler.** **By grams** suits sizes that scatter by about as many grams as each other. **By proportion** suits a harvest whose big potatoes scatter more than its small ones, or one with a giant.
 - **Set the slots** with the sliders, with **Jiggle**, by dragging the piles sideways, or by picking one of the twelve sketches.
 - **Test the roots** with the slider, or with a mouse by dragging in the soil. Escape undoes a drag.
 - **Point at or tap** a potato, a bin or a root to name it. The ledger has the figures as tables.
@@ -19,7 +20,10 @@ It's written in Stet, whose pages are experimental. It has only been tried in Ch
 
 1. Every potato lands in exactly one bin.
 2. A weight on a boundary goes to the heavier side. Weights are whole hundredths of a gram, so this is exact.
-3. A peak is called sturdy only if it persists across the stated range of smoothing.
+3. A peak is called sturdy only if it persists across the stated range of smoothing, on the ruler that's chosen.
+4. Switching rulers never adds, drops or alters a potato, and the second opinion is exactly the verdict that you get on switching.
+
+Rules 1 to 3 hold by either ruler.
 
 The brief left these open, and this is what was decided:
 
@@ -38,6 +42,20 @@ The brief left these open, and this is what was decided:
 - A saved list that's refused stays in the dialog, as you typed it.
 
 Sturdy doesn't mean statistically significant. Luck can make a sturdy peak, and close sizes can pass for one.
+
+### The two rulers
+
+- The page opens by grams. Your choice stays when another harvest is tipped, but not after a reload. Switching keeps the potatoes, washed or not, and goes to that ruler's first setting of the slots and its suggested range. It also ends a drag. Pressing the ruler that's already chosen does nothing.
+- The verdict says which ruler it's by. If the other ruler, at its own suggested range, finds a different number of sturdy peaks from those shown, a second opinion says so, with a button that switches. Only the numbers are compared, so two rulers that find different pairs of sizes don't disagree.
+
+By proportion, 20 g to 40 g is as long as 200 g to 400 g. The rules above are measured along that ruler, with these differences:
+
+- A bin's width is a whole percent, from about a fiftieth of the harvest's length to about two fifths, and never under 1%. A harvest that's shorter than from 100 g to 120 g counts as that long, as one that spans under 10 g counts as 10 g by grams. That leaves room for twelve different sketches.
+- The starting point is a boundary, in whole grams, from 100 g to under one width above that. So at 1% it can only be 100 g, and at a few percent a drag moves in jumps.
+- Going up from there, each boundary is the last times 1 plus the width, rounded up to 0.01 g. Going down, it's the last divided by the same, rounded down to 0.01 g, and 0.01 g where that would be 0 g. These are exactly the boundaries that you read and that sort. Among potatoes of about a gram or less, the rounding makes bins uneven, so a hump can be just a wider bin, and the piles can stand off the vine.
+- Smoothing is stated in percent. At 20%, a bell's standard deviation is the length from 100 g to 120 g. Each level is a round percent, and none is under 0.1%, so sizes that are within 0.2% of each other are always one.
+- On coarse scales, the levels and the suggested range reach at least half the length from the fifth lightest potato, or the heaviest among fewer, to one step above it. That takes the place of raising the suggestion to a whole step. So five very light potatoes on coarse scales can blur the heavy sizes.
+- A peak is named in grams, beginning from the step of the sliders by grams. Its weight is first rounded to 0.01 g, so two peaks that are closer than that can share a name.
 
 ## What's proved
 
