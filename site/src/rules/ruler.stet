@@ -1,31 +1,51 @@
 // The stretch of weights that the page looks at, and the round numbers that suit it.
+import ./measure { Measure }
 import ./weight { Weight, gram }
 
-// Potatoes that all weigh the same still need some room around them.
-const narrowest_spread = 10 * gram
+// `from` and `to` are places, and `spread` is the length from the lightest potato to the heaviest.
+// By either measure, `notch` is a weight: the finest step of a control that goes by grams.
+pub data Ruler { measure: Measure = :grams, from: Int, to: Int, spread: Int, notch: Int }
+  where spread >= narrowest_spread(measure) and notch >= 1
 
-// `spread` is from the lightest potato to the heaviest. A `notch` is the finest step of a control.
-pub data Ruler { from: Int, to: Int, spread: Int, notch: Int }
-  where spread >= narrowest_spread and notch >= 1
+// Potatoes that all weigh the same still need some room around them. By proportion it's 20%, which
+// leaves enough whole percents for six widths of bin.
+const narrowest_proportion: Int = Measure.proportion.length_of(2000)
 
-pub fn Ruler.around(weights: [Weight]) -> Ruler {
-  claim every weight in weights { result.from < weight < result.to }
-  claim if weights.min() is some(least) and weights.max() is some(most) {
-    result.spread == max(most - least, 10 * gram)
+fn narrowest_spread(measure: Measure) -> Int {
+  if measure == :grams { 10 * gram } else { narrowest_proportion }
+}
+
+pub fn Ruler.around(weights: [Weight], measure: Measure = :grams) -> Ruler {
+  claim result.measure == measure
+  claim every place in measure.places_of(weights) { result.from < place < result.to }
+  spec places = measure.places_of(weights)
+  claim if places.min() is some(least) and places.max() is some(most) {
+    result.spread == max(most - least, narrowest_spread(measure))
   }
 
-  claim 60 * result.notch <= result.spread
+  claim if weights.min() is some(least) and weights.max() is some(most) {
+    60 * result.notch <= max(most - least, 10 * gram)
+  }
 
-  lightest: Int = weights.min() else gram
-  heaviest: Int = weights.max() else gram
-  spread = max(heaviest - lightest, narrowest_spread)
+  claim if measure == :grams { 60 * result.notch <= result.spread }
+
+  (lightest, heaviest) = ends_of(weights, measure)
+  spread = max(heaviest - lightest, narrowest_spread(measure))
   margin = spread / 10 + (spread - (heaviest - lightest)) / 2
+  (least, most) = ends_of(weights, :grams)
   Ruler {
+    measure,
     from: lightest - margin,
     to: heaviest + margin,
     spread,
-    notch: power_of_ten_up_to(spread / 60),
+    notch: power_of_ten_up_to(max(most - least, narrowest_spread(:grams)) / 60),
   }
+}
+
+// The places of the lightest potato and the heaviest.
+fn ends_of(weights: [Weight], measure: Measure) -> (Int, Int) {
+  places = measure.places_of(weights)
+  (places.min() else measure.place_of(gram), places.max() else measure.place_of(gram))
 }
 
 // The nearest notch to a weight.
@@ -40,9 +60,44 @@ pub fn round_to(weight: Int, step: Int) -> Int { max(weight + step / 2, 0) / ste
 
 // Round weights to write along the ruler, at most `most_gaps` steps from end to end.
 pub fn Ruler.marks(self, most_gaps: Int) -> List<Int> {
-  step = round_number_from((@to - @from).ceil_div(most_gaps))
+  gap = (@to - @from).ceil_div(most_gaps)
+  if @measure == :proportion { return @roundest_marks(gap) }
+  step = round_number_from(gap)
   first = max(@from, 0).ceil_div(step)
   List.filled_by(@to / step - first + 1, i => (first + i) * step)
+}
+
+// No one step suits the whole ruler, so the roundest weights go on first, and others where they
+// fit.
+fn Ruler.roundest_marks(self, gap: Int) -> List<Int> {
+  var places = List<Int>()
+  for place in round_places {
+    if @from <= place <= @to and places.all(other => (other - place).abs() >= gap) {
+      places.push(place)
+    }
+  }
+
+  places.sorted().map(place => @measure.weight_at(place))
+}
+
+const round_places: List<Int> = round_weights().map(weight => Measure.proportion.place_of(weight))
+
+// The roundest come first: those like 100, then 500, 200, 300, 150, 110 and 105.
+fn round_weights() -> List<Int> {
+  var leads: List<Int> = [100, 500, 200], weights = List<Int>()
+  for step in [100, 50, 10, 5] {
+    for lead in 100..1000 by step {
+      if not leads.has(lead) { leads.push(lead) }
+    }
+  }
+
+  for lead in leads {
+    for zeros in 0..7 {
+      if lead * 10.pow(zeros) % 100 == 0 { weights.push(lead * 10.pow(zeros) / 100) }
+    }
+  }
+
+  weights
 }
 
 // The first of 1, 2, 5, 10, 20, 50 and so on that's no less than `least`.
