@@ -1,20 +1,58 @@
 // Sorts potatoes into bins by their weight.
-import ./weight { Weight, heaviest_potato }
+import ./measure { Measure }
+import ./weight { Weight }
 
-pub type Start = Int where 0 <= it <= heaviest_potato
+// A hundred percent, in the hundredths of a percent that a width by proportion is given in.
+const whole = 10000
 
-// There's a boundary at `start`, and another every `width` on both sides of it.
-pub data Slots { width: Weight, start: Start }
+// There's a boundary at the weight `start`, and the others are worked outward from it by `width`,
+// which is an amount on this measure.
+pub data Slots { measure: Measure = :grams, width: Int, start: Int }
+  where width >= 1 and start >= (if measure == :grams { 0 } else { 1 })
 
 // `potatoes` has the positions in the harvest of those that landed here.
 pub data Bin { from: Int, to: Int, potatoes: List<Int> }
 
-// The lighter boundary of the slot that a weight drops through.
-fn Slots.boundary_under(self, weight: Weight) -> Int {
-  claim result <= weight < result + @width
-  claim (result - @start).floor_mod(@width) == 0
+// By proportion, the boundary that's this many steps up from the starting point, or down from it.
+spec fn Slots.boundary(self, steps: Int) -> Int {
+  decreases steps.abs()
 
-  weight - (weight - @start).floor_mod(@width)
+  if steps == 0 { return @start }
+  if steps > 0 {
+    return (@boundary(steps - 1) * (10000 + @width)).ceil_div(10000)
+  }
+
+  max((@boundary(steps + 1) * 10000).floor_div(10000 + @width), 1)
+}
+
+// These two weights are neighboring boundaries.
+spec fn Slots.has_slot(self, from: Int, to: Int) -> Bool {
+  match @measure {
+    :grams => to - from == @width and (from - @start).floor_mod(@width) == 0
+    :proportion => any steps: Int { from == @boundary(steps) and to == @boundary(steps + 1) }
+  }
+}
+
+// A row of boundaries that reaches past both weights, and may go further.
+fn Slots.boundaries_around(self, lightest: Weight, heaviest: Weight) -> List<Int> {
+  claim result.size >= 1 and result[0] <= lightest and heaviest < result[result.size - 1]
+  claim every i in 1..result.size {
+    result[i - 1] < result[i] and @has_slot(result[i - 1], result[i])
+  }
+
+  if @measure == :grams {
+    first = lightest - (lightest - @start).floor_mod(@width)
+    return List.filled_by(max(heaviest - first, 0) / @width + 2, i => first + i * @width)
+  }
+
+  // Rounding makes a step down more than the undoing of a step up, so both go from the start.
+  var row: List<Int> = [@start]
+  while row[0] > lightest { row.insert(0, max(row[0] * whole / (whole + @width), 1)) }
+  while row[row.size - 1] <= heaviest {
+    row.push((row[row.size - 1] * (whole + @width)).ceil_div(whole))
+  }
+
+  row
 }
 
 fn fill_bin(weights: [Weight], from: Int, to: Int) -> Bin {
@@ -46,24 +84,26 @@ pub fn sort_into_bins(weights: [Weight], slots: Slots) -> List<Bin> {
   // The piles add up to the harvest, so none is lost and none is made up.
   claim result.sum(bin => bin.potatoes.size) == weights.size
 
-  // The bins are as wide as was asked, and have no gaps between them.
-  claim every bin in result { bin.to - bin.from == slots.width }
-  claim every i in 1..result.size { result[i].from == result[i - 1].to }
+  // The bins are as wide as was asked, and line up with the starting point.
+  claim every bin in result { slots.has_slot(bin.from, bin.to) }
 
-  // Their boundaries line up with the starting point.
-  claim if result.size > 0 { (result[0].from - slots.start).floor_mod(slots.width) == 0 }
+  // They have no gaps between them, and rounding never shrinks one to nothing.
+  claim every i in 1..result.size { result[i].from == result[i - 1].to }
+  claim every bin in result { bin.from < bin.to }
 
   lightest = weights.min() else return []
   heaviest = weights.max() else return []
-  var bins = List<Bin>(), from = slots.boundary_under(lightest)
-  while from <= heaviest {
-    invariant bins.sum(bin => bin.potatoes.size) == weights.count(weight => weight < from)
+  row = slots.boundaries_around(lightest, heaviest)
+  var bins = List<Bin>(), at = 0
+  while row[at + 1] <= lightest { at += 1 }
+  while row[at] <= heaviest {
+    invariant bins.sum(bin => bin.potatoes.size) == weights.count(weight => weight < row[at])
     invariant every potato, weight in weights {
-      bins.count(bin => bin.potatoes.has(potato)) == (if weight < from { 1 } else { 0 })
+      bins.count(bin => bin.potatoes.has(potato)) == (if weight < row[at] { 1 } else { 0 })
     }
 
-    bins.push(fill_bin(weights, from, from + slots.width))
-    from += slots.width
+    bins.push(fill_bin(weights, row[at], row[at + 1]))
+    at += 1
   }
 
   bins
