@@ -48,15 +48,14 @@ fn ends_of(weights: [Weight], measure: Measure) -> (Int, Int) {
   (places.min() else measure.place_of(gram), places.max() else measure.place_of(gram))
 }
 
-// The nearest notch to a weight.
-pub fn Ruler.round(self, weight: Int) -> Int {
-  claim result >= 0 and result % @notch == 0
-  claim if weight >= 0 { 2 * (result - weight).abs() <= @notch }
+// The nearest multiple of `step`.
+pub fn round_to(weight: Int, step: Int) -> Int {
+  require step >= 1
+  claim result >= 0 and result % step == 0
+  claim if weight >= 0 { 2 * (result - weight).abs() <= step }
 
-  round_to(weight, @notch)
+  max(weight + step / 2, 0) / step * step
 }
-
-pub fn round_to(weight: Int, step: Int) -> Int { max(weight + step / 2, 0) / step * step }
 
 // Round weights to write along the ruler, at most `most_gaps` steps from end to end.
 pub fn Ruler.marks(self, most_gaps: Int) -> List<Int> {

@@ -2,7 +2,7 @@ test "a ruler leaves a tenth of the spread on each side" {
   ruler = Ruler.around([25000, 5000, 9000])
   expect ruler == Ruler { from: 3000, to: 27000, spread: 20000, notch: 100 }
   expect ruler.marks(6) == [5000, 10000, 15000, 20000, 25000]
-  expect ruler.round(8449) == 8400 and ruler.round(8450) == 8500
+  expect round_to(8449, ruler.notch) == 8400 and round_to(8450, ruler.notch) == 8500
 }
 
 test "a lone potato gets room, and no mark is below zero" {
