@@ -28,7 +28,7 @@ live range = @survey.range_to(@depth)
 pub live stated_range = "{grams(@range.lightest)} to {grams(@range.heaviest)}"
 
 pub live peaks = @survey.judge_peaks(@depth)
-pub live flags = flag_humps(@harvest.weights, @bins, @peaks)
+pub live flags = flag_humps(@survey.places, @bins, @peaks)
 
 pub fn set_slots(width: Int, start: Int) { @chosen_slots = @dials.setting(width, start) }
 

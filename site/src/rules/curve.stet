@@ -1,8 +1,8 @@
 // A harvest at one level of smoothing, where each potato is a bell and the bells are added up.
+// It knows the potatoes only by their places on a ruler, so it's the same by either measure.
 import math { tau }
 import ./humps { Hump, find_humps, is_hump }
 import ./ruler { Ruler }
-import ./weight { Weight }
 
 // Heights are rounded to whole numbers, so that a float's last digit can't ripple a flat top.
 const bell_height = 1e9
@@ -10,72 +10,74 @@ const bell_height = 1e9
 // This many standard deviations out, even a thousand bells round to nothing.
 const bell_reach = 8
 
-// `heights` are taken every `step`, beginning at the weight `from`.
-pub data Curve { smoothing: Int, from: Int, step: Weight, heights: List<Int> }
+type Step = Int where it >= 1
+
+// `heights` are taken every `step`, beginning at the place `from`.
+pub data Curve { smoothing: Int, from: Int, step: Step, heights: List<Int> }
 
 // A proof's numbers have no limit, but one has to fit an Int to become a float.
 spec fn fits(number: Int) -> Bool { Int.min_value() <= number <= Int.max_value() }
 
 // Each potato's bell, added up at one position. A bell is left out only if it's more than eight
 // standard deviations away.
-spec fn bells_at(weights: [Weight], smoothing: Int, from: Int, step: Weight, at: Int) -> F64 {
-  weight = weights.last() else return 0.0
-  others = bells_at(weights[..weights.size - 1], smoothing, from, step, at)
-  gap = from + at * step - weight
-  is_in_reach = ((weight - from) / step - at).abs() <= 8 * smoothing / step + 1
+spec fn bells_at(places: [Int], smoothing: Int, from: Int, step: Step, at: Int) -> F64 {
+  place = places.last() else return 0.0
+  others = bells_at(places[..places.size - 1], smoothing, from, step, at)
+  gap = from + at * step - place
+  is_in_reach = ((place - from) / step - at).abs() <= 8 * smoothing / step + 1
   if not (is_in_reach and fits(gap) and fits(smoothing)) { return others }
   deviations = F64(gap) / F64(smoothing)
   others + (-0.5 * deviations * deviations).exp()
 }
 
 // Each height is the sum of this harvest's bells, to the nearest billionth of a bell or one more.
-pub spec fn Curve.is_smoothing_of(self, weights: [Weight]) -> Bool {
+pub spec fn Curve.is_smoothing_of(self, places: [Int]) -> Bool {
   opaque
 
   every at, height in @heights {
-    exact = bells_at(weights, @smoothing, @from, @step, at) * 1e9
+    exact = bells_at(places, @smoothing, @from, @step, at) * 1e9
     0 <= height - exact.round().to_int_clamped() <= 1
   }
 }
 
-pub spec fn Curve.covers(self, weight: Int) -> Bool {
-  @from <= weight < @from + @heights.size * @step
+pub spec fn Curve.covers(self, place: Int) -> Bool {
+  @from <= place < @from + @heights.size * @step
 }
 
-pub fn smooth(weights: [Weight], ruler: Ruler, smoothing: Int) -> Curve {
-  claim result.smoothing == smoothing and result.is_smoothing_of(weights)
-  claim every weight in ruler.from..ruler.to { result.covers(weight) }
+pub fn smooth(places: [Int], ruler: Ruler, smoothing: Int) -> Curve {
+  claim result.smoothing == smoothing and result.is_smoothing_of(places)
+  claim every place in ruler.from..ruler.to { result.covers(place) }
 
-  // There are at least twelve heights to a standard deviation, or else one for every weight.
+  // There are at least twelve heights to a standard deviation, or else one for every place.
   claim result.step == 1 or 12 * result.step <= smoothing
 
-  step = Weight(max(min(smoothing / 12, ruler.spread / 500), 1))
-  heights = add_up_bells(weights, ruler, smoothing, step)
+  step = Step(max(min(smoothing / 12, ruler.spread / 500), 1))
+  heights = add_up_bells(places, ruler, smoothing, step)
     .map(sum => (sum * bell_height).round().to_int_clamped())
   Curve { smoothing, from: ruler.from, step, heights: without_ripples(heights) }
 }
 
-fn add_up_bells(weights: [Weight], ruler: Ruler, smoothing: Int, step: Weight) -> List<F64> {
+fn add_up_bells(places: [Int], ruler: Ruler, smoothing: Int, step: Step) -> List<F64> {
   claim (result.size - 1) * step >= ruler.to - ruler.from
   claim every at, sum in result {
-    identical(sum, bells_at(weights, smoothing, ruler.from, step, at))
+    identical(sum, bells_at(places, smoothing, ruler.from, step, at))
   }
 
   reach = bell_reach * smoothing / step + 1
   var sums = List.filled((ruler.to - ruler.from).ceil_div(step) + 1, 0.0)
-  for potato, weight in weights {
+  for potato, place in places {
     invariant every at, sum in sums {
-      identical(sum, bells_at(weights[..potato], smoothing, ruler.from, step, at))
+      identical(sum, bells_at(places[..potato], smoothing, ruler.from, step, at))
     }
 
-    middle = (weight - ruler.from) / step
+    middle = (place - ruler.from) / step
     for at in max(middle - reach, 0)..min(middle + reach + 1, sums.size) {
       invariant every i, sum in sums {
         added = if i < at { potato + 1 } else { potato }
-        identical(sum, bells_at(weights[..added], smoothing, ruler.from, step, i))
+        identical(sum, bells_at(places[..added], smoothing, ruler.from, step, i))
       }
 
-      distance = F64(ruler.from + at * step - weight) / F64(smoothing)
+      distance = F64(ruler.from + at * step - place) / F64(smoothing)
       sums[at] += (-0.5 * distance * distance).exp()
     }
   }
@@ -103,9 +105,9 @@ fn without_ripples(take heights: List<Int>) -> List<Int> {
   heights
 }
 
-pub spec fn Curve.has_peak_at(self, weight: Int) -> Bool {
+pub spec fn Curve.has_peak_at(self, place: Int) -> Bool {
   any hump: Hump {
-    is_hump(@heights, hump) and weight == @from + hump.middle() * @step
+    is_hump(@heights, hump) and place == @from + hump.middle() * @step
   }
 }
 
@@ -118,22 +120,22 @@ spec fn is_valley(heights: [Int], floor: Int) -> Bool {
     }
 }
 
-spec fn Curve.has_valley_at(self, weight: Int) -> Bool {
+spec fn Curve.has_valley_at(self, place: Int) -> Bool {
   any floor in 0..@heights.size {
-    is_valley(@heights, floor) and weight == @from + floor * @step
+    is_valley(@heights, floor) and place == @from + floor * @step
   }
 }
 
-// A peak's weight, with the lightest weight of its hill and the first weight past it.
+// A peak's place, with the first place of its hill and the first place past it.
 pub data Hill { from: Int, peak: Int, to: Int } where from <= peak < to
 
-pub fn Hill.holds(self, weight: Int) -> Bool { @from <= weight < @to }
+pub fn Hill.holds(self, place: Int) -> Bool { @from <= place < @to }
 
 // There's a hill for each peak and no other, lightest first, and they meet at the valleys.
 pub spec fn Curve.divides_into(self, hills: [Hill]) -> Bool {
   (every hill in hills { @has_peak_at(hill.peak) })
-    and (every weight: Int {
-      if @has_peak_at(weight) { hills.any(hill => hill.peak == weight) }
+    and (every place: Int {
+      if @has_peak_at(place) { hills.any(hill => hill.peak == place) }
     })
     and (every i in 1..hills.size {
       hills[i - 1].to == hills[i].from and @has_valley_at(hills[i].from)
@@ -150,10 +152,10 @@ pub spec fn are_apart(hills: [Hill]) -> Bool {
 pub fn Curve.hills(self) -> List<Hill> {
   claim @divides_into(result)
 
-  // No two overlap, and between them they hold every weight that the curve covers.
+  // No two overlap, and between them they hold every place that the curve covers.
   claim are_apart(result)
-  claim every weight: Int {
-    if @covers(weight) and result.size > 0 { result.any(hill => hill.from <= weight < hill.to) }
+  claim every place: Int {
+    if @covers(place) and result.size > 0 { result.any(hill => hill.from <= place < hill.to) }
   }
 
   humps = find_humps(@heights)
@@ -161,8 +163,8 @@ pub fn Curve.hills(self) -> List<Hill> {
   for i, hump in humps {
     invariant hills.size == i
     invariant every k in 0..i { hills[k].peak == @from + humps[k].middle() * @step }
-    invariant every weight in @from..@from + from * @step {
-      hills.any(hill => hill.from <= weight < hill.to)
+    invariant every place in @from..@from + from * @step {
+      hills.any(hill => hill.from <= place < hill.to)
     }
 
     invariant if i > 0 and i == humps.size { from == @heights.size }
@@ -173,7 +175,7 @@ pub fn Curve.hills(self) -> List<Hill> {
       @heights.size
     }
 
-    hills.push(Hill { from: @weight_at(from), peak: @weight_at(hump.middle()), to: @weight_at(to) })
+    hills.push(Hill { from: @place_at(from), peak: @place_at(hump.middle()), to: @place_at(to) })
     from = to
   }
 
@@ -190,13 +192,13 @@ fn valley_between(heights: [Int], lighter: Hump, heavier: Hump) -> Int {
   floor
 }
 
-fn Curve.weight_at(self, position: Int) -> Int { @from + position * @step }
+fn Curve.place_at(self, position: Int) -> Int { @from + position * @step }
 
-// How many potatoes there are to a hundredth of a gram, around this weight.
-pub fn Curve.density_at(self, weight: Int) -> F64 {
-  F64(@heights[@position_of(weight)]) / (bell_height * F64(@smoothing) * tau.sqrt())
+// How many potatoes there are to a length of 1, around this place.
+pub fn Curve.density_at(self, place: Int) -> F64 {
+  F64(@heights[@position_of(place)]) / (bell_height * F64(@smoothing) * tau.sqrt())
 }
 
-fn Curve.position_of(self, weight: Int) -> Int {
-  ((weight - @from + @step / 2) / @step).clamp(0, @heights.size - 1)
+fn Curve.position_of(self, place: Int) -> Int {
+  ((place - @from + @step / 2) / @step).clamp(0, @heights.size - 1)
 }

@@ -1,3 +1,5 @@
+import ./weight { Weight }
+
 fn smoothed(weights: [Weight], smoothing: Int) -> Curve {
   smooth(weights, Ruler.around(weights), smoothing)
 }

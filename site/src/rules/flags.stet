@@ -2,12 +2,11 @@
 import ./bins { Bin }
 import ./humps { Hump, find_humps }
 import ./survey { Peak, stand_apart }
-import ./weight { Weight }
 
-// `weight` is that of the hump's middle potato, and `height` is how many each of its bins holds.
-pub data Flag { hump: Hump, weight: Int, height: Int, is_rooted: Bool = false }
+// `place` is that of the hump's middle potato, and `height` is how many each of its bins holds.
+pub data Flag { hump: Hump, place: Int, height: Int, is_rooted: Bool = false }
 
-spec fn is_on_hill(flag: Flag, peak: Peak) -> Bool { peak.hill.from <= flag.weight < peak.hill.to }
+spec fn is_on_hill(flag: Flag, peak: Peak) -> Bool { peak.hill.from <= flag.place < peak.hill.to }
 
 // No hump on the hill is taller, and none that's as tall is nearer to the peak.
 spec fn is_best_on_hill(flag: Flag, flags: [Flag], peak: Peak) -> Bool {
@@ -15,7 +14,7 @@ spec fn is_best_on_hill(flag: Flag, flags: [Flag], peak: Peak) -> Bool {
     not is_on_hill(other, peak)
       or other.height < flag.height
       or (other.height == flag.height
-        and (other.weight - peak.weight).abs() >= (flag.weight - peak.weight).abs())
+        and (other.place - peak.hill.peak).abs() >= (flag.place - peak.hill.peak).abs())
   }
 }
 
@@ -24,11 +23,12 @@ spec fn earns_pennant(peak: Peak, flags: [Flag]) -> Bool {
 }
 
 // Each sturdy peak roots the tallest hump on its hill, or the nearest of those that are tallest.
-pub fn flag_humps(weights: [Weight], bins: [Bin], peaks: [Peak]) -> List<Flag> {
+// `places` has each potato's, on the ruler that the peaks were found on.
+pub fn flag_humps(places: [Int], bins: [Bin], peaks: [Peak]) -> List<Flag> {
   // There's a flag for each of the piles' humps.
   claim result.map(flag => flag.hump) == find_humps(bins.map(bin => bin.potatoes.size))
   claim every flag in result {
-    Flag { ..flag, is_rooted: false } == plain_flag(weights, bins, flag.hump)
+    Flag { ..flag, is_rooted: false } == plain_flag(places, bins, flag.hump)
   }
 
   // Only the best hump on a sturdy peak's hill gets a pennant.
@@ -50,8 +50,7 @@ pub fn flag_humps(weights: [Weight], bins: [Bin], peaks: [Peak]) -> List<Flag> {
     result.count(flag => flag.is_rooted) == peaks.count(peak => earns_pennant(peak, result))
   }
 
-  plain =
-    find_humps(bins.map(bin => bin.potatoes.size)).map(hump => plain_flag(weights, bins, hump))
+  plain = find_humps(bins.map(bin => bin.potatoes.size)).map(hump => plain_flag(places, bins, hump))
   var flags: List<Flag> = plain
   for done, peak in peaks {
     invariant every i, flag in flags { Flag { ..flag, is_rooted: false } == plain[i] }
@@ -87,30 +86,30 @@ pub fn flag_humps(weights: [Weight], bins: [Bin], peaks: [Peak]) -> List<Flag> {
   flags
 }
 
-fn plain_flag(weights: [Weight], bins: [Bin], hump: Hump) -> Flag {
+fn plain_flag(places: [Int], bins: [Bin], hump: Hump) -> Flag {
   claim result.hump == hump and not result.is_rooted
   claim result.height == bins[hump.first].potatoes.size
 
-  // Its weight is one of the hump's own potatoes', with no more than half of them on either side.
+  // Its place is one of the hump's own potatoes', with no more than half of them on either side.
   claim is_middle_of(
-    bins[hump.first..=hump.last].flat_map(bin => bin.potatoes.map(potato => weights[potato])),
-    result.weight,
+    bins[hump.first..=hump.last].flat_map(bin => bin.potatoes.map(potato => places[potato])),
+    result.place,
   )
 
-  piled = bins[hump.first..=hump.last].flat_map(bin => bin.potatoes.map(potato => weights[potato]))
-  Flag { hump, weight: middle_of(piled), height: bins[hump.first].potatoes.size }
+  piled = bins[hump.first..=hump.last].flat_map(bin => bin.potatoes.map(potato => places[potato]))
+  Flag { hump, place: middle_of(piled), height: bins[hump.first].potatoes.size }
 }
 
-spec fn is_middle_of(weights: [Weight], middle: Int) -> Bool {
-  weights.any(weight => weight == middle)
-    and 2 * weights.count(weight => weight < middle) <= weights.size
-    and 2 * weights.count(weight => weight > middle) < weights.size
+spec fn is_middle_of(places: [Int], middle: Int) -> Bool {
+  places.any(place => place == middle)
+    and 2 * places.count(place => place < middle) <= places.size
+    and 2 * places.count(place => place > middle) < places.size
 }
 
-fn middle_of(weights: [Weight]) -> Weight {
-  claim is_middle_of(weights, result)
+fn middle_of(places: [Int]) -> Int {
+  claim is_middle_of(places, result)
 
-  weights.sorted()[weights.size / 2]
+  places.sorted()[places.size / 2]
 }
 
 fn best_on_hill(flags: [Flag], peak: Peak) -> Int? {
@@ -121,7 +120,7 @@ fn best_on_hill(flags: [Flag], peak: Peak) -> Int? {
   claim (result is none) == not flags.any(flag => is_on_hill(flag, peak))
 
   best = try flags.find_max_by(
-    flag => (peak.hill.holds(flag.weight), flag.height, -(flag.weight - peak.weight).abs())
+    flag => (peak.hill.holds(flag.place), flag.height, -(flag.place - peak.hill.peak).abs())
   )
-  if peak.hill.holds(flags[best].weight) { best } else { none }
+  if peak.hill.holds(flags[best].place) { best } else { none }
 }

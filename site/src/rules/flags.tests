@@ -2,6 +2,7 @@ import ./bins { Slots, sort_into_bins }
 import ./curve { Hill }
 import ./roots { Root }
 import ./survey { Verdict }
+import ./weight { Weight }
 
 fn peak(from: Int, weight: Int, to: Int, verdict: Verdict) -> Peak {
   hill = Hill { from, peak: weight, to }
@@ -29,10 +30,10 @@ test "wide bins can leave a sturdy peak with no hump" {
   expect rooted(40, [peak(45, 70, 99, :sturdy)]) == [false]
 }
 
-test "a flat hump's weight is that of the middle potato in all its bins" {
+test "a flat hump's place is that of the middle potato in all its bins" {
   weights: List<Weight> = [28, 11, 35, 21, 19]
   flags = flag_humps(weights, sort_into_bins(weights, Slots { width: 10, start: 0 }), [])
-  expect flags == [Flag { hump: Hump { first: 0, last: 1 }, weight: 21, height: 2 }]
+  expect flags == [Flag { hump: Hump { first: 0, last: 1 }, place: 21, height: 2 }]
 }
 
 test "a hump that's right in a valley belongs to the heavier hill" {

@@ -1,11 +1,26 @@
-// Chooses the levels of smoothing at which a harvest is looked at. An amount of smoothing is the
-// standard deviation of the bell that each potato is blurred into, in hundredths of a gram.
+// Chooses the levels of smoothing at which a harvest is looked at. A smoothing is the
+// standard deviation of the bell that each potato is blurred into, as a length on the ruler.
+import ./measure { Measure }
 import ./ruler { Ruler }
 import ./survey { fewest_in_a_size }
 import ./weight { Weight }
 
 // These are round numbers that each come about an eighth after the last, and repeat tenfold.
 const rungs = [10, 11, 12, 14, 16, 18, 20, 22, 25, 28, 32, 36, 40, 45, 50, 56, 63, 70, 80, 90]
+
+const levels_by_grams: List<Int> =
+  List.filled_by(90, i => rungs[i % rungs.size] * 10.pow(i / rungs.size))
+
+// Past 50%, it takes more and more percent to be an eighth longer on the ruler.
+const heavy_percents = [
+  60, 70, 85, 100, 120, 140, 170, 200, 250, 300, 400, 500, 650, 850, 1200, 1700, 2500, 4000, 6500,
+  10000,
+]
+
+// Each is a round percent, so the range that's stated is exactly the one that was tried.
+const levels_by_proportion: List<Int> = (
+  levels_by_grams.filter(amount => amount <= 5000) + heavy_percents.map(percent => 100 * percent)
+).map(amount => Measure.proportion.length_of(amount))
 
 // `suggested` is the position in `smoothings` at which the stated range ends, until it's moved.
 pub data Ladder { smoothings: List<Int>, suggested: Int }
@@ -26,95 +41,105 @@ pub fn Ladder.for_harvest(weights: [Weight], ruler: Ruler) -> Ladder {
   claim result.smoothings[result.smoothings.size - 1] >= ruler.spread / 3
 
   // However far off a giant is, the suggestion is no heavier than the rest of the harvest needs.
-  // It can't be lighter than the second level, though, which is at most 5 g.
+  // It can't be lighter than the second level, though, which is at most 5 g, or 1%.
   spec suggestion = result.smoothings[result.suggested]
-  claim 6 * suggestion <= 7 * cautious_smoothing(weights)
-    or suggestion <= max(ruler.spread / 1000, 11)
+  claim 6 * suggestion <= 7 * cautious_smoothing(weights, ruler.measure)
+    or suggestion <= max(ruler.spread / 1000, if ruler.measure == :grams { 11 } else { 11000 })
 
   // Nor is it lighter than that, unless it's past a third of the spread.
-  claim suggestion >= min(cautious_smoothing(weights), ruler.spread / 3)
+  claim suggestion >= min(cautious_smoothing(weights, ruler.measure), ruler.spread / 3)
 
   // Two bells merge at half the gap between them, so neighboring marks on the scales always do.
   claim every step in [100, 200, 500, 1000, 2000, 2500] {
-    if weights.size > 0 and weights.all(weight => weight % step == 0) { 2 * suggestion >= step }
+    if ruler.measure == :grams and weights.size > 0 and weights.all(weight => weight % step == 0) {
+      2 * suggestion >= step
+    }
   }
 
-  heaviest = max(ruler.spread / 3, step_of_scales(weights) / 2)
-  cautious = min(cautious_smoothing(weights), heaviest)
+  // By proportion that gap is longest at the light end, where it takes five potatoes to matter.
+  claim if ruler.measure == :proportion and weights.size > 0 {
+    fifth: Int = weights.sorted()[min(4, weights.size - 1)]
+    2 * suggestion
+      >= ruler.measure.place_of(fifth + step_of_scales(weights)) - ruler.measure.place_of(fifth)
+  }
+
+  heaviest = max(ruler.spread / 3, half_a_step(weights, ruler.measure))
+  cautious = min(cautious_smoothing(weights, ruler.measure), heaviest)
 
   // The lighter a level is, the more heights its curve has, so there's a limit.
   lightest = (cautious / 4).clamp(ruler.spread / 1600, ruler.spread / 150)
-  var smoothings = List<Int>(), rung = 0
-  while (smoothings.last() else 0) < heaviest {
-    invariant if rung > 0 and smoothings.is_empty() { smoothing_at(rung - 1) < lightest }
-    invariant if smoothings.last() is some(last) {
-      last == smoothing_at(rung - 1) and last >= lightest
-    }
-
-    invariant if smoothings.first() is some(first) {
-      0 < first <= ruler.spread / 100 and (first == 10 or 6 * first <= 7 * lightest)
-    }
-
-    proof rungs_are_close(max(rung - 1, 0))
-    smoothing = rungs[rung % rungs.size] * 10.pow(rung / rungs.size)
-    prove smoothing == smoothing_at(rung)
-    if smoothing >= lightest { smoothings.push(smoothing) }
-    rung += 1
-  }
-
-  enough = smoothings.find_where(smoothing => smoothing >= cautious)
-    else panic("the last level is heavy enough")
+  levels = levels_of(ruler.measure)
+  smoothings = levels[first_to_reach(levels, lightest)..=first_to_reach(levels, heaviest)]
 
   // A range has to have two ends, so it never stops at the first level.
-  Ladder { suggested: max(enough, 1), smoothings }
+  Ladder { suggested: max(first_to_reach(smoothings, cautious), 1), smoothings }
 }
 
-spec fn smoothing_at(rung: Int) -> Int {
-  require rung >= 0
-
-  rungs[rung % rungs.size] * 10.power(rung / rungs.size)
+fn first_to_reach(levels: [Int], least: Int) -> Int {
+  levels.find_where(level => level >= least) else panic("the last level is heavy enough")
 }
 
-proof fn rungs_are_close(rung: Int) {
-  require rung >= 0
-  claim is_next_level(smoothing_at(rung), smoothing_at(rung + 1))
+// Every level that any harvest could need, lightest first.
+fn levels_of(measure: Measure) -> List<Int> {
+  claim every i in 1..result.size { is_next_level(result[i - 1], result[i]) }
+
+  if measure == :grams { levels_by_grams } else { levels_by_proportion }
 }
 
-// This is Scott's rule of thumb, which errs toward too few peaks. It's raised to the step of the
+// This is Scott's rule of thumb, which errs toward too few peaks. It's raised on account of the
 // scales, since rounding makes a spike at every step.
-fn cautious_smoothing(weights: [Weight]) -> Int {
-  claim if weights.size > 0 { result >= step_of_scales(weights) }
+fn cautious_smoothing(weights: [Weight], measure: Measure) -> Int {
+  claim if weights.size > 0 and measure == :grams { result >= step_of_scales(weights) }
+  claim if weights.size > 0 and measure == :proportion { result >= half_a_step(weights, measure) }
 
   if weights.is_empty() { return 0 }
-  (too_light, crop, too_heavy) = split_at_fences(weights.sorted())
-  smoothing = standard_deviation(crop) * F64(crop.size).pow(-0.2)
-  for_crop = max(smoothing.to_int_clamped(), step_of_scales(crop))
-  max(for_crop, max(smoothing_for_outliers(too_light), smoothing_for_outliers(too_heavy)))
+  (too_light, crop, too_heavy) = split_at_fences(weights.sorted(), measure)
+  smoothing = standard_deviation(measure.places_of(crop)) * F64(crop.size).pow(-0.2)
+
+  // A giant may not fit the crop's step, and light outliers move the fifth lightest potato.
+  for_scales = match measure {
+    :grams => step_of_scales(crop)
+    :proportion => max(half_a_step(crop, measure), half_a_step(weights, measure))
+  }
+
+  for_outliers =
+    max(smoothing_for_outliers(too_light, measure), smoothing_for_outliers(too_heavy, measure))
+  max(max(smoothing.to_int_clamped(), for_scales), for_outliers)
 }
 
 // One giant mustn't blur away the shape of all the rest. But outliers that are enough to pass for
 // two sizes are a crop of their own, which too little smoothing would break up.
-fn smoothing_for_outliers(outliers: [Weight]) -> Int {
-  if outliers.size < 2 * fewest_in_a_size { 0 } else { cautious_smoothing(outliers) }
+fn smoothing_for_outliers(outliers: [Weight], measure: Measure) -> Int {
+  if outliers.size < 2 * fewest_in_a_size { 0 } else { cautious_smoothing(outliers, measure) }
 }
 
 // Returns the weights that are below Tukey's outer fences, those between them, and those above.
-fn split_at_fences(sorted: [Weight]) -> (List<Weight>, List<Weight>, List<Weight>) {
-  low: Int = sorted[sorted.size / 4]
-  high: Int = sorted[sorted.size * 3 / 4]
+fn split_at_fences(
+  sorted: [Weight],
+  measure: Measure,
+) -> (List<Weight>, List<Weight>, List<Weight>) {
+  low = measure.place_of(sorted[sorted.size / 4])
+  high = measure.place_of(sorted[sorted.size * 3 / 4])
   if low == high { return ([], sorted, []) }
   (from, to) = (low - 3 * (high - low), high + 3 * (high - low))
   (
-    sorted.filter(weight => weight < from),
-    sorted.filter(weight => from <= weight <= to),
-    sorted.filter(weight => weight > to),
+    sorted.filter(weight => measure.place_of(weight) < from),
+    sorted.filter(weight => from <= measure.place_of(weight) <= to),
+    sorted.filter(weight => measure.place_of(weight) > to),
   )
 }
 
-fn standard_deviation(weights: [Weight]) -> F64 {
-  count = F64(weights.size)
-  mean = weights.sum(weight => F64(weight)) / count
-  (weights.sum(weight => (F64(weight) - mean).powi(2)) / count).sqrt()
+fn standard_deviation(places: [Int]) -> F64 {
+  count = F64(places.size)
+  mean = places.sum(place => F64(place)) / count
+  (places.sum(place => (F64(place) - mean).powi(2)) / count).sqrt()
+}
+
+// Half the length of one step of the scales, up from the fifth lightest potato.
+fn half_a_step(weights: [Weight], measure: Measure) -> Int {
+  if weights.is_empty() { return 0 }
+  fifth: Int = weights.sorted()[min(fewest_in_a_size, weights.size) - 1]
+  (measure.place_of(fifth + step_of_scales(weights)) - measure.place_of(fifth)).ceil_div(2)
 }
 
 // The coarsest of the steps that kitchen scales have which all the weights fit.

@@ -32,8 +32,55 @@ test "the suggestion covers the step of coarse scales" {
 }
 
 test "any harvest gets a rising ladder, with the suggestion on it" (weights: List<Weight>) {
-  ladder = ladder_for(weights)
+  ladder = Ladder.for_harvest(weights, Ruler.around(weights, each(Measure.grams, :proportion)))
   expect 20 <= ladder.smoothings.size <= 60
   expect 1 <= ladder.suggested < ladder.smoothings.size
   for i in 1..ladder.smoothings.size { expect ladder.smoothings[i - 1] < ladder.smoothings[i] }
+}
+
+// The lightest level, the suggested one and the heaviest.
+fn percents(weights: [Weight]) -> List<Text> {
+  ladder = Ladder.for_harvest(weights, Ruler.around(weights, :proportion))
+  [0, ladder.suggested, ladder.smoothings.size - 1].map(
+    at => Measure.proportion.with_unit(Measure.proportion.amount_of(ladder.smoothings[at]))
+  )
+}
+
+test "by proportion, the same rules are measured along that ruler" {
+  // These are 0.688 apart. A 150th of that is 0.46%, a third 25.8%, and half ÷ 32^0.2 is 18.8%.
+  expect percents(two_heaps()) == ["0.5%", "20%", "28%"]
+  expect percents(two_heaps() + [Weight(490000)])[1] == "20%"
+}
+
+test "by proportion, the levels and the suggestion reach half a step up from the fifth lightest" {
+  // Half the length from 10 g to 20 g is 41.4%, from 20 g 22.5%, and from 30 g 15.5%.
+  expect percents([Weight(1000)].repeat(6))[1..] == ["45%", "45%"]
+  expect percents([Weight(1000)].repeat(5) + [Weight(3000)].repeat(200))[1] == "45%"
+  expect percents([Weight(1000)].repeat(4) + [Weight(3000)].repeat(200))[1] == "16%"
+
+  // Among fewer it's the heaviest, and from 50 g to 60 g is 9.5%.
+  expect half_a_step([4000, 5000, 3000], :proportion) == 911608
+}
+
+test "by proportion, a giant that's off the scales' marks doesn't hide their step" {
+  expect percents([Weight(1000), 2000, 3000].repeat(10) + [Weight(400100)])[1] == "45%"
+}
+
+test "by proportion, every level is exactly the round percent that's stated" {
+  for level in levels_by_proportion {
+    amount = Measure.proportion.amount_of(level)
+    expect Measure.proportion.length_of(amount) == level
+    expect amount % 10.pow(amount.ilog10() - 1) == 0
+  }
+}
+
+test "by proportion, a ladder has 20 to 60 levels, from the shortest harvest to the longest" {
+  for lightest in [1, 100, 2500] {
+    for part in 0..=200 {
+      heaviest = Weight(500000.0.pow(F64(part) / 200.0).to_int_clamped(lightest, 500000))
+      weights = [Weight(lightest), heaviest] + [Weight(max(heaviest - 1, 1)), heaviest].repeat(8)
+      ladder = Ladder.for_harvest(weights, Ruler.around(weights, :proportion))
+      expect 20 <= ladder.smoothings.size <= 60
+    }
+  }
 }

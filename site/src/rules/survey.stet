@@ -1,6 +1,7 @@
 // Everything that the smoothing shows about a harvest. None of it depends on the slots.
 import ./curve { Curve, Hill, are_apart, smooth }
 import ./ladder { Ladder, is_next_level }
+import ./measure { Measure }
 import ./names { Summit, is_close_name, name_summits }
 import ./roots { Root, follows_one_peak, grow_roots, is_full_grown, roots_never_meet }
 import ./ruler { Ruler }
@@ -14,15 +15,18 @@ pub const fewest_in_a_size = 5
 pub type Survey {
   pub readonly weights: List<Weight>,
   pub readonly ruler: Ruler,
+  pub readonly places: List<Int>,
   pub readonly curves: List<Curve>,
   levels: List<List<Hill>>,
   pub readonly roots: List<Root>,
   pub readonly suggested_depth: Int,
 }
-  // The curves are this harvest's, and none cuts a potato off.
-  claim every curve in @curves { curve.is_smoothing_of(@weights) }
+  // The curves are this harvest's on this ruler, and none cuts a potato off.
+  claim @places.size == @weights.size
+  claim every i, place in @places { place == @ruler.measure.place_of(@weights[i]) }
+  claim every curve in @curves { curve.is_smoothing_of(@places) }
   claim every curve in @curves {
-    every weight in @weights { curve.covers(weight) }
+    every place in @places { curve.covers(place) }
   }
 
   // Their smoothing rises in small steps, and the suggested range takes in at least two.
@@ -40,24 +44,27 @@ pub type Survey {
   claim @roots.size == @levels[0].size and every i, root in @roots { root.path[0] == @levels[0][i] }
   claim every root in @roots { is_full_grown(@levels, root.path) }
 
-pub fn Survey.new(weights: [Weight]) -> Survey {
+pub fn Survey.new(weights: [Weight], measure: Measure = :grams) -> Survey {
   // Every peak of the lightest smoothing gets a root.
   claim result.weights == weights and result.roots.size == result.levels[0].size
   claim every at, curve in result.curves { result.levels[at] == curve.hills() }
 
   // It has a curve for every level of the harvest's ladder.
   spec chosen = Ladder.for_harvest(weights, result.ruler)
-  claim result.ruler == Ruler.around(weights) and result.suggested_depth == chosen.suggested
+  claim result.ruler == Ruler.around(weights, measure)
+    and result.suggested_depth == chosen.suggested
   claim result.curves
-    == chosen.smoothings.map(smoothing => smooth(weights, result.ruler, smoothing))
+    == chosen.smoothings.map(smoothing => smooth(result.places, result.ruler, smoothing))
 
-  ruler = Ruler.around(weights)
+  ruler = Ruler.around(weights, measure)
   ladder = Ladder.for_harvest(weights, ruler)
-  curves = ladder.smoothings.map(smoothing => smooth(weights, ruler, smoothing))
+  places = measure.places_of(weights)
+  curves = ladder.smoothings.map(smoothing => smooth(places, ruler, smoothing))
   levels = curves.map(curve => curve.hills())
   Survey {
     weights,
     ruler,
+    places,
     curves,
     roots: grow_roots(levels),
     levels,
@@ -69,7 +76,7 @@ pub fn Survey.new(weights: [Weight]) -> Survey {
 pub type Verdict = sturdy | stray | fleeting
 
 // A peak as it is at the end of the stated range, or at its last level if it's gone by then.
-// Its `name` is the rounded weight that the page says it's near.
+// Its place is `hill.peak`, and its `name` is the rounded weight that the page says it's near.
 pub data Peak { root: Root, weight: Int, name: Int, hill: Hill, potatoes: Int, verdict: Verdict }
 
 spec fn overlap(a: Hill, b: Hill) -> Bool { a.from < b.to and b.from < a.to }
@@ -84,12 +91,12 @@ pub spec fn stand_apart(peaks: [Peak]) -> Bool {
 }
 
 // No potato counts toward two sizes, or toward a size and a stray.
-pub proof fn none_is_counted_twice(peaks: [Peak], weight: Int) {
+pub proof fn none_is_counted_twice(peaks: [Peak], place: Int) {
   require stand_apart(peaks)
-  claim peaks.count(peak => peak.verdict != :fleeting and peak.hill.from <= weight < peak.hill.to)
+  claim peaks.count(peak => peak.verdict != :fleeting and peak.hill.from <= place < peak.hill.to)
     <= 1
 
-  if peaks.size > 0 { none_is_counted_twice(peaks[1..], weight) }
+  if peaks.size > 0 { none_is_counted_twice(peaks[1..], place) }
 }
 
 pub data Range { lightest: Int, heaviest: Int }
@@ -124,7 +131,7 @@ pub fn Survey.judge_peaks(self, depth: Size) -> List<Peak> {
       range = @range_to(depth)
       every level, curve in @curves {
         if range.lightest <= curve.smoothing <= range.heaviest {
-          curve.is_smoothing_of(@weights) and curve.has_peak_at(peak.root.path[level].peak)
+          curve.is_smoothing_of(@places) and curve.has_peak_at(peak.root.path[level].peak)
         }
       }
     }
@@ -133,14 +140,14 @@ pub fn Survey.judge_peaks(self, depth: Size) -> List<Peak> {
   // Nobody is told that a few odd potatoes are a size of their own.
   claim every peak in result {
     if peak.verdict == :sturdy {
-      @weights.count(weight => peak.hill.from <= weight < peak.hill.to) >= 5
+      @places.count(place => peak.hill.from <= place < peak.hill.to) >= 5
     }
   }
 
   // Nothing else keeps a peak from being called sturdy.
   claim every peak in result {
     if @persists(peak.root, depth)
-        and @weights.count(weight => peak.hill.from <= weight < peak.hill.to) >= 5 {
+        and @places.count(place => peak.hill.from <= place < peak.hill.to) >= 5 {
       peak.verdict == :sturdy
     }
   }
@@ -154,13 +161,13 @@ pub fn Survey.judge_peaks(self, depth: Size) -> List<Peak> {
   claim every peak in result {
     level = min(depth, peak.root.path.size - 1)
     peak.hill == peak.root.path[level]
-      and peak.weight == peak.hill.peak
-      and @curves[level].has_peak_at(peak.weight)
+      and peak.weight == @ruler.measure.weight_at(peak.hill.peak)
+      and @curves[level].has_peak_at(peak.hill.peak)
   }
 
   // Its count is of the potatoes on that hill, which overlaps no other that lasts.
   claim every peak in result {
-    peak.potatoes == @weights.count(weight => peak.hill.from <= weight < peak.hill.to)
+    peak.potatoes == @places.count(place => peak.hill.from <= place < peak.hill.to)
   }
 
   claim stand_apart(result)
@@ -168,11 +175,13 @@ pub fn Survey.judge_peaks(self, depth: Size) -> List<Peak> {
   // No peak is named 0 g, or further off than a twentieth of its weight or half a notch.
   claim every peak in result { is_close_name(peak.name, peak.weight, @ruler.notch) }
 
-  // Two peaks that last never share a name, unless neither is over 0.01 g.
+  // Two peaks that last never share a name, unless neither is over 0.01 g. By proportion, two
+  // places can also be the same weight to the nearest 0.01 g.
   claim every i, a in result {
     every j, b in result {
       if i != j and a.verdict != :fleeting and b.verdict != :fleeting and a.name == b.name {
-        a.weight <= 1 and b.weight <= 1
+        (a.weight <= 1 and b.weight <= 1)
+          or (@ruler.measure == :proportion and a.weight == b.weight)
       }
     }
   }
@@ -187,7 +196,7 @@ pub fn Survey.judge_peaks(self, depth: Size) -> List<Peak> {
     @roots_keep_apart(i, j, depth)
   }
 
-  names = name_summits(@roots.map(root => summit_of(root, depth)), @ruler.notch)
+  names = name_summits(@roots.map(root => @summit_of(root, depth)), @ruler.notch)
   List.filled_by(@roots.size, i => @judge(@roots[i], depth, names[i]))
 }
 
@@ -201,13 +210,14 @@ proof fn Survey.roots_keep_apart(self, i: Size, j: Size, level: Size) {
 
 fn hill_at(root: Root, depth: Size) -> Hill { root.path[min(depth, root.path.size - 1)] }
 
-fn summit_of(root: Root, depth: Size) -> Summit {
-  Summit { weight: hill_at(root, depth).peak, is_lasting: depth < root.path.size }
+fn Survey.summit_of(self, root: Root, depth: Size) -> Summit {
+  weight = @ruler.measure.weight_at(hill_at(root, depth).peak)
+  Summit { weight, is_lasting: depth < root.path.size }
 }
 
 fn Survey.judge(self, root: Root, depth: Size, name: Int) -> Peak {
   hill = hill_at(root, depth)
-  potatoes = @weights.count(potato => hill.holds(potato))
+  potatoes = @places.count(place => hill.holds(place))
   verdict: Verdict = if depth >= root.path.size {
     :fleeting
   } else if potatoes < fewest_in_a_size {
@@ -216,7 +226,7 @@ fn Survey.judge(self, root: Root, depth: Size, name: Int) -> Peak {
     :sturdy
   }
 
-  Peak { root, weight: hill.peak, name, hill, potatoes, verdict }
+  Peak { root, weight: @ruler.measure.weight_at(hill.peak), name, hill, potatoes, verdict }
 }
 
 // The heaviest smoothing at which a root's peak is still there.

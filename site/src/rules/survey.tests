@@ -76,11 +76,11 @@ test "potatoes that all weigh the same are one size at every depth" {
   }
 }
 
-fn expect_a_root_for_every_peak(weights: [Weight]) {
-  survey = Survey(weights)
+fn expect_a_root_for_every_peak(weights: [Weight], measure: Measure = :grams) {
+  survey = Survey(weights, measure)
   for depth, curve in survey.curves {
     lasting = survey.judge_peaks(depth).filter(peak => peak.verdict != :fleeting)
-    expect lasting.map(peak => peak.weight) == curve.hills().map(hill => hill.peak)
+    expect lasting.map(peak => peak.hill.peak) == curve.hills().map(hill => hill.peak)
     expect lasting.sum(peak => peak.potatoes) == weights.size
   }
 }
@@ -111,4 +111,97 @@ test "when three peaks become two, both keep a root, though the middle one was n
 
 test "rounding makes no new peaks on a flat top" {
   expect_a_root_for_every_peak(List.filled_by(26, i => Weight(5000 + i * 403)))
+}
+
+fn in_whole_grams(grams: [Int]) -> List<Weight> { grams.map(it => Weight(100 * it)) }
+
+fn lasting_by(measure: Measure, weights: [Weight]) -> List<Peak> {
+  survey = Survey(weights, measure)
+  survey.judge_peaks(survey.suggested_depth).filter(peak => peak.verdict != :fleeting)
+}
+
+fn counts(peaks: [Peak]) -> List<(Verdict, Int)> {
+  peaks.map(peak => (peak.verdict, peak.potatoes))
+}
+
+fn Peak.is_named_within(self, percent: Int, of_grams: Int) -> Bool {
+  (@name - 100 * of_grams).abs() <= percent * of_grams
+}
+
+test "three sizes that scatter in proportion are two by grams, and three by proportion" {
+  weights = in_whole_grams([
+    24, 27, 29, 30, 31, 33, 37, 81, 91, 97, 101, 104, 111, 123, 243, 272, 291, 302, 313, 334, 368,
+  ]).repeat(4)
+  expect counts(lasting_by(:grams, weights)) == [(:sturdy, 56), (:sturdy, 28)]
+  found = lasting_by(:proportion, weights)
+  expect counts(found) == [(Verdict.sturdy, 28); 3]
+  for i, planted in [30, 100, 300] { expect found[i].is_named_within(15, planted) }
+}
+
+test "by proportion, a giant is a stray beside two sizes" {
+  crop = in_whole_grams([68, 74, 79, 81, 86, 93, 154, 168, 177, 183, 192, 209]).repeat(4)
+  found = lasting_by(:proportion, crop + [Weight(180000)])
+  expect counts(found) == [(:sturdy, 24), (:sturdy, 24), (:stray, 1)]
+  expect found[2].is_named_within(2, 1800)
+
+  // The sliders by grams go by 10 g here.
+  expect found[1].name == 18000
+}
+
+test "three marks on coarse scales are one size by either ruler" {
+  weights = in_whole_grams([10, 20, 30]).repeat(10)
+  expect counts(lasting_by(each(Measure.grams, :proportion), weights)) == [(:sturdy, 30)]
+}
+
+test "by proportion, a size is well named beside a giant, and alone" {
+  light = lasting_by(:proportion, in_whole_grams([1, 1, 1, 1, 1, 1, 4000]))
+  expect counts(light) == [(:sturdy, 6), (:stray, 1)] and light[0].is_named_within(2, 1)
+  alone = lasting_by(:proportion, in_whole_grams([150]).repeat(6))
+  expect counts(alone) == [(:sturdy, 6)] and alone[0].is_named_within(2, 150)
+}
+
+test "by proportion, heaps at 100 g and 144 g are two peaks until the range reaches 20%" {
+  // They're two lengths of 20% apart, and two equal bells merge at half the gap.
+  survey = Survey(in_whole_grams([100, 144]).repeat(8) + [Weight(400000)], :proportion)
+  first_to_go = survey.roots.map(root => survey.lasts_until(root)).min()
+  expect first_to_go == Measure.proportion.length_of(1800)
+}
+
+// This works the bells out afresh from the weights, and from the percent that she reads.
+fn plain_height(weights: [Weight], percent: F64, at_weight: F64) -> F64 {
+  weights.sum(weight => {
+    (-0.5 * ((F64(weight) / at_weight).ln() / (1.0 + percent / 100.0).ln()).powi(2)).exp()
+  })
+}
+
+test "by proportion, a lasting peak is a top of the plain curve at the stated percent" (
+  weights: List<Weight>,
+  level: u8,
+) {
+  survey = Survey(weights, :proportion)
+  depth = Int(level) % survey.curves.size
+  percent = F64(Measure.proportion.amount_of(survey.range_to(depth).heaviest)) / 100.0
+  for peak in survey.judge_peaks(depth).filter(peak => peak.verdict != :fleeting) {
+    heights = [-1, 0, 1].map(side => {
+      place = peak.hill.peak + side * survey.curves[depth].step
+      plain_height(weights, percent, 10000.0 * (F64(place) / 1e7).exp())
+    })
+
+    // Rounding each potato to a place moves its bell by up to a few millionths.
+    expect heights[1] >= max(heights[0], heights[2]) - 1e-5 * heights[1]
+  }
+}
+
+test "by proportion too, every peak at every level has a root" (weights: List<Weight>) {
+  set_time_limit(120s)
+  expect_a_root_for_every_peak(weights, :proportion)
+}
+
+// These crowd together at the heavy end of the ruler, and make one long gentle slope.
+test "by proportion, no peak of evenly spaced weights loses its root" (count: u8, luck: Int) {
+  set_time_limit(120s)
+  var rng = random.new(luck)
+  (first, gap) = (rng.between(1, 9000), rng.between(1, 1900))
+  weights = List.filled_by(count % 64, i => Weight(first + i * gap))
+  expect_a_root_for_every_peak(weights, :proportion)
 }
