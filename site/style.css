@@ -73,10 +73,13 @@ canvas.in-soil { cursor: ns-resize }
 .panel > header { display: flex; align-items: center; justify-content: space-between; gap: 0.5rem }
 
 .findings {
-  grid-template-rows: auto 1fr;
+  grid-template-rows: auto auto 1fr;
   border-color: light-dark(#e8c25c, #6d5620);
   background: light-dark(#fff3cf, #33280f);
 }
+
+.rulers { display: flex; width: 100% }
+.rulers button { flex: 1 }
 
 .verdict { display: grid; align-content: start; gap: 0.25rem }
 .verdict h2 { font-size: 1.75rem }

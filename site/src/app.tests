@@ -33,6 +33,7 @@ test "the range of smoothing is stated, and can be moved and put back" {
 test "the humps change with the slots, and the verdict doesn't" {
   tab = open_page()
   verdict: List<Text> = [
+    "Measured by grams",
     "It looks like two sizes",
     "88 g 76 potatoes 172 g 54 potatoes",
     "Sturdy peaks near 88 g and 172 g last from 1.2 g to 20 g of smoothing.",

@@ -1,6 +1,7 @@
 // The buttons and sliders.
 import icons { Icon }
 import ./garden
+import ./rules/measure { Measure }
 import ./rules/sacks { Sack }
 import ./rules/survey { fewest_in_a_size }
 import ./rules/weight { grams }
@@ -23,6 +24,16 @@ pub view Sacks() {
   if @is_weighing { <Weighing on.close={@is_weighing = false}/> }
 }
 
+pub view Rulers() {
+  <div class="segmented rulers" role="group" aria-label="Ruler">
+    for measure in Measure.all {
+      <button aria-pressed={garden.measure == measure} on.click={garden.switch_to(measure)}>
+        {measure.label}
+      </button>
+    }
+  </div>
+}
+
 pub view SlotControls() {
   (slots, dials) = (garden.slots, garden.dials)
 
@@ -33,19 +44,19 @@ pub view SlotControls() {
     </header>
     <Dial
       label="Bin width"
-      reading={grams(slots.width)}
+      reading={slots.measure.amount_text(slots.width)}
       setting={slots.width}
       least={dials.narrowest}
       most={dials.widest}
       step={dials.notch}
-      on.turn={garden.set_slots(value, min(garden.slots.start, value - 1))}
+      on.turn={garden.set_slots(value, min(garden.slots.start, garden.dials.last_start(value)))}
     />
     <Dial
       label="Starting point"
       reading={grams(slots.start)}
       setting={slots.start}
-      least={0}
-      most={slots.width - dials.notch}
+      least={dials.measure.origin}
+      most={dials.last_start(slots.width)}
       step={dials.notch}
       on.turn={garden.set_slots(garden.slots.width, value)}
     />

@@ -1,5 +1,6 @@
 // The answer to the gardener's question.
 import icons { Icon }
+import ./controls { Rulers }
 import ./garden
 import ./rules/weight { grams }
 import ./words
@@ -10,7 +11,9 @@ pub view Findings() {
       <b>"{words.potatoes(garden.harvest.weights.size)}. "</b>
       {garden.sack?.story else "Your own harvest."}
     </p>
+    <Rulers/>
     <div class="verdict" role="status">
+      <small>"Measured {garden.measure.label.lower_ascii()}"</small>
       <h2>{words.headline(garden.peaks)}</h2>
       <Sizes/>
       <p>{words.about_sturdy_peaks(garden.peaks, garden.stated_range)}</p>

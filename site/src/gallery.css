@@ -6,7 +6,15 @@
   gap: 0.4rem;
 }
 
-button { display: grid; gap: 0; padding: 0.5rem; border: 2px solid transparent; border-radius: 10px }
+button {
+  display: grid;
+  grid-template-columns: minmax(0, 1fr);
+  gap: 0;
+  padding: 0.5rem;
+  border: 2px solid transparent;
+  border-radius: 10px;
+}
+
 button:hover { background: var(--background) }
 button[aria-pressed="true"] { border-color: var(--primary) }
 

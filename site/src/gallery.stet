@@ -18,7 +18,7 @@ pub view Gallery() {
           <Sketch trial={trial} ruler={garden.survey.ruler}/>
           <b>"{trial.flags.size.with_noun("hump", "humps")} "</b>
           <small class="muted">
-            "{grams(trial.slots.width)} bins from {grams(trial.slots.start)}"
+            "{trial.slots.measure.amount_text(trial.slots.width)} bins from {grams(trial.slots.start)}"
           </small>
         </button>
       }
@@ -31,24 +31,25 @@ fn choose(trial: Trial) {
   Window.scroll_into_view("belt")
 }
 
-// Its units are hundredths of a gram across, and potatoes up.
+// Its units are hundredths of the ruler across, and potatoes up.
 view Sketch(trial: Trial, ruler: Ruler) {
   tallest = trial.bins.map(bin => bin.potatoes.size).max() else 1
 
-  <svg
-    viewBox="{ruler.from} 0 {ruler.to - ruler.from} {tallest}"
-    preserveAspectRatio="none"
-    aria-hidden="true"
-  >
+  <svg viewBox="0 0 100 {tallest}" preserveAspectRatio="none" aria-hidden="true">
     for i, bin in trial.bins key i {
       count = bin.potatoes.size
+      (left, right) = (percent_along(ruler, bin.from), percent_along(ruler, bin.to))
       <rect
         class={trial.standing_of(i).name}
-        x={bin.from}
+        x={left}
         y={tallest - count}
-        width={bin.to - bin.from}
+        width={right - left}
         height={count}
       />
     }
   </svg>
+}
+
+fn percent_along(ruler: Ruler, weight: Int) -> F64 {
+  100.0 * F64(ruler.measure.place_of(weight) - ruler.from) / F64(ruler.to - ruler.from)
 }

@@ -1,5 +1,5 @@
 import test_tabs { css }
-import ./helpers { open_page, two_heaps, weigh }
+import ./helpers { doublings, open_page, two_heaps, weigh }
 
 with test_tabs
 
@@ -45,4 +45,25 @@ test "a setting that hides a peak doesn't count for it" {
   expect tab.count(css(".trials b", text: "1 hump")) == 2
   expect tab.texts(css(".gallery > p"))[0]
     .contains("88 g keeps a hump in 12 of them. The one near 172 g keeps a hump in 10 of")
+}
+
+test "by proportion, a sketch's bins are equally long, and it sets the slots" {
+  tab = open_page()
+  weigh(tab, doublings)
+  tab.click("By proportion")
+
+  // From 12.5 g to 50 g, 200 g and 800 g, the bins are each a third of the ruler.
+  sketch = ".trials button:nth-of-type(12)"
+  expect tab.texts(css(sketch)) == ["2 humps 300% bins from 200 g"]
+  for i, count in ["8", "1", "5"] {
+    rect = css("{sketch} rect:nth-of-type({i + 1})")
+    expect tab.attribute(rect, "height") == count
+    expect tab.attribute(rect, "x")?.to_float()?.is_near((0.5 + 2.0 * F64(i)) / 0.06, 0.01) == true
+    expect tab.attribute(rect, "width")?.to_float()?.is_near(33.33, 0.01) == true
+  }
+
+  tab.click(css(sketch))
+  expect tab.texts(css(".slots b")) == ["300%", "200 g"]
+  tab.click("Jiggle")
+  expect tab.texts(css(".slots b"))[0] != "300%" and tab.texts(css(".slots b"))[0].ends_with("%")
 }

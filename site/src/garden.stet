@@ -2,13 +2,15 @@
 import ./rules/bins { Slots, sort_into_bins }
 import ./rules/dials { Dials }
 import ./rules/flags { flag_humps }
+import ./rules/measure { Measure }
 import ./rules/sacks { Harvest, Sack }
 import ./rules/survey { Survey }
-import ./rules/weight { Weight, grams }
+import ./rules/weight { Weight }
 
 // This is none while her own weights are on the belt.
 pub var sack: Sack? = Sack.back_bed
 pub var harvest = Sack.back_bed.harvest(0)
+pub var measure = Measure.grams
 var chosen_slots: Slots? = none
 var chosen_depth: Int? = none
 pub var is_washed = false
@@ -16,7 +18,7 @@ pub var is_washed = false
 // This goes up each time that potatoes are tipped onto the belt.
 pub var load_number = 0
 
-pub live survey = Survey(@harvest.weights)
+pub live survey = Survey(@harvest.weights, @measure)
 pub live dials = Dials(@survey.ruler)
 pub live slots = @chosen_slots else @dials.first_setting()
 pub live bins = sort_into_bins(@harvest.weights, @slots)
@@ -25,12 +27,16 @@ pub live bins = sort_into_bins(@harvest.weights, @slots)
 pub live depth = @chosen_depth else @survey.suggested_depth
 
 live range = @survey.range_to(@depth)
-pub live stated_range = "{grams(@range.lightest)} to {grams(@range.heaviest)}"
+
+pub live stated_range =
+  "{@measure.length_text(@range.lightest)} to {@measure.length_text(@range.heaviest)}"
 
 pub live peaks = @survey.judge_peaks(@depth)
 pub live flags = flag_humps(@survey.places, @bins, @peaks)
 
 pub fn set_slots(width: Int, start: Int) { @chosen_slots = @dials.setting(width, start) }
+
+pub fn slide_slots(from: Slots, length: Int) { @chosen_slots = @dials.slid(from, length) }
 
 pub fn jiggle() { @chosen_slots = @dials.jiggled(@slots, luck()) }
 
@@ -45,6 +51,13 @@ fn load(source: Sack?, potatoes: Harvest) {
   @chosen_depth = none
   @is_washed = false
   @load_number += 1
+}
+
+pub fn switch_to(chosen: Measure) {
+  if chosen == @measure { return }
+  @measure = chosen
+  @chosen_slots = none
+  @chosen_depth = none
 }
 
 pub fn set_depth(level: Int) { @chosen_depth = level.clamp(1, @survey.curves.size - 1) }

@@ -35,10 +35,8 @@ pub fn move(event: PointerEvent, stage: Stage) {
 
   @press = Press { ..held, is_drag: true }
   match held.grip {
-    :slots(before) => {
-      shift = ((to.x - held.from.x) / stage.scale()).to_int_clamped() + garden.dials.notch / 2
-      garden.set_slots(before.width, before.start + shift)
-    }
+    :slots(before) =>
+      garden.slide_slots(before, ((to.x - held.from.x) / stage.scale()).to_int_clamped())
     :range(_) => garden.set_depth(stage.level_at(to.y))
   }
 }
@@ -63,8 +61,9 @@ pub fn cancel() {
   }
 }
 
-task let_go_of_old_harvest {
-  restart on garden.load_number
+// A grip's setting means nothing for another harvest, or on the other ruler.
+task let_go {
+  restart on garden.load_number, garden.measure
 
   @press = none
   @position = none

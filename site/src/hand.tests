@@ -1,5 +1,5 @@
 import test_tabs { BrowserTab, css }
-import ./helpers { ground, open_page, two_heaps, weigh, x_of }
+import ./helpers { doublings, ground, open_page, two_heaps, weigh, x_by_proportion, x_of }
 
 with test_tabs
 
@@ -74,4 +74,47 @@ test "a tap labels a root, and changes nothing" {
   tab.finger_up()
   expect tab.has_text(css(".caption"), "A sturdy peak")
   expect settings(tab) == ["20 g", "0 g", "0.7 g to 25 g"]
+}
+
+fn open_doublings() -> BrowserTab {
+  tab = open_page()
+  weigh(tab, doublings)
+  tab.click("By proportion")
+  tab.type("Bin width", "10000")
+  tab
+}
+
+test "by proportion, the boundaries follow a drag along that ruler" {
+  tab = open_doublings()
+  drag(tab, (x_by_proportion(50.0), 200.0), (x_by_proportion(75.0), 200.0))
+  expect settings(tab)[..2] == ["100%", "150 g"]
+
+  // Three times the weight is a whole bin, and half as much again.
+  tab.point_at(css("canvas"), x_by_proportion(150.0), 200.0)
+  expect settings(tab)[..2] == ["100%", "150 g"]
+  tab.press("escape")
+  expect settings(tab)[..2] == ["100%", "100 g"]
+}
+
+test "by proportion, pointing names a bin or a root" {
+  tab = open_doublings()
+  tab.point_at(css("canvas"), x_by_proportion(26.0), 120.0)
+  expect tab.texts(css(".caption")) == ["7 potatoes from 25 g to under 50 g."]
+
+  // The heavy heap draws this peak up a little. A third of the harvest's length is 217%.
+  tab.point_at(css("canvas"), x_by_proportion(40.0), 520.0)
+  expect tab.texts(css(".caption"))
+    == ["A sturdy peak near 41 g. It lasts to a smoothing of 250% or more."]
+}
+
+test "switching rulers ends a drag, which then can't be undone onto the new one" {
+  tab = open_doublings()
+  tab.click("By grams")
+  first = settings(tab)
+  tab.click("By proportion")
+  drag(tab, (400.0, each(200.0, 500.0)), (450.0, 450.0))
+  tab.press_in("By grams", "enter")
+  tab.point_at(css("canvas"), 480.0, 480.0)
+  tab.press("escape")
+  expect settings(tab) == first
 }

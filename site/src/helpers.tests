@@ -22,3 +22,10 @@ pub const two_heaps = "100 109 110 110 110 111 120 180 190 190 190 200"
 pub fn x_of(grams: F64) -> F64 { (grams - 90.0) * 880.0 / 120.0 }
 
 pub const ground = 388.0
+
+// Seven potatoes around 40 g and five around 200 g, between two that are five doublings apart. By
+// proportion, the ruler has half a doubling more at each end.
+pub const doublings = "12.5 36 39 40 40 40 41 44 180 200 200 200 220 400"
+
+// Where a weight in grams is on the canvas by proportion, for `doublings`.
+pub fn x_by_proportion(grams: F64) -> F64 { ((grams / 12.5).log2() + 0.5) * 880.0 / 6.0 }

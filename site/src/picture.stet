@@ -39,7 +39,7 @@ live stage = Stage {
 live piles = Piles(@stage, garden.harvest.weights, garden.bins)
 
 task notice_changes {
-  restart on @piles, garden.load_number, garden.depth, garden.is_washed
+  restart on @piles, garden.load_number, garden.measure, garden.depth, garden.is_washed
 
   @is_stale = true
 }
@@ -140,7 +140,7 @@ fn paint(pen: Pen) {
 // These fade in as the roots finish growing.
 fn paint_findings(pen: Pen) {
   pen.global_alpha = (8.0 * @growth - 7.0).clamp(0.0, 1.0)
-  lift = F64(garden.slots.width) * @piles.rise
+  lift = F64(garden.measure.length_of(garden.slots.width)) * @piles.rise
   paint_vine(pen, @stage, garden.survey.curves[garden.depth], garden.peaks, lift)
   paint_flags(pen, @piles, garden.flags)
   pen.global_alpha = 1

@@ -1,5 +1,5 @@
 import test_tabs { BrowserTab, TestColor, css, wait }
-import ./helpers { ground, open_page, two_heaps, weigh, x_of }
+import ./helpers { doublings, ground, open_page, two_heaps, weigh, x_by_proportion, x_of }
 
 with test_tabs
 
@@ -124,4 +124,48 @@ fn end_of_label(tab: BrowserTab, weight: Str) -> Int {
   wait(1s)
   is_gold = List.filled_by(24, i => color_at(tab, 84.0 + F64(i), 442.0) == root_gold)
   is_gold.find_last(true) else panic("no label")
+}
+
+test "switching to proportion moves the crates, roots, vine and pennants to that ruler" {
+  set_time_limit(120s)
+  tab = open_heaps()
+  weigh(tab, doublings)
+  tab.click("By proportion")
+  tab.type("Bin width", "10000")
+  wait(1s)
+
+  // A bin is 146.7 pixels wide, so each potato adds 6. The piles are 1, 7, 0, 1, 4 and 1.
+  (light, heavy) = (x_by_proportion(40.0), x_by_proportion(200.0))
+  rim = color_at(tab, x_by_proportion(25.0), ground - 38.0)
+  expect rim.r > rim.g and rim.b < 120
+  expect color_at(tab, x_by_proportion(25.0), ground - 48.0).b > 130
+  expect color_at(tab, light, 500.0) == root_gold and color_at(tab, heavy, 500.0) == root_gold
+  for (middle, count) in [(35.36, 7.0), (282.8, 4.0)] {
+    above = List.filled_by(8, i => ground - 6.0 * count - 34.0 - 3.0 * F64(i))
+    expect above.any(y => color_at(tab, x_by_proportion(middle) + 5.0, y) == root_gold)
+  }
+
+  // At 10%, the bells at 40 g add up to 6.08 ÷ (ln 1.1 × √2π), or 17.6 potatoes to a doubling.
+  tab.type("Range of smoothing", "12")
+  wait(1s)
+  expect tab.texts(css(".range b")) == ["2.5% to 10%"]
+  expect color_at(tab, light, ground - 6.0 * 17.6) == root_gold
+}
+
+test "by proportion, a giant leaves room for the labels of two light sizes" {
+  set_time_limit(120s)
+  tab = open_heaps()
+  weigh(tab, "{"68 74 79 81 86 93 154 168 177 183 192 209 ".repeat(4)} 1800")
+  tab.click("By proportion")
+  wait(1s)
+  expect tab.texts(css(".sizes small")) == ["24 potatoes", "24 potatoes"]
+  expect tab.texts(css(".range b")) == ["2.5% to 32%"]
+
+  // The range takes in 23 of the 35 levels. A label is 23 pixels above its end, and wider than a
+  // root.
+  stray_blue = TestColor { r: 0xb7, g: 0xc9, b: 0xf2, a: 255 }
+  for (grams, color) in [(80.0, root_gold), (180.0, root_gold), (1800.0, stray_blue)] {
+    x = ((grams / 68.0).ln() / (1800.0 / 68.0).ln() + 0.1) * 880.0 / 1.2
+    expect color_at(tab, x - 10.0, 541.0) == color and color_at(tab, x + 10.0, 541.0) == color
+  }
 }

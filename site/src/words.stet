@@ -90,7 +90,7 @@ pub fn about_potato(weight: Int, bin: Bin) -> Text {
 }
 
 pub fn lifespan(peak: Peak, survey: Survey) -> Text {
-  last = grams(survey.lasts_until(peak.root))
+  last = survey.ruler.measure.length_text(survey.lasts_until(peak.root))
   if peak.root.path.size == survey.curves.size { "{last} or more" } else { last }
 }
 

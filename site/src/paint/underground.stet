@@ -26,7 +26,7 @@ pub fn paint_depth_marks(pen: Pen, stage: Stage, survey: Survey, depth: Int) {
     if (y - bottom).abs() > 16.0 {
       write(
         pen,
-        grams(survey.curves[level].smoothing),
+        stage.ruler.measure.length_text(survey.curves[level].smoothing),
         8.0,
         y,
         "#d3bd9c",
@@ -39,7 +39,7 @@ pub fn paint_depth_marks(pen: Pen, stage: Stage, survey: Survey, depth: Int) {
   write(pen, "↓ more smoothing", 8.0, stage.height - 10.0, "#d3bd9c", align: :left)
   tag(
     pen,
-    "↕ {grams(survey.curves[depth].smoothing)}",
+    "↕ {stage.ruler.measure.length_text(survey.curves[depth].smoothing)}",
     Point { x: 0.0, y: bottom },
     stage.width,
     cream,
@@ -58,10 +58,10 @@ pub fn paint_roots(pen: Pen, stage: Stage, peaks: [Peak], depth: Int, growth: F6
 // There's a knot where a root crosses the end of the range, with a label if there's room for one.
 fn paint_knots(pen: Pen, stage: Stage, lasting: [Peak], depth: Int) {
   for peak in lasting {
-    (x, y, color) = (stage.x_of(peak.weight), stage.y_of(depth), color_of(peak.verdict))
+    (x, y, color) = (stage.x_at(peak.hill.peak), stage.y_of(depth), color_of(peak.verdict))
     disc(pen, x, y, 11.0, "{color}44")
     disc(pen, x, y, 6.0, color)
-    if lasting.count(other => (stage.x_of(other.weight) - x).abs() < 64.0) == 1 {
+    if lasting.count(other => (stage.x_at(other.hill.peak) - x).abs() < 64.0) == 1 {
       // It goes above if it can, where it won't hide the root's tip.
       offset = if y - 36.0 > stage.soil_top() { -23.0 } else { 23.0 }
       tag(pen, grams(peak.name), Point { x, y: y + offset }, stage.width, color)
@@ -73,11 +73,11 @@ fn paint_root(pen: Pen, stage: Stage, peak: Peak, number: Int, grown: Size) {
   color = color_of(peak.verdict)
   thickening = (if peak.verdict == :sturdy { 0.24 } else { 0.16 }) * min(stage.width / 700.0, 1.0)
   path = peak.root.path.first_items(grown)
-  var from = (stage.x_of(peak.root.path[0].peak), stage.soil_top() - 2.0)
+  var from = (stage.x_at(peak.root.path[0].peak), stage.soil_top() - 2.0)
   for level, hill in path {
     // A root wanders by a pixel or so, or it would look like a wire.
     wander = 1.4 * (F64(level) * 0.8 + 6.0 * quirk(number, 1)).sin()
-    to = (stage.x_of(hill.peak) + wander, stage.y_of(level))
+    to = (stage.x_at(hill.peak) + wander, stage.y_of(level))
     levels_left = F64(path.size - level)
     line(pen, from, to, 1.3 + thickening * levels_left, color)
     paint_hair(pen, to, number * 100 + level, 2.0 + 4.0 * thickening * levels_left, color)

@@ -16,7 +16,7 @@ pub fn paint_vine(pen: Pen, stage: Stage, curve: Curve, peaks: [Peak], lift: F64
   lasting = peaks.filter(peak => peak.verdict != :fleeting)
 
   // With very little smoothing, the spikes would go through the belt, so they're scaled to fit.
-  tallest = lasting.map(peak => curve.density_at(peak.weight)).max() else return
+  tallest = lasting.map(peak => curve.density_at(peak.hill.peak)).max() else return
   fitted = min(lift, (stage.pile_room() + 30.0) / tallest)
   count = (stage.width / segment_length).to_int_clamped(low: 1)
   (from, to) = (stage.ruler.from, stage.ruler.to)
@@ -25,14 +25,14 @@ pub fn paint_vine(pen: Pen, stage: Stage, curve: Curve, peaks: [Peak], lift: F64
     List.filled_by(count + 1, i => point_on(stage, curve, from + (to - from) * i / count, fitted)),
   )
   for peak in lasting {
-    top = point_on(stage, curve, peak.weight, fitted)
+    top = point_on(stage, curve, peak.hill.peak, fitted)
     dashes(pen, (top.x, top.y), (top.x, stage.ground()), 1.5, "#fff6e0cc")
     if peak.verdict == :sturdy { paint_flower(pen, top) } else { paint_bud(pen, top) }
   }
 }
 
-fn point_on(stage: Stage, curve: Curve, weight: Int, lift: F64) -> Point {
-  Point { x: stage.x_of(weight), y: stage.ground() - curve.density_at(weight) * lift }
+fn point_on(stage: Stage, curve: Curve, place: Int, lift: F64) -> Point {
+  Point { x: stage.x_at(place), y: stage.ground() - curve.density_at(place) * lift }
 }
 
 fn paint_stem(pen: Pen, points: [Point]) {

@@ -42,7 +42,7 @@ test "any harvest gets a rising ladder, with the suggestion on it" (weights: Lis
 fn percents(weights: [Weight]) -> List<Text> {
   ladder = Ladder.for_harvest(weights, Ruler.around(weights, :proportion))
   [0, ladder.suggested, ladder.smoothings.size - 1].map(
-    at => Measure.proportion.with_unit(Measure.proportion.amount_of(ladder.smoothings[at]))
+    at => Measure.proportion.length_text(ladder.smoothings[at])
   )
 }
 

@@ -42,7 +42,9 @@ pub fn Measure.length_of(self, amount: Int) -> Int { @place_of(@origin + amount)
 
 pub fn Measure.amount_of(self, length: Int) -> Int { @weight_at(length) - @origin }
 
-pub fn Measure.with_unit(self, amount: Int) -> Text {
+pub fn Measure.length_text(self, length: Int) -> Text { @amount_text(@amount_of(length)) }
+
+pub fn Measure.amount_text(self, amount: Int) -> Text {
   match self {
     :grams => grams(amount)
     :proportion => "{in_grams(amount)}%"

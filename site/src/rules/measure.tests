@@ -13,7 +13,7 @@ test "by proportion, 20 g to 40 g is as long as 200 g to 400 g" {
 test "20% is the length from 100 g to 120 g" {
   expect Measure.proportion.length_of(2000) == length(10000, 12000)
   expect Measure.proportion.amount_of(length(10000, 12000)) == 2000
-  expect [10, 2000, 2250].map(it => Measure.proportion.with_unit(it)) == ["0.1%", "20%", "22.5%"]
+  expect [10, 2000, 2250].map(it => Measure.proportion.amount_text(it)) == ["0.1%", "20%", "22.5%"]
 }
 
 // The prover can't follow a logarithm, but there are few enough weights to try them all.

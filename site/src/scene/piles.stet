@@ -35,7 +35,11 @@ pub fn Piles.new(stage: Stage, weights: [Weight], bins: [Bin]) -> Piles {
 
   fullest = bins.max_by(bin => bin.potatoes.size)
     else return Piles { crates: [], spots: [], rise: 0.0 }
-  bin_width = F64(fullest.to - fullest.from) * stage.scale()
+
+  // By proportion, a bin of 0.01 g can be many times as long as the whole ruler.
+  measure = stage.ruler.measure
+  length = measure.place_of(fullest.to) - measure.place_of(fullest.from)
+  bin_width = min(F64(length) * stage.scale(), stage.width)
   rise = min(stage.pile_room() / F64(fullest.potatoes.size), min(roomiest / bin_width, bin_width))
   cell = min((rise * bin_width).sqrt(), bin_width / F64(columns_across(bin_width, rise)))
   usual = F64(weights.sorted()[weights.size / 2])

@@ -1,4 +1,5 @@
 import ../rules/bins { Slots, sort_into_bins }
+import ../rules/dials { Dials }
 import ../rules/ruler { Ruler }
 
 pub fn stage_for(weights: [Weight]) -> Stage {
@@ -24,5 +25,28 @@ test "each potato's spot is inside the crate for its weight" (weights: List<Weig
     expect crate.left <= stage.x_of(weights[potato]) < crate.right
     expect crate.left < spot.at.x < crate.right and spot.at.y < stage.ground()
     expect F64(crate.count) * piles.rise <= stage.pile_room() + 0.001
+  }
+}
+
+fn expect_all_in_crates_by_proportion(weights: [Weight], width: Int, start: Int) {
+  ruler = Ruler.around(weights, :proportion)
+  stage = Stage { ..stage_for(weights), ruler }
+  piles = Piles(stage, weights, sort_into_bins(weights, Dials(ruler).setting(width, start)))
+  for potato, spot in piles.spots {
+    crate = piles.crates[spot.crate]
+    expect 0.0 <= crate.left <= stage.x_of(weights[potato]) < crate.right <= stage.width
+    expect crate.left < spot.at.x < crate.right and spot.at.y < stage.ground() and spot.radius > 0.0
+    expect F64(crate.count) * piles.rise <= stage.pile_room() + 0.001
+  }
+}
+
+test "and so it is by proportion" (weights: List<Weight>, width: u16, start: u16) {
+  expect_all_in_crates_by_proportion(weights, width, start)
+}
+
+test "by proportion, the shortest and longest harvests fit the narrowest and widest slots" {
+  lists: List<List<Weight>> = [[15000], [1, 500000], [1], [500000]]
+  for weights in lists {
+    expect_all_in_crates_by_proportion(weights, each(0, 9_999_999), each(0, 9999))
   }
 }

@@ -32,7 +32,7 @@ fn root_at(point: Point, stage: Stage, peaks: [Peak]) -> Target? {
     level = min(stage.level_at(point.y), path.size - 1)
     Target {
       subject: :root(i),
-      at: Point { x: stage.x_of(path[level].peak), y: stage.y_of(level) },
+      at: Point { x: stage.x_at(path[level].peak), y: stage.y_of(level) },
     }
   })
 

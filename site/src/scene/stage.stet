@@ -24,10 +24,12 @@ pub fn Stage.soil_top(self) -> F64 { @ground() + plank_height }
 
 pub fn Stage.pile_room(self) -> F64 { @ground() - piles_top }
 
-// How many pixels a hundredth of a gram takes.
+// How many pixels there are from one place to the next.
 pub fn Stage.scale(self) -> F64 { @width / F64(@ruler.to - @ruler.from) }
 
-pub fn Stage.x_of(self, weight: Int) -> F64 { F64(weight - @ruler.from) * @scale() }
+pub fn Stage.x_at(self, place: Int) -> F64 { F64(place - @ruler.from) * @scale() }
+
+pub fn Stage.x_of(self, weight: Int) -> F64 { @x_at(@ruler.measure.place_of(weight)) }
 
 fn Stage.level_gap(self) -> F64 { (@height - @soil_top() - 26.0) / F64(@level_count) }
 
