@@ -99,6 +99,10 @@ canvas.in-soil { cursor: ns-resize }
   text-align: center;
 }
 
+.opinion { display: flex; align-items: center; justify-content: space-between; gap: 0.5rem; outline: none }
+.opinion p { font-style: italic }
+.opinion button { flex: none; border: 1px solid var(--border); background: var(--card) }
+
 .washing { align-self: end; outline: none }
 .washing button { width: 100%; border: 1px solid var(--border); background: var(--card) }
 .washing ul { margin: 0; padding: 0; list-style: none }

@@ -19,6 +19,7 @@ pub view Findings() {
       <p>{words.about_sturdy_peaks(garden.peaks, garden.stated_range)}</p>
       if words.about_strays(garden.peaks) is some(strays) { <p>{strays}</p> }
     </div>
+    <SecondOpinion/>
     if not garden.harvest.varieties.is_empty() { <Washing/> }
   </section>
 }
@@ -36,6 +37,19 @@ view Sizes() {
       }
     </ul>
   }
+}
+
+view SecondOpinion() {
+  other = garden.measure.other()
+
+  <div class="opinion" tabindex="-1" aria-live="polite">
+    if words.second_opinion(garden.peaks, other, garden.other_peaks) is some(opinion) {
+      <p>{opinion}</p>
+      <button class="small" aria-label="Switch to {other.name}" on.click={garden.switch_to(other)}>
+        "Switch"
+      </button>
+    }
+  </div>
 }
 
 // Under the mud, each variety of a sample has a skin of its own.

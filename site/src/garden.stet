@@ -18,7 +18,12 @@ pub var is_washed = false
 // This goes up each time that potatoes are tipped onto the belt.
 pub var load_number = 0
 
-pub live survey = Survey(@harvest.weights, @measure)
+// Both are needed for the second opinion, so a switch only swaps them.
+live by_grams = Survey(@harvest.weights, :grams)
+live by_proportion = Survey(@harvest.weights, :proportion)
+pub live survey = if @measure == :grams { @by_grams } else { @by_proportion }
+live other_survey = if @measure == :grams { @by_proportion } else { @by_grams }
+
 pub live dials = Dials(@survey.ruler)
 pub live slots = @chosen_slots else @dials.first_setting()
 pub live bins = sort_into_bins(@harvest.weights, @slots)
@@ -33,6 +38,9 @@ pub live stated_range =
 
 pub live peaks = @survey.judge_peaks(@depth)
 pub live flags = flag_humps(@survey.places, @bins, @peaks)
+
+// The peaks that she'd be shown on switching rulers.
+pub live other_peaks = @other_survey.judge_peaks(@other_survey.suggested_depth)
 
 pub fn set_slots(width: Int, start: Int) { @chosen_slots = @dials.setting(width, start) }
 
@@ -54,6 +62,13 @@ fn load(source: Sack?, potatoes: Harvest) {
 }
 
 pub fn switch_to(chosen: Measure) {
+  // Switching never adds, drops or alters a potato.
+  claim identical(@harvest, old @harvest) and @is_washed == old @is_washed
+
+  // It goes to that ruler's first setting, and to the range that the second opinion was at.
+  claim @measure == chosen
+  claim if chosen != old @measure { @chosen_slots is none and @chosen_depth is none }
+
   if chosen == @measure { return }
   @measure = chosen
   @chosen_slots = none

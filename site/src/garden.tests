@@ -109,3 +109,54 @@ test "the thumbs are where the readings say, though a switch changes the sliders
     expect tab.texts(css(".slots b")) == [width, start] and tab.value("Bin width") == "2000"
   }
 }
+
+fn opinion(tab: BrowserTab) -> List<Text> { tab.texts(css(".opinion p")) }
+
+const three_sizes = "24 27 29 30 31 33 37 81 91 97 101 104 111 123 243 272 291 302 313 334 368 "
+
+test "when the rulers disagree, there's a second opinion, whose button gives that verdict" {
+  set_time_limit(120s)
+  tab = open_page()
+  weigh(tab, three_sizes.repeat(4))
+  expect tab.texts(css(".sizes small")) == ["56 potatoes", "28 potatoes"]
+  expect opinion(tab) == ["By proportion, it looks like three sizes"]
+  tab.click("Switch to proportion")
+  expect chosen_ruler(tab) == ["By proportion"] and tab.is_visible("It looks like three sizes")
+  expect tab.texts(css(".sizes small")) == ["28 potatoes"; 3]
+  expect opinion(tab) == ["By grams, it looks like two sizes"]
+  tab.click("Switch to grams")
+  expect tab.is_visible("It looks like two sizes")
+}
+
+test "the second opinion is at its own suggested range, and is weighed against what's shown" {
+  set_time_limit(120s)
+  tab = open_page()
+  weigh(tab, "{"68 74 79 81 86 93 154 168 177 183 192 209 ".repeat(4)} 1800")
+  expect opinion(tab).is_empty()
+  tab.click("By proportion")
+  expect opinion(tab).is_empty()
+  tab.press_in("Range of smoothing", "end")
+  expect tab.is_visible("It looks like one size")
+  expect opinion(tab) == ["By grams, it looks like two sizes"]
+  tab.click("Switch to grams")
+  expect tab.is_visible("It looks like two sizes") and opinion(tab).is_empty()
+}
+
+test "whatever the sack and the range, the second opinion is the verdict that she then gets" {
+  set_time_limit(120s)
+  tab = open_page()
+  for turn, sack in Sack.all {
+    tab.click(sack.label)
+    for key in ["home", "end"] {
+      tab.press_in("Range of smoothing", key)
+      (before, promised) = (tab.texts(css(".verdict h2"))[0], opinion(tab))
+      other = if chosen_ruler(tab) == ["By grams"] { "By proportion" } else { "By grams" }
+      tab.click(other)
+      after = tab.texts(css(".verdict h2"))[0]
+      expect promised.size == (if after == before { 0 } else { 1 })
+      expect promised.all(line => line.starts_with(other) and line.ends_with(after.lower_ascii()))
+    }
+
+    if turn % 2 == 0 { tab.click("By proportion") } else { tab.click("By grams") }
+  }
+}

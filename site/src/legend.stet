@@ -10,6 +10,13 @@ pub view Legend() {
         "Every potato lands in exactly one bin, and one that's on a boundary goes to the heavier "
         "side. Drag the piles sideways to slide the slots, or point at a potato for its weight."
       </dd>
+      <dt><Icon name={icons.ruler}/>"Neither ruler is always right"</dt>
+      <dd>
+        "By grams suits sizes that are each about as scattered as the next. By proportion suits a "
+        "harvest whose big potatoes scatter more than its small ones, or one with a giant. There, "
+        "20 g to 40 g is as long as 200 g to 400 g, and 20% is the length from 100 g to 120 g. But "
+        "it can blur heavy sizes together, such as 150 g and 245 g, so if they disagree, try both."
+      </dd>
       <dt><Icon name={icons.flower}/>"The vine needs no bins"</dt>
       <dd>
         "Each potato is blurred into a small bell curve, and the vine adds them up. The smoothing "

@@ -1,6 +1,7 @@
 // The sentences in which the page says what it has found.
 import ./rules/bins { Bin }
 import ./rules/flags { Flag }
+import ./rules/measure { Measure }
 import ./rules/survey { Peak, Survey, fewest_in_a_size }
 import ./rules/trials { Trial }
 import ./rules/weight { grams }
@@ -10,14 +11,29 @@ const most_listed = 4
 
 pub fn potatoes(count: Int) -> Text { count.with_noun("potato", "potatoes") }
 
+fn count_sturdy(peaks: [Peak]) -> Int { peaks.count(peak => peak.verdict == :sturdy) }
+
 pub fn headline(peaks: [Peak]) -> Text {
-  match peaks.count(peak => peak.verdict == :sturdy) {
+  match count_sturdy(peaks) {
     0 => "No sturdy peak"
     1 => "It looks like one size"
     2 => "It looks like two sizes"
     3 => "It looks like three sizes"
     count => "{count} sturdy peaks"
   }
+}
+
+// The other ruler's headline, if it differs from the one that's shown.
+pub fn second_opinion(shown: [Peak], other: Measure, others: [Peak]) -> Text? {
+  count = count_sturdy(others)
+  if count == count_sturdy(shown) { return none }
+  opening = match count {
+    0 => "there's "
+    1..=3 => ""
+    else => "there are "
+  }
+
+  "{other.label}, {opening}{headline(others).lower_ascii()}"
 }
 
 pub fn about_sturdy_peaks(peaks: [Peak], range: Str) -> Text {
@@ -42,7 +58,7 @@ pub fn about_strays(peaks: [Peak]) -> Text? {
 
 pub fn about_humps(flags: [Flag], peaks: [Peak]) -> Text {
   rooted = flags.count(flag => flag.is_rooted)
-  hidden = peaks.count(peak => peak.verdict == :sturdy) - rooted
+  hidden = count_sturdy(peaks) - rooted
   ending: Text = match rooted {
     0 => "none has a sturdy root"
     1 => "1 has a sturdy root"

@@ -56,3 +56,20 @@ test "one stray is named, and several are counted" {
   expect about_strays(peaks_of([:stray, :sturdy, :stray]))
     == "2 peaks last but are strays, with under 5 potatoes each."
 }
+
+fn opinion(shown: Int, others: Int) -> Text? {
+  second_opinion(
+    peaks_of([Verdict.sturdy].repeat(shown) + [Verdict.stray]),
+    :proportion,
+    peaks_of([Verdict.sturdy].repeat(others) + [Verdict.fleeting; 2]),
+  )
+}
+
+test opinion {
+  2, 2 => none
+  0, 0 => none
+  1, 0 => "By proportion, there's no sturdy peak"
+  0, 1 => "By proportion, it looks like one size"
+  2, 3 => "By proportion, it looks like three sizes"
+  5, 4 => "By proportion, there are 4 sturdy peaks"
+}

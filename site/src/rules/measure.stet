@@ -12,6 +12,11 @@ pub table Measure | label: Str      | origin: Int {
   proportion      | "By proportion" | 100 * gram
 }
 
+pub table Measure.other(self) -> Measure {
+  :grams => :proportion
+  :proportion => :grams
+}
+
 pub fn Measure.place_of(self, weight: Int) -> Int {
   claim if self == :grams { result == weight }
 
