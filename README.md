@@ -101,11 +101,16 @@ These hold for every input, whenever the functions return. It isn't proved that 
 
 ## How good the verdict is
 
-This is only tested, at the suggested range, on three kinds of made-up harvest. The figures say nothing about other kinds.
+This is only tested, at each ruler's suggested range, on 100 made-up harvests of each of four kinds. Both rulers get the same harvests. The figures say how many were called the number of sizes that was planted, and say nothing about other kinds.
 
-- **Mystery sacks,** whose varieties are bells of like count and width. Of 100, it has to give the number of varieties planted for at least 80, and too many for at most 3. Its usual mistake is to see two where there are three.
-- **Many small and a few large.** Of 100 harvests with 160 potatoes near 60 g and 40 near 250 g, at least 80 are called two sizes.
-- **Sizes of very different widths,** where it does badly. Of 100 harvests with 40 potatoes each near 30 g, 100 g and 300 g, each scattered by a fifth of its weight, all are called two sizes and none three. The suggested smoothing goes by the whole harvest's spread, and blurs the two light sizes together. In at least 80 of them, some shorter range shows the three.
+| Kind of harvest | By grams | By proportion |
+|-|-|-|
+| **Mystery sacks,** whose varieties are bells of like count and width | 92 right, 8 too few | 71 right, 27 too few, 2 too many |
+| **Like the Allotment,** with sizes near 60 g, 150 g and 245 g that are of much the same width | 100 right | 32 right, 68 too few |
+| **Many small and a few large,** with 160 potatoes near 60 g and 40 near 250 g | 89 right, 11 too many | 99 right, 1 too many |
+| **Like Mixed bed,** with 40 potatoes each near 30 g, 100 g and 300 g, each scattered by a fifth of its weight | none right, 100 too few | 100 right |
+
+Each ruler has one smoothing for the whole harvest. By grams, a wide heavy size then blurs two light ones together, though in at least 80 of the mixed beds some shorter range shows the three. By proportion, it's the heavy sizes that are blurred.
 
 ## The code
 

@@ -160,3 +160,11 @@ test "whatever the sack and the range, the second opinion is the verdict that sh
     if turn % 2 == 0 { tab.click("By proportion") } else { tab.click("By grams") }
   }
 }
+
+test "Mixed bed is two sizes by grams, and three by proportion" {
+  tab = open_page()
+  tab.click("Mixed bed")
+  expect tab.is_visible("It looks like two sizes") and tab.has_text(css(".story"), "120 potatoes.")
+  tab.click("Switch to proportion")
+  expect tab.is_visible("It looks like three sizes")
+}

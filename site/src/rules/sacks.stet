@@ -19,6 +19,7 @@ pub table Sack | label: Str     | story: Str {
   long_row     | "Long row"     | "One long row. The piles look lumpy, but do the lumps mean anything?"
   allotment    | "Allotment"    | "The whole allotment, tipped in together. Wide bins may be hiding something."
   prize_patch  | "Prize patch"  | "A small patch, and one monster for the village show."
+  mixed_bed    | "Mixed bed"    | "Three kinds in one bed, and the bigger they grow, the more they vary."
   mystery      | "Mystery sack" | "One, two or three varieties. Do you believe the roots?"
 }
 
@@ -32,6 +33,7 @@ pub fn Sack.harvest(self, luck: Int) -> Harvest {
       3,
     )
     :prize_patch => dig([variety(:red, 60, 130, 32), variety(:gold, 1, 430, 0)], 4)
+    :mixed_bed => dig(mixed_varieties, 5)
     :mystery => dig(mystery_varieties(luck), luck)
   }
 }
@@ -39,6 +41,11 @@ pub fn Sack.harvest(self, luck: Int) -> Harvest {
 fn variety(skin: Skin, count: Int, typical: Int, scatter: Int) -> Variety {
   Variety { skin, count, typical, scatter }
 }
+
+// Each is scattered by a fifth of its weight.
+const mixed_varieties = [
+  variety(:purple, 40, 30, 6), variety(:gold, 40, 100, 20), variety(:red, 40, 300, 60),
+]
 
 fn mystery_varieties(luck: Int) -> List<Variety> {
   var rng = random.stream(luck, 1)

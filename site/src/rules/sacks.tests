@@ -1,7 +1,8 @@
+import ./measure { Measure }
 import ./survey { Peak, Survey }
 
-fn sturdy_weights(harvest: Harvest) -> List<Int> {
-  found = Survey(harvest.weights)
+fn sturdy_weights(harvest: Harvest, measure: Measure = :grams) -> List<Int> {
+  found = Survey(harvest.weights, measure)
   found.judge_peaks(found.suggested_depth)
     .filter(peak => peak.verdict == :sturdy)
     .map(peak => peak.weight)
@@ -95,4 +96,53 @@ test "no peak of a mystery sack loses its root on the way down" {
       expect found.roots.filter_map(root => root.path.get(level)) == curve.hills()
     }
   }
+}
+
+test "Mixed bed is two sizes by grams, and by proportion the three that were planted" {
+  harvest = Sack.mixed_bed.harvest(0)
+  expect harvest.varieties.map(it => (it.count, it.typical, it.scatter))
+    == [(40, 30, 6), (40, 100, 20), (40, 300, 60)]
+  expect sturdy_weights(harvest).size == 2
+  found = sturdy_weights(harvest, :proportion)
+  expect found.size == 3
+  for i, planted in harvest.varieties {
+    expect 10 * (found[i] - planted.typical * gram).abs() <= planted.typical * gram
+  }
+}
+
+// How many of 100 harvests are called too few sizes, as many as were planted, and too many.
+fn score(measure: Measure, harvest_for: fn(Int) -> Harvest) -> (Int, Int, Int) {
+  errors = List.filled_by(100, luck => {
+    harvest = harvest_for(luck)
+    sturdy_weights(harvest, measure).size - harvest.varieties.size
+  })
+
+  (errors.count(it => it < 0), errors.count(it => it == 0), errors.count(it => it > 0))
+}
+
+// The rest of these tests are the rows of README.md's table.
+test "each ruler's score on mystery sacks" {
+  set_time_limit(120s)
+  expect score(:grams, luck => Sack.mystery.harvest(luck)) == (8, 92, 0)
+  expect score(:proportion, luck => Sack.mystery.harvest(luck)) == (27, 71, 2)
+}
+
+test "each ruler's score on many small potatoes and a few large" {
+  set_time_limit(120s)
+  planted = [variety(:red, 160, 60, 12), variety(:gold, 40, 250, 40)]
+  expect score(:grams, luck => dig(planted, luck)) == (0, 89, 11)
+  expect score(:proportion, luck => dig(planted, luck)) == (0, 99, 1)
+}
+
+test "each ruler's score on beds like Mixed bed, where proportion needs at least 85" {
+  set_time_limit(120s)
+  expect score(:grams, luck => dig(mixed_varieties, luck)) == (100, 0, 0)
+  expect score(:proportion, luck => dig(mixed_varieties, luck)) == (0, 100, 0)
+}
+
+test "each ruler's score on beds like the Allotment" {
+  set_time_limit(120s)
+  planted = Sack.allotment.harvest(0).varieties
+  expect score(:grams, luck => dig(planted, luck)) == (0, 100, 0)
+  expect score(:proportion, luck => dig(planted, luck)) == (68, 32, 0)
 }
