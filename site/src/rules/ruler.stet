@@ -67,11 +67,14 @@ pub fn Ruler.marks(self, most_gaps: Int) -> List<Int> {
 }
 
 // No one step suits the whole ruler, so the roundest weights go on first, and others where they
-// fit.
+// fit. One whose last digit is tiny beside a gap, as in 39 g between 30 g and 50 g, isn't round.
 fn Ruler.roundest_marks(self, gap: Int) -> List<Int> {
+  least_step = min(gap, @measure.length_of(100 * gram)) / 4
   var places = List<Int>()
-  for place in round_places {
-    if @from <= place <= @to and places.all(other => (other - place).abs() >= gap) {
+  for (place, step) in round_places {
+    if @from <= place <= @to
+        and step >= least_step
+        and places.all(it => (it - place).abs() >= gap) {
       places.push(place)
     }
   }
@@ -79,24 +82,24 @@ fn Ruler.roundest_marks(self, gap: Int) -> List<Int> {
   places.sorted().map(place => @measure.weight_at(place))
 }
 
-const round_places: List<Int> = round_weights().map(weight => Measure.proportion.place_of(weight))
+const round_places: List<(Int, Int)> = list_round_places()
 
-// The roundest come first: those like 100, then 500, 200, 300, 150, 110 and 105.
-fn round_weights() -> List<Int> {
-  var leads: List<Int> = [100, 500, 200], weights = List<Int>()
-  for step in [100, 50, 10, 5] {
-    for lead in 100..1000 by step {
-      if not leads.has(lead) { leads.push(lead) }
+// Each is the place of a round weight, with the length of the step that it's round to. Those like
+// 100 come first, and then those like 500, 200, 150, 110 and 105.
+fn list_round_places() -> List<(Int, Int)> {
+  var places = List<(Int, Int)>()
+  for step in [1000, 500, 100, 50, 10, 5] {
+    for digits in 100.round_up(step)..=1000 by step {
+      for zeros in 0..8 {
+        scaled = digits * 10.pow(zeros)
+        if scaled % 1000 != 0 { continue }
+        place = Measure.proportion.place_of(scaled / 1000)
+        places.push((place, Measure.proportion.length_of(10000 * step / digits)))
+      }
     }
   }
 
-  for lead in leads {
-    for zeros in 0..7 {
-      if lead * 10.pow(zeros) % 100 == 0 { weights.push(lead * 10.pow(zeros) / 100) }
-    }
-  }
-
-  weights
+  places
 }
 
 // The first of 1, 2, 5, 10, 20, 50 and so on that's no less than `least`.

@@ -21,6 +21,9 @@ test "by proportion, a ruler leaves a tenth of the length on each side, and keep
 
 test "by proportion, the marks are round grams" {
   expect Ruler.around([2000, 40000], :proportion).marks(6) == [2000, 5000, 10000, 20000, 50000]
+  expect Ruler.around([2000, 45000], :proportion).marks(15)
+    == [1500, 2000, 3000, 5000, 7000, 10000, 15000, 20000, 30000, 50000]
+  expect Ruler.around([1, 500000], :proportion).marks(6) == [1, 100, 10000, 1000000]
   expect Ruler.around([15000], :proportion).marks(6) == [14000, 15000, 16000]
 }
 
