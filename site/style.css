@@ -74,6 +74,7 @@ canvas.in-soil { cursor: ns-resize }
 
 .findings {
   grid-template-rows: auto auto 1fr;
+  min-height: 22.5rem;
   border-color: light-dark(#e8c25c, #6d5620);
   background: light-dark(#fff3cf, #33280f);
 }
@@ -99,7 +100,14 @@ canvas.in-soil { cursor: ns-resize }
   text-align: center;
 }
 
-.opinion { display: flex; align-items: center; justify-content: space-between; gap: 0.5rem; outline: none }
+.opinion {
+  display: flex;
+  align-items: center;
+  justify-content: space-between;
+  gap: 0.5rem;
+  outline: none;
+}
+
 .opinion p { font-style: italic }
 .opinion button { flex: none; border: 1px solid var(--border); background: var(--card) }
 
@@ -126,7 +134,7 @@ canvas.in-soil { cursor: ns-resize }
 .legend dt svg { color: var(--primary-text) }
 .legend dd { margin: 0.15rem 0 0.9rem 1.5rem; color: var(--muted-foreground) }
 
-.ledger [role="tabpanel"] { margin: 0; padding: 0 }
+.ledger [role="tabpanel"] { container-type: inline-size; margin: 0; padding: 0 }
 .ledger .sheet { --background: var(--card); max-height: 21rem }
 .ledger .weights { white-space: normal }
 .badge.sturdy { background: #ffc233; color: #3a2a1c }
@@ -142,7 +150,11 @@ textarea { min-height: 8rem; max-height: 40svh }
   h1 { font-size: 1.7rem }
   .bench, .notes { grid-template-columns: minmax(0, 1fr) }
   canvas { height: 480px }
+}
 
-  /* The sliders come first here, so that the picture is in sight while they're moved. */
-  .findings { order: 1 }
+/* Where the Peaks table would scroll sideways, its columns go by what's in them. */
+@container (max-width: 30rem) {
+  .peaks table { table-layout: auto; min-width: 0 !important }
+  .peaks :is(th, td) { width: auto !important; padding-inline: 0.3rem; white-space: normal }
+  .peaks .badge { margin-inline: 0 }
 }

@@ -108,6 +108,45 @@ test "the page fits a phone" {
   expect not tab.overflows_horizontally(css("html"))
 }
 
+test "on a phone, the switch and the verdict come between the picture and the sliders" {
+  set_time_limit(120s)
+  tab = open_page()
+  tab.resize(390, 844)
+  for ruler in ["By proportion", "By grams"] {
+    tab.click(ruler)
+    boxes =
+      ["canvas", ".rulers", ".verdict", ".slots", ".range"].map(it => tab.bounding_box(css(it)))
+    for i in 1..boxes.size { expect boxes[i - 1].y + boxes[i - 1].height <= boxes[i].y }
+  }
+}
+
+test "on a phone, the Peaks table shows all four columns, even with the longest figures" {
+  set_time_limit(120s)
+  tab = open_page()
+  tab.resize(390, 844)
+  for weights in ["60 61 62 63 64 190", "0.01 4999.37 4990 4980 4985 4970"] {
+    weigh(tab, weights)
+    for ruler in ["By proportion", "By grams"] {
+      tab.click(ruler)
+      expect not tab.overflows_horizontally(css(".peaks"))
+      expect not tab.overflows_horizontally(css("html"))
+      room = tab.bounding_box(css(".ledger [role=tabpanel]"))
+      headings = tab.bounding_boxes(css(".peaks th"))
+      expect headings.size == 4
+      expect headings.all(it => room.x <= it.x and it.x + it.width <= room.x + room.width + 0.5)
+    }
+  }
+}
+
+test "the sliders stay put when a second opinion comes and goes" {
+  tab = open_page()
+  gap = tab.bounding_box(css(".range")).y - tab.bounding_box(css("canvas")).y
+  expect tab.count(css(".opinion p")) == 0
+  tab.press_in("Range of smoothing", "end")
+  expect tab.count(css(".opinion p")) == 1
+  expect tab.bounding_box(css(".range")).y - tab.bounding_box(css("canvas")).y == gap
+}
+
 test "the largest harvest can replace one that's still on the belt, and be replaced" {
   set_time_limit(120s)
   tab = open_page()
@@ -115,6 +154,10 @@ test "the largest harvest can replace one that's still on the belt, and be repla
   weigh(tab, List.filled_by(1000, i => "{60 + i % 2 * 150 + i % 31 + i % 17}").join(" "))
   wait(1s)
   expect tab.texts(css(".sizes small")) == ["500 potatoes", "500 potatoes"]
+  tab.click("By proportion")
+  wait(1s)
+  expect tab.texts(css(".sizes small")) == ["500 potatoes", "500 potatoes"]
+  tab.click("By grams")
   tab.click("Long row")
   wait(1s)
   expect tab.texts(css(".sizes small")) == ["90 potatoes"]

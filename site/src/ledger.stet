@@ -63,7 +63,7 @@ view PeakTable() {
   live rows = garden.peaks.map(peak => peak_row(peak)).sorted_by(row => -row.levels)
   live table = data_table.table(@rows, row => "{row.id}", @columns, is_paged: false)
 
-  <data_table.Table table={@table} label="Peaks" cards={false} class="sheet">
+  <data_table.Table table={@table} label="Peaks" cards={false} class="sheet peaks">
     view cell(row, field) {
       match field {
         "weight" => "{grams(row.weight)}"

@@ -13,7 +13,7 @@ pub table Measure | label: Str      | origin: Int {
 }
 
 pub table Measure.other(self) -> Measure {
-  :grams => :proportion
+  :grams      => :proportion
   :proportion => :grams
 }
 
