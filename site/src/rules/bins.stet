@@ -40,6 +40,10 @@ fn Slots.boundaries_around(self, lightest: Weight, heaviest: Weight) -> List<Int
     result[i - 1] < result[i] and @has_slot(result[i - 1], result[i])
   }
 
+  claim if @measure == :proportion {
+    every weight in result { weight >= 1 }
+  }
+
   if @measure == :grams {
     first = lightest - (lightest - @start).floor_mod(@width)
     return List.filled_by(max(heaviest - first, 0) / @width + 2, i => first + i * @width)
@@ -47,8 +51,20 @@ fn Slots.boundaries_around(self, lightest: Weight, heaviest: Weight) -> List<Int
 
   // Rounding makes a step down more than the undoing of a step up, so both go from the start.
   var row: List<Int> = [@start]
-  while row[0] > lightest { row.insert(0, max(row[0] * whole / (whole + @width), 1)) }
+  while row[0] > lightest {
+    invariant row.size >= 1
+    invariant every i, weight in row { weight >= 1 and weight == @boundary(i + 1 - row.size) }
+    invariant every i in 1..row.size { row[i - 1] < row[i] }
+
+    row.insert(0, max(row[0] * whole / (whole + @width), 1))
+  }
+
+  spec steps_down = row.size - 1
   while row[row.size - 1] <= heaviest {
+    invariant row.size > steps_down and row[0] <= lightest
+    invariant every i, weight in row { weight >= 1 and weight == @boundary(i - steps_down) }
+    invariant every i in 1..row.size { row[i - 1] < row[i] }
+
     row.push((row[row.size - 1] * (whole + @width)).ceil_div(whole))
   }
 
@@ -90,6 +106,11 @@ pub fn sort_into_bins(weights: [Weight], slots: Slots) -> List<Bin> {
   // They have no gaps between them, and rounding never shrinks one to nothing.
   claim every i in 1..result.size { result[i].from == result[i - 1].to }
   claim every bin in result { bin.from < bin.to }
+
+  // By proportion, 0 g is nowhere on the ruler, so no bin begins there.
+  claim if slots.measure == :proportion {
+    every bin in result { bin.from >= 1 }
+  }
 
   lightest = weights.min() else return []
   heaviest = weights.max() else return []

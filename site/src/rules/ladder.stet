@@ -97,14 +97,14 @@ fn cautious_smoothing(weights: [Weight], measure: Measure) -> Int {
   smoothing = standard_deviation(measure.places_of(crop)) * F64(crop.size).pow(-0.2)
 
   // A giant may not fit the crop's step, and light outliers move the fifth lightest potato.
-  for_scales = match measure {
-    :grams => step_of_scales(crop)
-    :proportion => max(half_a_step(crop, measure), half_a_step(weights, measure))
-  }
-
+  for_scales = max(smoothing_for_scales(crop, measure), smoothing_for_scales(weights, measure))
   for_outliers =
     max(smoothing_for_outliers(too_light, measure), smoothing_for_outliers(too_heavy, measure))
   max(max(smoothing.to_int_clamped(), for_scales), for_outliers)
+}
+
+fn smoothing_for_scales(weights: [Weight], measure: Measure) -> Int {
+  if measure == :grams { step_of_scales(weights) } else { half_a_step(weights, measure) }
 }
 
 // One giant mustn't blur away the shape of all the rest. But outliers that are enough to pass for

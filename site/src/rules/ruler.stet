@@ -20,7 +20,8 @@ pub fn Ruler.around(weights: [Weight], measure: Measure = :grams) -> Ruler {
   claim every place in measure.places_of(weights) { result.from < place < result.to }
   spec places = measure.places_of(weights)
   claim if places.min() is some(least) and places.max() is some(most) {
-    result.spread == max(most - least, narrowest_spread(measure))
+    result.spread
+      == max(most - least, if measure == :grams { 10 * gram } else { narrowest_proportion })
   }
 
   claim if weights.min() is some(least) and weights.max() is some(most) {

@@ -90,8 +90,9 @@ fn has_a_hill_each(planted: [Variety], peaks: [Peak]) -> Bool {
 
 test "no peak of a mystery sack loses its root on the way down" {
   set_time_limit(120s)
+  measure = each(Measure.grams, :proportion)
   for luck in 0..100 {
-    found = Survey(Sack.mystery.harvest(luck).weights)
+    found = Survey(Sack.mystery.harvest(luck).weights, measure)
     for level, curve in found.curves {
       expect found.roots.filter_map(root => root.path.get(level)) == curve.hills()
     }
