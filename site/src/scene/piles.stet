@@ -33,20 +33,18 @@ pub fn Piles.new(stage: Stage, weights: [Weight], bins: [Bin]) -> Piles {
   claim result.crates.map(crate => crate.count) == bins.map(bin => bin.potatoes.size)
   claim every bin in bins { are_placed(bin.potatoes, result.spots, bins) }
 
-  fullest = bins.max_by(bin => bin.potatoes.size)
+  fullest = bins.map(bin => bin.potatoes.size).max()
     else return Piles { crates: [], spots: [], rise: 0.0 }
-
-  // By proportion, a bin of 0.01 g can be many times as long as the whole ruler.
-  measure = stage.ruler.measure
-  length = measure.place_of(fullest.to) - measure.place_of(fullest.from)
-  bin_width = min(F64(length) * stage.scale(), stage.width)
-  rise = min(stage.pile_room() / F64(fullest.potatoes.size), min(roomiest / bin_width, bin_width))
-  cell = min((rise * bin_width).sqrt(), bin_width / F64(columns_across(bin_width, rise)))
+  widest = bins.filter(bin => bin.potatoes.size > 0).map(bin => width_of(stage, bin)).max()
+    else panic("the row has no spare bins")
+  rise = min(stage.pile_room() / F64(fullest), min(roomiest / widest, widest))
   usual = F64(weights.sorted()[weights.size / 2])
   var crates = bins.map(bin => crate_for(stage, bin, rise))
   var spots =
     List.filled(weights.size, Spot { at: Point { x: 0.0, y: 0.0 }, radius: 0.0, crate: 0 })
   for crate, bin in bins {
+    width = width_of(stage, bin)
+    cell = min((rise * width).sqrt(), width / F64(columns_across(width, rise)))
     for place, potato in bin.potatoes {
       invariant every done in bins[..crate] { are_placed(done.potatoes, spots, bins) }
       invariant are_placed(bin.potatoes[..place], spots, bins)
@@ -59,6 +57,12 @@ pub fn Piles.new(stage: Stage, weights: [Weight], bins: [Bin]) -> Piles {
   }
 
   Piles { crates, spots, rise }
+}
+
+// By proportion, rounding makes the lightest bins uneven, and one can be longer than the ruler.
+fn width_of(stage: Stage, bin: Bin) -> F64 {
+  measure = stage.ruler.measure
+  min(F64(measure.place_of(bin.to) - measure.place_of(bin.from)) * stage.scale(), stage.width)
 }
 
 // A wide bin at either end may run off the canvas, so its crate is just the part that shows.

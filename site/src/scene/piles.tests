@@ -50,3 +50,17 @@ test "by proportion, the shortest and longest harvests fit the narrowest and wid
     expect_all_in_crates_by_proportion(weights, each(0, 9_999_999), each(0, 9999))
   }
 }
+
+test "where rounding makes bins uneven, a potato neither bulges out of its crate nor floats over it" {
+  // The lightest bin is from 0.01 g to 0.02 g, which is long beside 30% and short beside 6900%.
+  weights: List<Weight> = [1, 500000]
+  ruler = Ruler.around(weights, :proportion)
+  stage = Stage { ..stage_for(weights), ruler }
+  bins = sort_into_bins(weights, Dials(ruler).setting(each(3000, 690000), 10000))
+  expect (bins[0].from, bins[0].to) == (1, 2)
+  piles = Piles(stage, weights, bins)
+  for spot in piles.spots {
+    expect 2.0 * spot.radius <= 1.12 * piles.crates[spot.crate].width()
+    expect spot.at.y + spot.radius >= stage.ground() - piles.rise
+  }
+}
