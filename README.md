@@ -16,6 +16,8 @@ It's written in Stet, whose pages are experimental. It has only been tried in Ch
 - **Test the roots** with the slider, or with a mouse by dragging in the soil. Escape undoes a drag.
 - **Point at or tap** a potato, a bin or a root to name it. The ledger has the figures as tables.
 
+On a phone, the switch and the verdict are right under the picture, and the sliders come after them.
+
 ## The rules
 
 1. Every potato lands in exactly one bin.
@@ -25,7 +27,7 @@ It's written in Stet, whose pages are experimental. It has only been tried in Ch
 
 Rules 1 to 3 hold by either ruler.
 
-The brief left these open, and this is what was decided:
+The brief left these open, and this is what was decided. They're put in grams here, and the next section says what differs by proportion.
 
 - Smoothing is a Gaussian kernel estimate, at 20 to 60 levels that are each about an eighth heavier than the last. "Persists" means at each of those levels. Peaks on neighboring levels are the same peak if each is the other's nearest. A peak that has slid too far for that goes on from the nearest unmatched one that stood on its hill.
 - The stated range begins at the lightest level, and you choose where it ends. The suggested end is Scott's rule of thumb, leaving out far outliers, and raised to the step of coarse scales, up to 25 g. Ten or more outliers on one side could pass for two sizes, so it's also raised to what they would get alone. It goes no further than the last level, which is at a third of the harvest's spread, or half a step of the scales if that's more.
@@ -53,19 +55,20 @@ By proportion, 20 g to 40 g is as long as 200 g to 400 g. The rules above are me
 - A bin's width is a whole percent, from about a fiftieth of the harvest's length to about two fifths, and never under 1%. A harvest that's shorter than from 100 g to 120 g counts as that long, as one that spans under 10 g counts as 10 g by grams. That leaves room for twelve different sketches.
 - The starting point is a boundary, in whole grams, from 100 g to under one width above that. So at 1% it can only be 100 g, and at a few percent a drag moves in jumps.
 - Going up from there, each boundary is the last times 1 plus the width, rounded up to 0.01 g. Going down, it's the last divided by the same, rounded down to 0.01 g, and 0.01 g where that would be 0 g. These are exactly the boundaries that you read and that sort. Among potatoes of about a gram or less, the rounding makes bins uneven, so a hump can be just a wider bin, and the piles can stand off the vine.
-- Smoothing is stated in percent. At 20%, a bell's standard deviation is the length from 100 g to 120 g. Each level is a round percent, and none is under 0.1%, so sizes that are within 0.2% of each other are always one.
-- On coarse scales, the levels and the suggested range reach at least half the length from the fifth lightest potato, or the heaviest among fewer, to one step above it. That takes the place of raising the suggestion to a whole step. So five very light potatoes on coarse scales can blur the heavy sizes.
+- Smoothing is stated in percent. At 20%, a bell's standard deviation is the length from 100 g to 120 g. Each level is a round percent, and none is under 0.1%, so two sizes that are within 0.2% of each other can't be told apart.
+- On coarse scales, the levels and the suggested range reach at least half the length from the fifth lightest potato, or the heaviest among fewer, to one step above it. That takes the place of raising the suggestion to a whole step. So five very light potatoes on coarse scales can blur the heavy sizes. If outliers don't fit the step of the rest, the suggestion also allows for that step, from the fifth lightest of the rest.
 - A peak is named in grams, beginning from the step of the sliders by grams. Its weight is first rounded to 0.01 g, so two peaks that are closer than that can share a name.
 
 ## What's proved
 
-These hold for every input, whenever the functions return. It isn't proved that they never panic.
+These hold for every input and by either ruler, whenever the functions return. It isn't proved that they never panic. By proportion, what's said of smoothing, peaks and pennants is proved of the potatoes' places on the ruler. That those are the logarithms of their weights is only tested.
 
 **Typed weights.** Each entry becomes one potato, in order, of exactly the weight that was typed. Only separators and the unit `g` are passed over. A list is accepted exactly when it has 1 to 1,000 entries, all of them weights that the belt takes, no unclear comma and no numbered lines. Just the lists with such lines are refused as numbered, whatever else is wrong with them.
 
 **Bins.**
 
 - Rules 1 and 2. The piles add up to the harvest, and the bins have the chosen width, line up with the starting point and leave no gaps.
+- By proportion, each boundary is exactly the one that's worked outward from the starting point, with the rounding given above, and none is 0 g. The width is a whole percent, and the starting point is whole grams, from 100 g to under one width above that.
 - Each crate has its bin's count, and each potato is sent to its own bin's crate.
 - In a row of heights, every hump is found and nothing else is. A flat top is one hump.
 
@@ -73,8 +76,8 @@ These hold for every input, whenever the functions return. It isn't proved that 
 
 - The curves are this harvest's, and reach past every potato. Each height adds up one bell for each potato within about eight standard deviations, and is then rounded to billionths of a bell, or one above that.
 - Each level is heavier than the last, by at most a sixth. The stated range takes in just the levels that a sturdy peak has to last through, and the suggested range has at least two.
-- The suggested range reaches the rule of thumb, or a third of the spread if that's less. It ends at most a sixth past that rule, or at 5 g or less, however wide the spread is.
-- If every weight is a multiple of 1, 2, 5, 10, 20 or 25 g, the suggested range reaches at least half that step.
+- The suggested range reaches the rule of thumb, or a third of the spread if that's less. It ends at most a sixth past that rule, or at 5 g or less, however wide the spread is. By proportion, that 5 g is a thousandth of the harvest's length, or 0.11% if that's more.
+- By grams, if every weight is a multiple of 1, 2, 5, 10, 20 or 25 g, the suggested range reaches at least half that step. By proportion, it reaches half the length of the step that was guessed, up from the fifth lightest potato.
 - Each peak of a curve has a hill that holds it. The hills meet at the valleys, with no gap or overlap.
 
 **Peaks.**
@@ -82,20 +85,25 @@ These hold for every input, whenever the functions return. It isn't proved that 
 - Rule 3. A sturdy peak is a peak of the harvest's curve at every level in the stated range, and the same peak from each level to the next, as that's defined above. Nothing is proved about smoothing between two levels.
 - Every peak of the lightest level has a root, which ends only at the last level, or where the next has no peak that's the same. Two roots never meet.
 - A peak's weight is where its root is at the end of the range, or at its tip if it's fleeting.
-- No peak is named 0 g. A name is within a twentieth of the peak's weight, and within half a step of the slots' sliders, except that a peak at 0 g or below is named 0.01 g.
-- Two peaks that last through the range never share a name, unless both are at 0.01 g or below.
+- No peak is named 0 g. A name is within a twentieth of the peak's weight, and within half a step of the slots' sliders by grams, except that a peak at 0 g or below is named 0.01 g.
+- Two peaks that last through the range never share a name, unless both are at 0.01 g or below, or, by proportion, they're the same weight to the nearest 0.01 g.
 - A peak's count is the number of potatoes on its hill there. No potato counts toward two peaks that last.
 - A peak that lasts through the range is sturdy if that count is five or more, and a stray if it isn't. All the others are fleeting.
 
 **Pennants.** A sturdy peak with any hump on its hill gets exactly one pennant, on the tallest, or on the nearest of those that are tallest. No other hump gets one. A hump is where its middle potato is.
 
+**Switching** leaves the harvest and its washing as they were, and forgets the slots and the range that you had set. This rests on Stet's experimental model of a page's state.
+
 ## What's only tested
 
+- That the second opinion is the verdict that you get on switching. Both come from the same survey, and a page test compares them for every sack.
+- That equal proportions are equally long, that each level is exactly its stated percent, and where the ruler's marks go. All 500,000 weights are tried, to see that their places are in order and can be read back.
+- The narrowest and widest bins, and the settings of the sketches, of Jiggle and of a drag.
 - That the bells which are left out of a height are too small to matter, and that rounding doesn't ripple a flat top.
-- That there are 20 to 60 levels, how the rule of thumb is worked out, and which outliers it leaves out.
+- That there are 20 to 60 levels, how the rule of thumb is worked out, which outliers it leaves out, and which step is guessed.
 - That half a step is enough to merge two neighboring marks on the scales.
 - That every peak at a heavier level has a root, so that the counts of the peaks that last add up to the harvest. One that appeared partway down would get none, and wouldn't be called sturdy.
-- That no curve has two peaks at 0.01 g or below, and that a name is rounded by just the step that the rule gives, and no finer.
+- That no curve by grams has two peaks at 0.01 g or below, and that a name is rounded by just the step that the rule gives, and no finer.
 - Which mistake is named when a list is refused, unless it's numbered, and what the advice quotes.
 - All that's on the page, since the proofs stop at the values that the rules return. That's keeping her list, passing her choices to the rules, the sentences and figures, the drawing, the potatoes' motion and the gestures. Page tests read back its sentences and tables, and sample the canvas's pixels.
 
@@ -114,9 +122,9 @@ Each ruler has one smoothing for the whole harvest. By grams, a wide heavy size 
 
 ## The code
 
-In site/src, rules/ has the rules and their claims, scene/ works out where things are, and paint/ draws them. garden.stet has what the gardener has chosen, hand.stet follows the pointer, words.stet has the sentences, and the rest are views.
+In site/src, rules/ has the rules and their claims, scene/ works out where things are, and paint/ draws them. rules/measure.stet turns weights into places on either ruler, and the curves and roots know only places. garden.stet has what the gardener has chosen, hand.stet follows the pointer, words.stet has the sentences, and the rest are views.
 
-It uses Stet's look, data table, tabs, dialog, file button and icons. Two parts that might fit were left:
+It uses Stet's look, whose segmented buttons are the switch, and its data table, tabs, dialog, file button and icons. Two parts that might fit were left:
 
 - widgets/range_slider, because a peak that survives heavy Gaussian smoothing is there at every lighter level too, so a second thumb would change nothing.
 - widgets/tooltips, because they attach to elements, and potatoes on a canvas aren't elements.

@@ -41,7 +41,7 @@ pub fn Ladder.for_harvest(weights: [Weight], ruler: Ruler) -> Ladder {
   claim result.smoothings[result.smoothings.size - 1] >= ruler.spread / 3
 
   // However far off a giant is, the suggestion is no heavier than the rest of the harvest needs.
-  // It can't be lighter than the second level, though, which is at most 5 g, or 1%.
+  // It can't be lighter than the second level, though, which is at most 5 g, or about 1%.
   spec suggestion = result.smoothings[result.suggested]
   claim 6 * suggestion <= 7 * cautious_smoothing(weights, ruler.measure)
     or suggestion <= max(ruler.spread / 1000, if ruler.measure == :grams { 11 } else { 11000 })
