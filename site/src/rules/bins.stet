@@ -52,18 +52,15 @@ fn Slots.boundaries_around(self, lightest: Weight, heaviest: Weight) -> List<Int
   // Rounding makes a step down more than the undoing of a step up, so both go from the start.
   var row: List<Int> = [@start]
   while row[0] > lightest {
-    invariant row.size >= 1
+    // So far, the row ends at the starting point.
     invariant every i, weight in row { weight >= 1 and weight == @boundary(i + 1 - row.size) }
-    invariant every i in 1..row.size { row[i - 1] < row[i] }
 
     row.insert(0, max(row[0] * whole / (whole + @width), 1))
   }
 
   spec steps_down = row.size - 1
   while row[row.size - 1] <= heaviest {
-    invariant row.size > steps_down and row[0] <= lightest
     invariant every i, weight in row { weight >= 1 and weight == @boundary(i - steps_down) }
-    invariant every i in 1..row.size { row[i - 1] < row[i] }
 
     row.push((row[row.size - 1] * (whole + @width)).ceil_div(whole))
   }

@@ -72,6 +72,7 @@ fn add_up_bells(places: [Int], ruler: Ruler, smoothing: Int, step: Step) -> List
 
     middle = (place - ruler.from) / step
     for at in max(middle - reach, 0)..min(middle + reach + 1, sums.size) {
+      // The sums before `at` have this potato's bell, and the rest don't yet.
       invariant every i, sum in sums {
         added = if i < at { potato + 1 } else { potato }
         identical(sum, bells_at(places[..added], smoothing, ruler.from, step, i))
