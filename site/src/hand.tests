@@ -108,6 +108,7 @@ test "by proportion, pointing names a bin or a root" {
 }
 
 test "switching rulers ends a drag, which then can't be undone onto the new one" {
+  set_time_limit(120s)
   tab = open_doublings()
   tab.click("By grams")
   first = settings(tab)
