@@ -12,11 +12,12 @@ It's written in Stet, whose pages are experimental. It has only been tried in Ch
 
 - **Pick a sack,** or press **Weigh your own** to type, paste or add a file of weights in grams. Your list is kept in the browser, and is the same in every tab. The sacks are made up, so you can **wash** one to see what was really planted.
 - **Choose a ruler.** **By grams** suits sizes that scatter by about as many grams as each other. **By proportion** suits a harvest whose big potatoes scatter more than its small ones, or one with a giant.
+- **Bag the sizes apart** where the verdict says to divide them. A red stake stands at each of those weights.
 - **Set the slots** with the sliders, with **Jiggle**, by dragging the piles sideways, or by picking one of the twelve sketches.
 - **Test the roots** with the slider, or with a mouse by dragging in the soil. Escape undoes a drag.
 - **Point at or tap** a potato, a bin or a root to name it. The ledger has the figures as tables.
 
-On a phone, the switch and the verdict are right under the picture, and the sliders come after them.
+On a phone, the switch and the verdict are right under the picture, and the sliders come after them. A small sketch of the piles is just above **Bin width**, and follows the slots.
 
 ## The rules
 
@@ -24,8 +25,9 @@ On a phone, the switch and the verdict are right under the picture, and the slid
 2. A weight on a boundary goes to the heavier side. Weights are whole hundredths of a gram, so this is exact.
 3. A peak is called sturdy only if it persists across the stated range of smoothing, on the ruler that's chosen.
 4. Switching rulers never adds, drops or alters a potato, and the second opinion is exactly the verdict that you get on switching.
+5. Each dividing weight lies in the dip that it's for, on the ruler and at the range that are shown.
 
-Rules 1 to 3 hold by either ruler.
+Rules 1 to 3 and 5 hold by either ruler.
 
 The brief left these open, and this is what was decided. They're put in grams here, and the next section says what differs by proportion.
 
@@ -58,6 +60,19 @@ By proportion, 20 g to 40 g is as long as 200 g to 400 g. The rules above are me
 - Smoothing is stated in percent. At 20%, a bell's standard deviation is the length from 100 g to 120 g. Each level is a round percent, and none is under 0.1%, so two sizes that are within 0.2% of each other can't be told apart.
 - On coarse scales, the levels and the suggested range reach at least half the length from the fifth lightest potato, or the heaviest among fewer, to one step above it. That takes the place of raising the suggestion to a whole step. So five very light potatoes on coarse scales can blur the heavy sizes. If outliers don't fit the step of the rest, the suggestion also allows for that step, from the fifth lightest of the rest.
 - A peak is named in grams, beginning from the step of the sliders by grams. Its weight is first rounded to 0.01 g, so two peaks that are closer than that can share a name.
+
+### Where to divide
+
+The verdict gives one dividing weight for each dip in the vine between the lightest size and the heaviest, lightest first. So a stray between two sizes has one on each side, and a stray beyond them adds none. With no such dip, or more than three, there's no line. The weights are in grams by either ruler. They follow the harvest, the ruler and the range, and never the slots.
+
+- A dip's bottom is found to the nearest 0.01 g. If it's flat, the roundest weight on it is taken, nearest to its middle.
+- The figure begins from the step that a peak's name would have at the bottom, and is always within one such step of it. It's the nearest multiple that will do, and if none will, the step is made ten times finer.
+- A figure will do if it's between the dip's two peaks, and nearer to the bottom than to either of them. At 0.01 g, it only has to be between them.
+- At the first step, it also has to be between the peaks' names, so sizes at 106 g and 116 g that are called 110 g and 120 g are divided at 111 g. At a finer step, that only decides among the three nearest multiples. So where a name is rounded right past the bottom, the figure stays by the bottom.
+- By proportion, two peaks of a few grams or less can be just 0.01 g apart. No weight lies between them, so rule 5 wins, and there's no line.
+- Rounding can put a few potatoes on the other side, so the bags needn't match the peaks' counts exactly.
+
+A stake's sign is on the plank, below every count and pennant, and takes the place of any figure of the ruler that it would cover. Its point is at its weight. Stakes that are crowded lean apart, so that each sign can be read.
 
 ## What's proved
 
