@@ -193,6 +193,40 @@ fn valley_between(heights: [Int], lighter: Hump, heavier: Hump) -> Int {
   floor
 }
 
+// The bottom of a dip runs from one place to another, which are the same unless it's flat.
+pub data Bottom { from: Int, to: Int }
+
+// The bottom of the dip on the lighter side of any hill but the first. `places` has the curve's
+// potatoes.
+pub fn Curve.bottom_before(self, hill: Hill, places: [Int]) -> Bottom {
+  first = (hill.from - @from) / @step
+  var last = first
+  while @heights[last + 1] == @heights[first] { last += 1 }
+
+  // Two equal heights may only be on either side of a sharp bottom.
+  if last - first >= 2 {
+    return Bottom { from: @place_at(first), to: @place_at(last) }
+  }
+
+  // Heights can be several grams apart, so the bells themselves say where the curve turns.
+  var falling = @place_at(first - 1), rising = @place_at(last + 1)
+  while rising - falling > 1 {
+    middle = falling + (rising - falling) / 2
+    if slope_at(places, @smoothing, middle) < 0.0 { falling = middle } else { rising = middle }
+  }
+
+  is_nearer = slope_at(places, @smoothing, falling) + slope_at(places, @smoothing, rising) > 0.0
+  turn = if is_nearer { falling } else { rising }
+  Bottom { from: turn, to: turn }
+}
+
+fn slope_at(places: [Int], smoothing: Int, at: Int) -> F64 {
+  places.sum(place => {
+    distance = F64(place - at) / F64(smoothing)
+    distance * (-0.5 * distance * distance).exp()
+  })
+}
+
 fn Curve.place_at(self, position: Int) -> Int { @from + position * @step }
 
 // How many potatoes there are to a length of 1, around this place.

@@ -66,3 +66,43 @@ test "each potato is under exactly one hill" (weights: List<Weight>, share: u8) 
   hills = curve.hills()
   for weight in weights { expect hills.count(hill => hill.holds(weight)) == 1 }
 }
+
+fn bottoms(weights: [Weight], smoothing: Int) -> List<Bottom> {
+  curve = smoothed(weights, smoothing)
+  curve.hills()[1..].map(hill => curve.bottom_before(hill, weights))
+}
+
+test "a sharp bottom is found between the heights, even between two that are equal" {
+  // The heights are 0.2 g apart from 90 g, so 150.1 g is halfway between two of them.
+  expect bottoms([10000, 20020], 2000) == [Bottom { from: 15010, to: 15010 }]
+  expect bottoms([10000, 20006], 2000) == [Bottom { from: 15003, to: 15003 }]
+}
+
+test "a flat bottom runs from where one bell fades out to where the next begins" {
+  // From 6.38 standard deviations out, a bell rounds to a billionth or to nothing, which is filled
+  // in. The heights are 0.16 g apart.
+  expect bottoms([10000, 20000], 200) == [Bottom { from: 11288, to: 18712 }]
+}
+
+fn plain_height(weights: [Weight], smoothing: Int, at: Int) -> F64 {
+  weights.sum(weight => (-F64(at - weight).powi(2) / F64(2 * smoothing * smoothing)).exp())
+}
+
+test "nowhere in a dip is lower than its bottom" (weights: List<Weight>, share: u8) {
+  smoothing = max(Ruler.around(weights).spread / (3 + Int(share)), 10)
+  curve = smoothed(weights, smoothing)
+  hills = curve.hills()
+  for i in 1..hills.size {
+    bottom = curve.bottom_before(hills[i], weights)
+    (from, to) = (hills[i - 1].peak, hills[i].peak)
+    expect from <= bottom.from <= bottom.to <= to
+    highest = max(
+      plain_height(weights, smoothing, bottom.from),
+      plain_height(weights, smoothing, bottom.to),
+    )
+    others = List.filled_by(21, k => from + (to - from) * k / 20) + [bottom.from - 1, bottom.to + 1]
+
+    // The curve can't tell heights apart that are within two billionths of a bell.
+    expect others.all(at => highest <= plain_height(weights, smoothing, at) + 2e-9)
+  }
+}
