@@ -43,14 +43,14 @@ pub fn name_summits(summits: [Summit], notch: Int) -> List<Int> {
   }
 }
 
-fn first_step(weight: Int, notch: Int) -> Int {
+pub fn first_step(weight: Int, notch: Int) -> Int {
   var step = notch
   while step > 1 and 10 * step > weight { step = finer(step) }
   step
 }
 
 // A hundredth of a gram stays as it is.
-fn finer(step: Int) -> Int { step.ceil_div(10) }
+pub fn finer(step: Int) -> Int { step.ceil_div(10) }
 
 fn is_shared(summits: [Summit], names: [Int], own: Size) -> Bool {
   if not summits[own].is_lasting { return false }

@@ -109,7 +109,7 @@ pub fn round_number_from(least: Int) -> Int {
   [power, 2 * power, 5 * power].first_where(number => number >= least) else (10 * power)
 }
 
-fn power_of_ten_up_to(limit: Int) -> Int {
+pub fn power_of_ten_up_to(limit: Int) -> Int {
   var power = 1
   while power <= limit / 10 { power *= 10 }
   power

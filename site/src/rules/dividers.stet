@@ -1,0 +1,94 @@
+// Says at which weights to divide the sizes.
+import ./curve { Hill }
+import ./names { first_step, finer }
+import ./ruler { power_of_ten_up_to, round_to }
+import ./survey { Peak, Survey }
+
+// With more dips than this, it says nothing.
+const most_dividers = 3
+
+// The weights of a dip's two peaks, and of its bottom.
+data Dip { lighter: Int, bottom: Int, heavier: Int }
+
+// There's one for each dip in the vine between the lightest size and the heaviest, lightest first.
+// `peaks` are the survey's at this depth.
+pub fn dividing_weights(survey: Survey, depth: Size, peaks: [Peak]) -> List<Int> {
+  hills = survey.curves[depth].hills()
+  dips = dips_between_sizes(hills, peaks)
+  if dips.size > most_dividers { return [] }
+  var weights = List<Int>()
+  for i in dips {
+    dip = dip_between(survey, depth, hills[i - 1], hills[i])
+
+    // Bags that were divided at only some of the dips would still have two sizes in one.
+    weights.push(figure_for(dip, peaks, survey.ruler.notch) else return [])
+  }
+
+  weights
+}
+
+// A dip goes by the position of the hill on its heavier side.
+fn dips_between_sizes(hills: [Hill], peaks: [Peak]) -> List<Int> {
+  sizes = peaks.filter(peak => peak.verdict == :sturdy).map(peak => peak.hill.peak)
+  (some(lightest), some(heaviest)) = (sizes.min(), sizes.max()) else return []
+  var dips = List<Int>()
+  for i in 1..hills.size {
+    if lightest <= hills[i - 1].peak and hills[i].peak <= heaviest { dips.push(i) }
+  }
+
+  dips
+}
+
+fn dip_between(survey: Survey, depth: Size, lighter: Hill, heavier: Hill) -> Dip {
+  measure = survey.ruler.measure
+  bottom = survey.curves[depth].bottom_before(heavier, survey.places)
+  Dip {
+    lighter: measure.weight_at(lighter.peak),
+    bottom: roundest_between(measure.weight_at(bottom.from), measure.weight_at(bottom.to)),
+    heavier: measure.weight_at(heavier.peak),
+  }
+}
+
+// Of those that are equally round, it's the nearest to the middle.
+fn roundest_between(from: Int, to: Int) -> Int {
+  middle = from + (to - from) / 2
+  var step = power_of_ten_up_to(to)
+  while step > 1 {
+    rounded = round_to(middle, step)
+    if from <= rounded <= to { return rounded }
+    step = finer(step)
+  }
+
+  middle
+}
+
+// It's none only if no weight near the bottom is between the peaks, even in hundredths of a gram.
+fn figure_for(dip: Dip, peaks: [Peak], notch: Int) -> Int? {
+  reach = first_step(dip.bottom, notch)
+  var step = reach
+  loop {
+    nearest = round_to(dip.bottom, step)
+    best = [nearest, nearest + step, nearest - step]
+      .filter(figure => (figure - dip.bottom).abs() <= reach and dip.is_divided_by(figure, step))
+      .min_by(figure => (belies_a_name(figure, peaks), (figure - dip.bottom).abs()))
+    if step == 1 { return best }
+
+    // A name may be rounded right past the bottom, so the names cost one step of roundness at most.
+    if best is some(figure) and (step < reach or not belies_a_name(figure, peaks)) { return figure }
+    step = finer(step)
+  }
+}
+
+// A round figure that's high on a peak's side would cut that size in two.
+fn Dip.is_divided_by(self, figure: Int, step: Int) -> Bool {
+  room = min(figure - @lighter, @heavier - figure)
+  figure >= 1 and room > 0 and (step == 1 or (figure - @bottom).abs() < room)
+}
+
+// As in "near 110 g and 120 g, so divide them at 110 g", which reads as a mistake.
+fn belies_a_name(figure: Int, peaks: [Peak]) -> Bool {
+  peaks.any(peak => {
+    peak.verdict != :fleeting
+      and (if peak.weight < figure { peak.name >= figure } else { peak.name <= figure })
+  })
+}

@@ -1,0 +1,188 @@
+import random
+import ./entry { read_weights }
+import ./measure { Measure }
+import ./sacks { Sack }
+import ./weight { Weight, gram }
+
+// `range` is where the range ends, in hundredths of a gram or a percent, if it's been moved.
+fn divided(typed: Str, measure: Measure, range: Int? = none) -> List<Int> {
+  survey = Survey(read_weights(typed), measure)
+  depth = if range is some(amount) {
+    survey.curves.find_where(curve => curve.smoothing == measure.length_of(amount))
+      else panic("no such level")
+  } else {
+    survey.suggested_depth
+  }
+
+  dividing_weights(survey, depth, survey.judge_peaks(depth))
+}
+
+test "two sizes have one dividing weight, by either ruler" {
+  typed = "90 95 100 100 105 110 190 195 200 200 205 210"
+  expect divided(typed, :grams) == [15000]
+  expect divided(typed, :proportion) is [14000 | 14100]
+}
+
+test "the weights follow the ruler and the range" {
+  typed = "24 27 29 30 31 33 37 81 91 97 101 104 111 123 243 272 291 302 313 334 368 ".repeat(4)
+  expect divided(typed, :grams) is [20100 | 20200]
+  expect divided(typed, :grams, range: 2000) is [6500 | 6600, 18300 | 18400 | 18500]
+  expect divided(typed, :proportion) is [5400 | 5500, 17400 | 17500]
+}
+
+test "a stray beyond the sizes adds none" {
+  crop = "68 74 79 81 86 93 154 168 177 183 192 209 ".repeat(4)
+  expect divided("{crop} 1800", :grams) is [12000 | 13000]
+  expect divided("{crop} 1800", :proportion) is [11000 | 12000]
+  expect divided("2 {crop} 1800", :proportion) is [11000 | 12000]
+  expect divided("{"150 ".repeat(6)} 1800", :proportion).is_empty()
+}
+
+test "a stray between two sizes has one on each side" {
+  typed = "{"90 95 100 100 105 110 490 495 500 500 505 510 ".repeat(8)} 300"
+  expect divided(typed, :grams, range: 4000) is [23800 | 23900, 36100 | 36200]
+}
+
+test "three dips are given, but not four, and not none" {
+  four = "100 200 300 400 ".repeat(10)
+  expect divided(four, :grams, range: 2000) == [15000, 25000, 35000]
+  expect divided("{four}{"500 ".repeat(10)}", :grams, range: 2000).is_empty()
+  expect divided(each("150 150 150 150 150 150", "150"), each(Measure.grams, :proportion))
+    .is_empty()
+}
+
+test "the dips beside strays count toward the three" {
+  sizes = "100 500 ".repeat(10)
+  expect divided("{sizes} 200 300", :grams, range: 1000).size == 3
+  expect divided("{sizes} 200 300 400", :grams, range: 1000).is_empty()
+}
+
+test "light sizes are divided in tenths of a gram" {
+  expect divided("1.8 1.9 2 2 2.1 2.2 5.8 5.9 6 6 6.1 6.2", :grams) == [400]
+}
+
+// Beside the giant, names and figures begin from a step of 10 g.
+fn beside_a_giant(pair: Str) -> List<Int> { divided("{"{pair} ".repeat(10)} 800", :grams) }
+
+test "a figure is made finer only if no rounder one will do" {
+  expect beside_a_giant("116 124") == [12000]
+
+  // Neither 110 g nor 120 g is in the dip.
+  expect beside_a_giant("112 118") == [11500]
+
+  // 120 g is in the dip, but nearer to a peak than to the bottom.
+  expect divided("{"119 124.6 ".repeat(10)} 800", :grams, range: 200) == [12200]
+}
+
+test "a figure is between the sizes' names, unless that would take it away from the bottom" {
+  // Both pairs are called 110 g and 120 g.
+  expect beside_a_giant("106 116.4") == [11100]
+  expect beside_a_giant("105.4 115.2") == [11100]
+
+  // These are called 99 g and 100 g.
+  expect beside_a_giant("99.2 104.6") == [10200]
+}
+
+test "if the nearest round figure won't do, the one on the bottom's other side may" {
+  expect figure_for(Dip { lighter: 10900, bottom: 11400, heavier: 16000 }, [], 1000) == 12000
+}
+
+test "a flat bottom is divided at the roundest weight on it" {
+  expect divided("103 511 ".repeat(5), :grams, range: 500) == [30000]
+}
+
+test "there's no line if a dip has no whole hundredth of a gram in it" {
+  expect divided("1 1.02 ".repeat(5), :proportion, range: 20) == [101]
+  expect divided("1 1.01 ".repeat(5), :proportion, range: 20).is_empty()
+  expect divided("1 1.01 1.1 ".repeat(5), :proportion, range: 20).is_empty()
+}
+
+test "a size that's placed below 0 g beside a giant is still divided from the next" {
+  expect divided("0.01 5000 ".repeat(6), :grams) == [250000]
+}
+
+test roundest_between {
+  11288, 18712 => 15000
+  13100, 47500 => 30000
+  14120, 14490 => 14300
+  14117, 14119 => 14118
+  14117, 14117 => 14117
+}
+
+// This works the vine out afresh from the weights.
+fn plain_height(survey: Survey, depth: Int, weight: F64) -> F64 {
+  smoothing = F64(survey.curves[depth].smoothing)
+  survey.weights.sum(potato => {
+    gap = match survey.ruler.measure {
+      :grams => F64(potato) - weight
+      :proportion => 1e7 * (F64(potato) / weight).ln()
+    }
+
+    (-0.5 * (gap / smoothing).powi(2)).exp()
+  })
+}
+
+fn plain_step(weight: Int, notch: Int) -> Int {
+  [1000, 100, 10].first_where(step => step <= notch and 10 * step <= weight) else 1
+}
+
+fn expect_divided_as_the_ticket_says(survey: Survey, depth: Int) {
+  peaks = survey.judge_peaks(depth)
+  figures = dividing_weights(survey, depth, peaks)
+  lasting = peaks.filter(peak => peak.verdict != :fleeting)
+  first = lasting.find_where(peak => peak.verdict == :sturdy) else 0
+  last = lasting.find_last_where(peak => peak.verdict == :sturdy) else 0
+  has_room = List
+    .filled_by(last - first, i => first + i)
+    .all(i => lasting[i + 1].weight - lasting[i].weight >= 2)
+  expect figures.size == (if last - first <= 3 and has_room { last - first } else { 0 })
+  for i, figure in figures {
+    (from, to) = (lasting[first + i].weight, lasting[first + i + 1].weight)
+    expect from < figure < to
+
+    // The vine is as low within a step of the figure as it is anywhere between the peaks. The
+    // bottom is rounded to 0.01 g, and heights to billionths.
+    step = plain_step(figure, survey.ruler.notch)
+    reach = F64(step) + 0.5
+    near = lowest(survey, depth, max(F64(figure) - reach, 0.5), F64(figure) + reach)
+    expect near <= lowest(survey, depth, F64(max(from, 1)), F64(to)) + 2e-9
+
+    // Where there's room, it's as round as a name.
+    if min(figure - from, to - figure) >= 3 * step { expect figure % step == 0 }
+  }
+}
+
+// The lowest height between two weights, found by closing in on the lowest of twenty.
+fn lowest(survey: Survey, depth: Int, from: F64, to: F64) -> F64 {
+  var low = from, high = to
+  for _ in 0..7 {
+    gap = (high - low) / 20.0
+    best = List.filled_by(21, i => low + gap * F64(i)).min_by(at => plain_height(survey, depth, at))
+      else panic("there are 21")
+    low = max(best - gap, from)
+    high = min(best + gap, to)
+  }
+
+  min(plain_height(survey, depth, low), plain_height(survey, depth, high))
+}
+
+test "every sack is divided as a plain model says, at every range" {
+  set_time_limit(120s)
+  survey = Survey(each(Sack.all).harvest(7).weights, each(Measure.grams, :proportion))
+  for depth in 1..survey.curves.size { expect_divided_as_the_ticket_says(survey, depth) }
+}
+
+test "and so are clumps of any weight and gap" (luck: Int, measure: Measure) {
+  set_time_limit(120s)
+  var rng = random.new(luck), weights = List<Weight>()
+  heaviest = (F64(gram) * (8.5 * rng.float()).exp()).to_int_clamped()
+  width = max(heaviest / [1, 1, 4, 30][rng.below(4)], 2)
+  for _ in 0..rng.between(2, 5) {
+    (middle, scatter) = (heaviest - rng.below(width), 1 + rng.below(width / 10 + 1))
+    for _ in 0..rng.between(1, 9) { weights.push(Weight(max(middle - rng.below(scatter), 1))) }
+  }
+
+  weights.push(Weight([1, heaviest, 80000, 500000][rng.below(4)]))
+  survey = Survey(weights, measure)
+  for depth in 1..survey.curves.size { expect_divided_as_the_ticket_says(survey, depth) }
+}
