@@ -36,6 +36,7 @@ test "the humps change with the slots, and the verdict doesn't" {
     "Measured by grams",
     "It looks like two sizes",
     "88 g 76 potatoes 172 g 54 potatoes",
+    "Divide them at 136 g.",
     "Sturdy peaks near 88 g and 172 g last from 1.2 g to 20 g of smoothing.",
   ]
   expect tab.texts(css(".verdict > *")) == verdict
@@ -144,6 +145,17 @@ test "the sliders stay put when a second opinion comes and goes" {
   expect tab.count(css(".opinion p")) == 0
   tab.press_in("Range of smoothing", "end")
   expect tab.count(css(".opinion p")) == 1
+  expect tab.bounding_box(css(".range")).y - tab.bounding_box(css("canvas")).y == gap
+}
+
+test "the sliders stay put when the line on dividing comes and goes" {
+  set_time_limit(120s)
+  tab = open_page()
+  tab.click("Mixed bed")
+  gap = tab.bounding_box(css(".range")).y - tab.bounding_box(css("canvas")).y
+  expect tab.count(css(".divide")) == 1 and tab.count(css(".opinion p")) == 1
+  tab.press_in("Range of smoothing", "end")
+  expect tab.count(css(".divide")) == 0
   expect tab.bounding_box(css(".range")).y - tab.bounding_box(css("canvas")).y == gap
 }
 

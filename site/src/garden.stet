@@ -1,6 +1,7 @@
 // What the gardener has chosen, and all that follows from it.
 import ./rules/bins { Slots, sort_into_bins }
 import ./rules/dials { Dials }
+import ./rules/dividers { dividing_weights }
 import ./rules/flags { flag_humps }
 import ./rules/measure { Measure }
 import ./rules/sacks { Harvest, Sack }
@@ -37,6 +38,7 @@ pub live stated_range =
   "{@measure.length_text(@range.lightest)} to {@measure.length_text(@range.heaviest)}"
 
 pub live peaks = @survey.judge_peaks(@depth)
+pub live dividers = dividing_weights(@survey, @depth, @peaks)
 pub live flags = flag_humps(@survey.places, @bins, @peaks)
 
 // The peaks that she'd be shown on switching rulers.

@@ -1,5 +1,5 @@
 import test_tabs { BrowserTab, css }
-import ./helpers { open_page, weigh }
+import ./helpers { end_range_at, open_page, two_sizes, weigh }
 
 with test_tabs
 
@@ -95,6 +95,7 @@ test "her choice of ruler stays for the next harvest, and the verdict says which
     "Measured by proportion",
     "It looks like two sizes",
     "101 g 16 potatoes 201 g 16 potatoes",
+    "Divide them at 142 g.",
     "Sturdy peaks near 101 g and 201 g last from 0.5% to 20% of smoothing.",
   ]
   expect tab.texts(css(".ledger tbody tr:has(.badge)"))
@@ -167,4 +168,36 @@ test "Mixed bed is two sizes by grams, and three by proportion" {
   expect tab.is_visible("It looks like two sizes") and tab.has_text(css(".story"), "120 potatoes.")
   tab.click("Switch to proportion")
   expect tab.is_visible("It looks like three sizes")
+}
+
+fn dividing(tab: BrowserTab) -> List<Text> { tab.texts(css(".verdict .divide")) }
+
+test "the verdict says where to divide, by either ruler, and the slots don't move it" {
+  set_time_limit(120s)
+  tab = open_page()
+  weigh(tab, two_sizes)
+  expect dividing(tab) == ["Divide them at 150 g."]
+  tab.click("Jiggle")
+  expect dividing(tab) == ["Divide them at 150 g."]
+  tab.click("By proportion")
+  expect dividing(tab) == ["Divide them at 141 g."]
+}
+
+test "where to divide follows the range, the ruler and the harvest" {
+  set_time_limit(120s)
+  tab = open_page()
+  weigh(tab, three_sizes.repeat(4))
+  expect dividing(tab) == ["Divide them at 201 g."]
+  end_range_at(tab, "20 g")
+  expect dividing(tab) == ["Divide them at 66 g and 184 g."]
+  tab.click("By proportion")
+  expect dividing(tab) == ["Divide them at 55 g and 174 g."]
+  expect tab.texts(css(".sizes small")) == ["28 potatoes"; 3]
+  tab.click("By grams")
+  weigh(tab, "100 200 300 400 ".repeat(10))
+  end_range_at(tab, "20 g")
+  expect dividing(tab) == ["Divide them at 150 g, 250 g and 350 g."]
+  weigh(tab, "100 200 300 400 500 ".repeat(10))
+  end_range_at(tab, "20 g")
+  expect tab.is_visible("5 sturdy peaks") and dividing(tab).is_empty()
 }

@@ -1,4 +1,4 @@
-import test_tabs { BrowserTab, open_blank_tab }
+import test_tabs { BrowserTab, css, open_blank_tab }
 
 // Five frames a second is the fewest at which the potatoes keep up with the clock.
 pub fn open_page() -> BrowserTab {
@@ -14,6 +14,17 @@ pub fn weigh(tab: BrowserTab, weights: Str) {
   tab.paste("Weights in grams", weights)
   tab.click("Tip them on the belt")
 }
+
+// Shortens the range of smoothing until it ends at this reading.
+pub fn end_range_at(tab: BrowserTab, reading: Str) {
+  while not tab.texts(css(".range b"))[0].ends_with(" to {reading}") {
+    expect tab.value("Range of smoothing") != "1"
+    tab.press_in("Range of smoothing", "left")
+  }
+}
+
+// By grams, the ruler runs from 78 g to 222 g.
+pub const two_sizes = "90 95 100 100 105 110 190 195 200 200 205 210"
 
 // Seven potatoes around 110 g and five around 190 g. The ruler runs from 90 g to 210 g.
 pub const two_heaps = "100 109 110 110 110 111 120 180 190 190 190 200"

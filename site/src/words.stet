@@ -47,6 +47,11 @@ pub fn about_sturdy_peaks(peaks: [Peak], range: Str) -> Text {
   }
 }
 
+pub fn about_dividing(weights: [Int]) -> Text? {
+  if weights.is_empty() { return none }
+  "Divide them at {listed(weights.map(grams))}."
+}
+
 pub fn about_strays(peaks: [Peak]) -> Text? {
   match peaks.filter(peak => peak.verdict == :stray) {
     [] => none
