@@ -33,6 +33,12 @@ pub view Legend() {
         "mark. A sturdy peak is a good hint and not a proof, since luck can make one, and two "
         "sizes that are close can pass for one."
       </dd>
+      <dt><Icon name={icons.signpost}/>"A stake marks where to divide the sizes"</dt>
+      <dd>
+        "A red stake stands at a round weight near the bottom of each dip in the vine, from the "
+        "lightest size to the heaviest. Bag the potatoes on either side of it apart. With more than "
+        "three such dips, there are no stakes."
+      </dd>
     </dl>
   </section>
 }

@@ -8,11 +8,13 @@ import ./paint/crates { paint_counts, paint_crates, paint_flags, paint_frames }
 import ./paint/pen { Pen, prepare }
 import ./paint/potatoes { muddy, paint_potato }
 import ./paint/scenery { paint_plank, paint_sky, paint_soil }
+import ./paint/signs { paint_post, paint_sign }
 import ./paint/underground { paint_depth_marks, paint_range, paint_roots }
 import ./paint/vine { paint_vine }
 import ./scene/piles { Piles }
 import ./scene/pointing { target_at }
 import ./scene/stage { Stage }
+import ./scene/stakes { stand_stakes }
 import ./scene/tumble { Tumble }
 
 // These are in seconds.
@@ -37,6 +39,7 @@ live stage = Stage {
 }
 
 live piles = Piles(@stage, garden.harvest.weights, garden.bins)
+live standing = stand_stakes(@stage, garden.dividers)
 
 task notice_changes {
   restart on @piles, garden.load_number, garden.measure, garden.depth, garden.is_washed
@@ -125,6 +128,7 @@ fn paint(pen: Pen) {
   paint_soil(pen, @stage)
   paint_range(pen, @stage, garden.depth)
   paint_roots(pen, @stage, garden.peaks, garden.depth, @growth)
+  for stake in @standing { paint_post(pen, @stage, stake) }
   paint_depth_marks(pen, @stage, garden.survey, garden.depth)
   paint_crates(pen, @stage, @piles, counts)
   paint_potatoes(pen)
@@ -134,7 +138,8 @@ fn paint(pen: Pen) {
   paint_hopper(pen)
   paint_findings(pen)
   paint_counts(pen, @piles, counts)
-  paint_plank(pen, @stage)
+  paint_plank(pen, @stage, @standing)
+  for stake in @standing { paint_sign(pen, @stage, stake) }
 }
 
 // These fade in as the roots finish growing.

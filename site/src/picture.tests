@@ -1,5 +1,7 @@
 import test_tabs { BrowserTab, TestColor, css, wait }
-import ./helpers { doublings, ground, open_page, two_heaps, weigh, x_by_proportion, x_of }
+import ./helpers {
+  doublings, end_range_at, ground, open_page, two_heaps, two_sizes, weigh, x_by_proportion, x_of,
+}
 
 with test_tabs
 
@@ -168,4 +170,50 @@ test "by proportion, a giant leaves room for the labels of two light sizes" {
     x = ((grams / 68.0).ln() / (1800.0 / 68.0).ln() + 0.1) * 880.0 / 1.2
     expect color_at(tab, x - 10.0, 541.0) == color and color_at(tab, x + 10.0, 541.0) == color
   }
+}
+
+const stake_red = TestColor { r: 0xb5, g: 0x38, b: 0x2a, a: 255 }
+
+fn has_post_at(tab: BrowserTab, x: F64) -> Bool { color_at(tab, x, ground + 36.0) == stake_red }
+
+// A sign is at least 33 pixels wide, so none is missed.
+fn count_signs(tab: BrowserTab) -> Int {
+  is_red = List.filled_by(29, i => color_at(tab, 20.0 + 30.0 * F64(i), ground + 5.0) == stake_red)
+  is_red.count(it => it) - List.filled_by(28, i => is_red[i] and is_red[i + 1]).count(it => it)
+}
+
+test "a stake stands at the dividing weight, where the slots leave it and the ruler moves it" {
+  set_time_limit(120s)
+  tab = open_heaps()
+  weigh(tab, two_sizes)
+  wait(1s)
+  expect has_post_at(tab, 440.0) and count_signs(tab) == 1
+  tab.click("Jiggle")
+  wait(1s)
+  expect has_post_at(tab, 440.0)
+
+  // No part of it is above the ground, where the counts and the pennants are.
+  expect List
+    .filled_by(8, i => color_at(tab, 440.0, ground + 1.0 - 3.0 * F64(i)))
+    .all(color => color != stake_red)
+  tab.click("By proportion")
+  wait(1s)
+  x = ((141.0 / 90.0).ln() / (210.0 / 90.0).ln() + 0.1) * 880.0 / 1.2
+  expect has_post_at(tab, x) and not has_post_at(tab, 440.0)
+}
+
+test "three dips have a stake each, and four have none" {
+  set_time_limit(120s)
+  tab = open_heaps()
+  weigh(tab, "100 200 300 400 ".repeat(10))
+  end_range_at(tab, "20 g")
+  wait(1s)
+
+  // The ruler runs from 70 g to 430 g.
+  expect [150.0, 250.0, 350.0].all(grams => has_post_at(tab, (grams - 70.0) * 880.0 / 360.0))
+  expect count_signs(tab) == 3
+  weigh(tab, "100 200 300 400 500 ".repeat(10))
+  end_range_at(tab, "20 g")
+  wait(1s)
+  expect count_signs(tab) == 0
 }

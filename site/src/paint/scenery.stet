@@ -3,6 +3,7 @@ import browser
 import ../rules/weight { grams }
 import ../scene/quirk { quirk }
 import ../scene/stage { Stage, plank_height }
+import ../scene/stakes { Stake }
 import ./pen { Pen, box, disc, ink, line, write }
 
 pub fn paint_sky(pen: Pen, stage: Stage) {
@@ -41,7 +42,8 @@ pub fn paint_soil(pen: Pen, stage: Stage) {
   }
 }
 
-pub fn paint_plank(pen: Pen, stage: Stage) {
+// A figure that a stake's sign would partly cover is left off.
+pub fn paint_plank(pen: Pen, stage: Stage, stakes: [Stake]) {
   top = stage.ground()
   box(pen, 0.0, top, stage.width, plank_height, "#e6c78f")
   box(pen, 0.0, top, stage.width, 2.0, "#7a5430")
@@ -49,6 +51,7 @@ pub fn paint_plank(pen: Pen, stage: Stage) {
   for mark in stage.ruler.marks((stage.width / 56.0).to_int_clamped(low: 3)) {
     x = stage.x_of(mark)
     line(pen, (x, top + 1.0), (x, top + 6.0), 1.5, ink)
-    if 20.0 < x < stage.width - 20.0 { write(pen, grams(mark), x, top + 16.0, ink) }
+    is_covered = stakes.any(stake => stake.covers(x, pen.measure_text(grams(mark)).width))
+    if 20.0 < x < stage.width - 20.0 and not is_covered { write(pen, grams(mark), x, top + 16.0, ink) }
   }
 }
