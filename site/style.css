@@ -120,6 +120,9 @@ canvas.in-soil { cursor: ns-resize }
 /* This keeps its height, so that what's under it doesn't jump about as the slots change. */
 .humps { min-height: 2lh }
 
+/* These stand in for the picture where it's too far from the sliders to be seen with them. */
+.small-piles { display: none }
+
 .dial { display: flex; flex-wrap: wrap; justify-content: space-between; gap: 0 }
 .dial b { font-variant-numeric: tabular-nums }
 .dial input { width: 100% }
@@ -150,6 +153,8 @@ textarea { min-height: 8rem; max-height: 40svh }
   h1 { font-size: 1.7rem }
   .bench, .notes { grid-template-columns: minmax(0, 1fr) }
   canvas { height: 480px }
+  .small-piles { display: block }
+  .slots .small-piles svg { height: 5rem }
 }
 
 /* Where the Peaks table would scroll sideways, its columns go by what's in them. */

@@ -1,5 +1,5 @@
-import test_tabs { css, wait }
-import ./helpers { open_page, weigh }
+import test_tabs { BrowserTab, css, wait }
+import ./helpers { open_page, two_heaps, weigh }
 
 with test_tabs
 
@@ -119,6 +119,31 @@ test "on a phone, the switch and the verdict come between the picture and the sl
       ["canvas", ".rulers", ".verdict", ".slots", ".range"].map(it => tab.bounding_box(css(it)))
     for i in 1..boxes.size { expect boxes[i - 1].y + boxes[i - 1].height <= boxes[i].y }
   }
+}
+
+fn small_piles(tab: BrowserTab) -> List<Text> {
+  List.filled_by(tab.count(css(".small-piles rect")), i => {
+    tab.attribute(css(".small-piles rect:nth-of-type({i + 1})"), "height") else "?"
+  })
+}
+
+test "on a phone, small piles are in sight of the slots' sliders, and follow them" {
+  set_time_limit(120s)
+  tab = open_page()
+  weigh(tab, two_heaps)
+  expect not tab.is_visible(css(".small-piles"))
+  tab.resize(390, 800)
+  tab.scroll_by(css("h1"), 0.0, tab.bounding_box("Bin width").y - 400.0)
+  wait(1s)
+  tab.type("Bin width", "2000")
+  expect small_piles(tab) == ["6", "1", "0", "0", "4", "1"]
+  tab.type("Starting point", "1000")
+  expect small_piles(tab) == ["2", "5", "0", "0", "1", "4"]
+  expect tab.count(css(".small-piles .rooted")) == 2
+  (piles, slider) = (tab.bounding_box(css(".small-piles svg")), tab.bounding_box("Bin width"))
+  expect slider.y.is_near(400.0, 2.0)
+  expect piles.y >= 0.0 and piles.height >= 64.0 and piles.y + piles.height <= slider.y
+  expect not tab.overflows_horizontally(css("html"))
 }
 
 test "on a phone, the Peaks table shows all four columns, even with the longest figures" {

@@ -1,9 +1,11 @@
 // The buttons and sliders.
 import icons { Icon }
+import ./gallery { Sketch }
 import ./garden
 import ./rules/measure { Measure }
 import ./rules/sacks { Sack }
 import ./rules/survey { fewest_in_a_size }
+import ./rules/trials { Trial }
 import ./rules/weight { grams }
 import ./weighing { Weighing }
 import ./words
@@ -42,6 +44,9 @@ pub view SlotControls() {
       <h2>"Set the slots"</h2>
       <button class="small" on.click={garden.jiggle()}><Icon name={icons.shuffle}/>"Jiggle"</button>
     </header>
+    <div class="small-piles">
+      <Sketch trial={Trial { slots, bins: garden.bins, flags: garden.flags }} ruler={garden.survey.ruler}/>
+    </div>
     <Dial
       label="Bin width"
       reading={slots.measure.amount_text(slots.width)}

@@ -32,7 +32,7 @@ fn choose(trial: Trial) {
 }
 
 // Its units are hundredths of the ruler across, and potatoes up.
-view Sketch(trial: Trial, ruler: Ruler) {
+pub view Sketch(trial: Trial, ruler: Ruler) {
   tallest = trial.bins.map(bin => bin.potatoes.size).max() else 1
 
   <svg viewBox="0 0 100 {tallest}" preserveAspectRatio="none" aria-hidden="true">
