@@ -191,6 +191,7 @@ test "the largest harvest can replace one that's still on the belt, and be repla
   weigh(tab, List.filled_by(1000, i => "{60 + i % 2 * 150 + i % 31 + i % 17}").join(" "))
   wait(1s)
   expect tab.texts(css(".sizes small")) == ["500 potatoes", "500 potatoes"]
+  expect tab.texts(css(".divide")) == ["Divide them at 158 g."]
   tab.click("By proportion")
   wait(1s)
   expect tab.texts(css(".sizes small")) == ["500 potatoes", "500 potatoes"]

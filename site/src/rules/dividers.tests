@@ -144,8 +144,9 @@ fn expect_divided_as_the_ticket_says(survey: Survey, depth: Int) {
     // bottom is rounded to 0.01 g, and heights to billionths.
     step = plain_step(figure, survey.ruler.notch)
     reach = F64(step) + 0.5
-    near = lowest(survey, depth, max(F64(figure) - reach, 0.5), F64(figure) + reach)
-    expect near <= lowest(survey, depth, F64(max(from, 1)), F64(to)) + 2e-9
+    (low, high) = (F64(max(from, 1)), F64(to))
+    near = lowest(survey, depth, max(F64(figure) - reach, low), min(F64(figure) + reach, high))
+    expect near <= lowest(survey, depth, low, high) + 2e-9
 
     // Where there's room, it's as round as a name.
     if min(figure - from, to - figure) >= 3 * step { expect figure % step == 0 }
@@ -169,6 +170,11 @@ fn lowest(survey: Survey, depth: Int, from: F64, to: F64) -> F64 {
 test "every sack is divided as a plain model says, at every range" {
   set_time_limit(120s)
   survey = Survey(each(Sack.all).harvest(7).weights, each(Measure.grams, :proportion))
+  for depth in 1..survey.curves.size { expect_divided_as_the_ticket_says(survey, depth) }
+}
+
+test "so are peaks that are only a few hundredths of a gram apart" {
+  survey = Survey(read_weights("{"0.01 2 ".repeat(7)} 0.04 0.12"), :proportion)
   for depth in 1..survey.curves.size { expect_divided_as_the_ticket_says(survey, depth) }
 }
 
