@@ -45,7 +45,10 @@ pub view SlotControls() {
       <button class="small" on.click={garden.jiggle()}><Icon name={icons.shuffle}/>"Jiggle"</button>
     </header>
     <div class="small-piles">
-      <Sketch trial={Trial { slots, bins: garden.bins, flags: garden.flags }} ruler={garden.survey.ruler}/>
+      <Sketch
+        trial={Trial { slots, bins: garden.bins, flags: garden.flags }}
+        ruler={garden.survey.ruler}
+      />
     </div>
     <Dial
       label="Bin width"

@@ -16,7 +16,9 @@ pub view Findings() {
       <small>"Measured {garden.measure.label.lower_ascii()}"</small>
       <h2>{words.headline(garden.peaks)}</h2>
       <Sizes/>
-      if words.about_dividing(garden.dividers) is some(line) { <strong class="divide">{line}</strong> }
+      if words.about_dividing(garden.dividers) is some(line) {
+        <strong class="divide">{line}</strong>
+      }
       <p>{words.about_sturdy_peaks(garden.peaks, garden.stated_range)}</p>
       if words.about_strays(garden.peaks) is some(strays) { <p>{strays}</p> }
     </div>

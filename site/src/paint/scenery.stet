@@ -52,6 +52,8 @@ pub fn paint_plank(pen: Pen, stage: Stage, stakes: [Stake]) {
     x = stage.x_of(mark)
     line(pen, (x, top + 1.0), (x, top + 6.0), 1.5, ink)
     is_covered = stakes.any(stake => stake.covers(x, pen.measure_text(grams(mark)).width))
-    if 20.0 < x < stage.width - 20.0 and not is_covered { write(pen, grams(mark), x, top + 16.0, ink) }
+    if 20.0 < x < stage.width - 20.0 and not is_covered {
+      write(pen, grams(mark), x, top + 16.0, ink)
+    }
   }
 }
