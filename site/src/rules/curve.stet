@@ -199,6 +199,16 @@ pub data Bottom { from: Int, to: Int }
 // The bottom of the dip on the lighter side of any hill but the first. `places` has the curve's
 // potatoes.
 pub fn Curve.bottom_before(self, hill: Hill, places: [Int]) -> Bottom {
+  // It's on the level run that begins at the hill's valley, or else within a step of that.
+  spec floor = (hill.from - @from) / @step
+  claim result.from <= result.to
+  claim if result.from < result.to {
+    result.from == @from + floor * @step
+      and every at in floor..=(result.to - @from) / @step { @heights[at] == @heights[floor] }
+  } else {
+    @from + (floor - 1) * @step <= result.from <= @from + (floor + 2) * @step
+  }
+
   first = (hill.from - @from) / @step
   var last = first
   while @heights[last + 1] == @heights[first] { last += 1 }

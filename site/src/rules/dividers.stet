@@ -13,6 +13,28 @@ data Dip { lighter: Int, bottom: Int, heavier: Int }
 // There's one for each dip in the vine between the lightest size and the heaviest, lightest first.
 // `peaks` are the survey's at this depth.
 pub fn dividing_weights(survey: Survey, depth: Size, peaks: [Peak]) -> List<Int> {
+  spec measure = survey.ruler.measure
+  spec vine = survey.curves[depth].hills()
+  spec wanted = dips_between_sizes(vine, peaks)
+  claim result.is_empty() or (result.size == wanted.size and result.size <= 3)
+
+  // Each lies in the dip that it's for, so no size's own peak ends up in the wrong bag.
+  claim every k, weight in result {
+    (lighter, heavier) = (vine[wanted[k] - 1], vine[wanted[k]])
+    weight >= 1 and measure.weight_at(lighter.peak) < weight < measure.weight_at(heavier.peak)
+  }
+
+  // It's within a name's step of the bottom.
+  claim every k, weight in result {
+    bottom = dip_between(survey, depth, vine[wanted[k] - 1], vine[wanted[k]]).bottom
+    (weight - bottom).abs() <= first_step(bottom, survey.ruler.notch)
+  }
+
+  // Up to three dips go without only if one of them has no room for a weight.
+  claim if result.is_empty() and 1 <= wanted.size <= 3 {
+    wanted.any(i => not dip_between(survey, depth, vine[i - 1], vine[i]).has_room())
+  }
+
   hills = survey.curves[depth].hills()
   dips = dips_between_sizes(hills, peaks)
   if dips.size > most_dividers { return [] }
@@ -29,6 +51,14 @@ pub fn dividing_weights(survey: Survey, depth: Size, peaks: [Peak]) -> List<Int>
 
 // A dip goes by the position of the hill on its heavier side.
 fn dips_between_sizes(hills: [Hill], peaks: [Peak]) -> List<Int> {
+  claim every k in 1..result.size { result[k - 1] < result[k] }
+  claim every i: Int {
+    result.has(i)
+      == (1 <= i < hills.size
+        and peaks.any(peak => peak.verdict == :sturdy and peak.hill.peak <= hills[i - 1].peak)
+        and peaks.any(peak => peak.verdict == :sturdy and peak.hill.peak >= hills[i].peak))
+  }
+
   sizes = peaks.filter(peak => peak.verdict == :sturdy).map(peak => peak.hill.peak)
   (some(lightest), some(heaviest)) = (sizes.min(), sizes.max()) else return []
   var dips = List<Int>()
@@ -51,6 +81,8 @@ fn dip_between(survey: Survey, depth: Size, lighter: Hill, heavier: Hill) -> Dip
 
 // Of those that are equally round, it's the nearest to the middle.
 fn roundest_between(from: Int, to: Int) -> Int {
+  claim if from <= to { from <= result <= to }
+
   middle = from + (to - from) / 2
   var step = power_of_ten_up_to(to)
   while step > 1 {
@@ -62,8 +94,34 @@ fn roundest_between(from: Int, to: Int) -> Int {
   middle
 }
 
-// It's none only if no weight near the bottom is between the peaks, even in hundredths of a gram.
+// Some weight within 0.01 g of the bottom is between the peaks.
+spec fn Dip.has_room(self) -> Bool {
+  any weight in @bottom - 1..=@bottom + 1 { weight >= 1 and @lighter < weight < @heavier }
+}
+
 fn figure_for(dip: Dip, peaks: [Peak], notch: Int) -> Int? {
+  require notch >= 1
+  spec name_step = first_step(dip.bottom, notch)
+  claim if result is some(figure) {
+    figure >= 1 and dip.lighter < figure < dip.heavier and (figure - dip.bottom).abs() <= name_step
+  } else {
+    not dip.has_room()
+  }
+
+  // It's the bottom, rounded as a name would be, whenever that will do.
+  spec rounded = round_to(dip.bottom, name_step)
+  claim if dip.bottom >= 0
+      and dip.is_divided_by(rounded, name_step)
+      and not belies_a_name(rounded, peaks) {
+    result == rounded
+  }
+
+  // Rounding never cuts a size in two: a figure stays nearer to the bottom than to either peak.
+  claim if result is some(figure) and dip.bottom >= 0 {
+    off_by = (figure - dip.bottom).abs()
+    off_by <= 1 or (off_by < figure - dip.lighter and off_by < dip.heavier - figure)
+  }
+
   reach = first_step(dip.bottom, notch)
   var step = reach
   loop {

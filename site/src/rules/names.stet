@@ -44,6 +44,10 @@ pub fn name_summits(summits: [Summit], notch: Int) -> List<Int> {
 }
 
 pub fn first_step(weight: Int, notch: Int) -> Int {
+  claim if notch >= 1 {
+    1 <= result <= notch and (result == 1 or 10 * result <= weight)
+  }
+
   var step = notch
   while step > 1 and 10 * step > weight { step = finer(step) }
   step
