@@ -107,6 +107,13 @@ These hold for every input and by either ruler, whenever the functions return. I
 
 **Pennants.** A sturdy peak with any hump on its hill gets exactly one pennant, on the tallest, or on the nearest of those that are tallest. No other hump gets one. A hump is where its middle potato is.
 
+**Dividing weights.**
+
+- The dips are just those between the lightest sturdy peak and the heaviest, in order. There's a weight for each or for none, and never more than three. With one to three dips, there are none only if some dip has no weight between its peaks within 0.01 g of its bottom.
+- Rule 5. Each is at least 0.01 g, and strictly between the weights of its dip's two peaks.
+- Each is within a name's step of the bottom that was found, and is that bottom rounded to that step whenever that will do. It's nearer to the bottom than to either peak, or else within 0.01 g of it. These last two leave out a bottom below 0 g. Of the step, it's proved that it's no more than the sliders' by grams, nor than a tenth of the weight unless it's 0.01 g.
+- The bottom is on the curve's level floor between the two hills, or within two heights of where that floor begins. That it's the lowest point is only tested.
+
 **Switching** leaves the harvest and its washing as they were, and forgets the slots and the range that you had set. This rests on Stet's experimental model of a page's state.
 
 ## What's only tested
@@ -119,8 +126,9 @@ These hold for every input and by either ruler, whenever the functions return. I
 - That half a step is enough to merge two neighboring marks on the scales.
 - That every peak at a heavier level has a root, so that the counts of the peaks that last add up to the harvest. One that appeared partway down would get none, and wouldn't be called sturdy.
 - That no curve by grams has two peaks at 0.01 g or below, and that a name is rounded by just the step that the rule gives, and no finer.
+- That a dip's bottom is its lowest point, that a flat one is taken at its roundest weight, which figures will do, and which is given when the nearest round one won't. A plain model works the vine out afresh for every sack and for random clumps, at every range. It also finds a line wherever there are one to three dips whose peaks are 0.02 g or more apart.
 - Which mistake is named when a list is refused, unless it's numbered, and what the advice quotes.
-- All that's on the page, since the proofs stop at the values that the rules return. That's keeping her list, passing her choices to the rules, the sentences and figures, the drawing, the potatoes' motion and the gestures. Page tests read back its sentences and tables, and sample the canvas's pixels.
+- All that's on the page, since the proofs stop at the values that the rules return. That's keeping her list, passing her choices to the rules, the sentences and figures, the drawing, the stakes, the potatoes' motion and the gestures. Page tests read back its sentences and tables, and sample the canvas's pixels.
 
 ## How good the verdict is
 
@@ -137,7 +145,7 @@ Each ruler has one smoothing for the whole harvest. By grams, a wide heavy size 
 
 ## The code
 
-In site/src, rules/ has the rules and their claims, scene/ works out where things are, and paint/ draws them. rules/measure.stet turns weights into places on either ruler, and the curves and roots know only places. garden.stet has what the gardener has chosen, hand.stet follows the pointer, words.stet has the sentences, and the rest are views.
+In site/src, rules/ has the rules and their claims, scene/ works out where things are, and paint/ draws them. rules/measure.stet turns weights into places on either ruler, and the curves and roots know only places. rules/dividers.stet says where to divide. garden.stet has what the gardener has chosen, hand.stet follows the pointer, words.stet has the sentences, and the rest are views.
 
 It uses Stet's look, whose segmented buttons are the switch, and its data table, tabs, dialog, file button and icons. Two parts that might fit were left:
 
