@@ -76,7 +76,9 @@ A stake's sign is on the plank, below every count and pennant, and takes the pla
 
 ## What's proved
 
-These hold for every input and by either ruler, whenever the functions return. It isn't proved that they never panic. By proportion, what's said of smoothing, peaks and pennants is proved of the potatoes' places on the ruler. That those are the logarithms of their weights is only tested.
+These hold for every input and by either ruler, whenever the functions return. It isn't proved that they never panic. By proportion, what's said of smoothing, peaks, pennants and dips is proved of places on the ruler. Turning a weight into its place, and back into grams, is only tested.
+
+Each level of smoothing has a *curve*, and the vine is the one at the end of the range. A peak's *hill* is the stretch of its curve from the valley on one side to the valley on the other.
 
 **Typed weights.** Each entry becomes one potato, in order, of exactly the weight that was typed. Only separators and the unit `g` are passed over. A list is accepted exactly when it has 1 to 1,000 entries, all of them weights that the belt takes, no unclear comma and no numbered lines. Just the lists with such lines are refused as numbered, whatever else is wrong with them.
 
@@ -89,9 +91,9 @@ These hold for every input and by either ruler, whenever the functions return. I
 
 **Smoothing.**
 
-- The curves are this harvest's, and reach past every potato. Each height adds up one bell for each potato within about eight standard deviations, and is then rounded to billionths of a bell, or one above that.
+- The curves are this harvest's, and reach past every potato. A curve is worked out at evenly spaced points. Its height at each is the sum of one bell for each potato within about eight standard deviations, to within two billionths of a bell.
 - Each level is heavier than the last, by at most a sixth. The stated range takes in just the levels that a sturdy peak has to last through, and the suggested range has at least two.
-- The suggested range reaches the rule of thumb, or a third of the spread if that's less. It ends at most a sixth past that rule, or at 5 g or less, however wide the spread is. By proportion, that 5 g is a thousandth of the harvest's length, or 0.11% if that's more.
+- The suggested range reaches the rule of thumb, or a third of the spread if that's less. However far off a giant is, it ends at most a sixth past that rule, unless it's very short anyway. That means 5 g or less by grams. By proportion, it means a thousandth of the harvest's length, or 0.11% if that's more.
 - By grams, if every weight is a multiple of 1, 2, 5, 10, 20 or 25 g, the suggested range reaches at least half that step. By proportion, it reaches half the length of the step that was guessed, up from the fifth lightest potato.
 - Each peak of a curve has a hill that holds it. The hills meet at the valleys, with no gap or overlap.
 
@@ -109,10 +111,11 @@ These hold for every input and by either ruler, whenever the functions return. I
 
 **Dividing weights.**
 
-- The dips are just those between the lightest sturdy peak and the heaviest, in order. There's a weight for each or for none, and never more than three. With one to three dips, there are none only if some dip has no weight between its peaks within 0.01 g of its bottom.
-- Rule 5. Each is at least 0.01 g, and strictly between the weights of its dip's two peaks.
-- Each is within a name's step of the bottom that was found, and is that bottom rounded to that step whenever that will do. It's nearer to the bottom than to either peak, or else within 0.01 g of it. These last two leave out a bottom below 0 g. Of the step, it's proved that it's no more than the sliders' by grams, nor than a tenth of the weight unless it's 0.01 g.
-- The bottom is on the curve's level floor between the two hills, or within two heights of where that floor begins. That it's the lowest point is only tested.
+- The dips that count are just those between the lightest sturdy peak and the heaviest, in order. There's a weight for each or for none, and never more than three.
+- Rule 5. Each weight is at least 0.01 g, and strictly between the weights of its dip's two peaks. The rule is checked on every call, and if no figure passes, there's no line.
+- Each weight is close to what the code takes for the dip's bottom. It's off by no more than the step of the sliders by grams, and by no more than a tenth of the bottom's weight, or 0.01 g if that's more.
+
+Finding the bottom is only tested. So it isn't proved that a weight is near the vine's lowest point, or that you get a line whenever there should be one.
 
 **Switching** leaves the harvest and its washing as they were, and forgets the slots and the range that you had set. This rests on Stet's experimental model of a page's state.
 
@@ -126,7 +129,7 @@ These hold for every input and by either ruler, whenever the functions return. I
 - That half a step is enough to merge two neighboring marks on the scales.
 - That every peak at a heavier level has a root, so that the counts of the peaks that last add up to the harvest. One that appeared partway down would get none, and wouldn't be called sturdy.
 - That no curve by grams has two peaks at 0.01 g or below, and that a name is rounded by just the step that the rule gives, and no finer.
-- That a dip's bottom is its lowest point, that a flat one is taken at its roundest weight, which figures will do, and which is given when the nearest round one won't. A plain model works the vine out afresh for every sack and for random clumps, at every range. It also finds a line wherever there are one to three dips whose peaks are 0.02 g or more apart.
+- Finding a dip's bottom, taking a flat one at its roundest weight, and giving the roundest figure that will do. The search and the rounding have claims of their own, but the code that joins them has none. A plain model works the vine out afresh for every sack and for random clumps, at every range. It also finds a line wherever there are one to three dips whose peaks are 0.02 g or more apart.
 - Which mistake is named when a list is refused, unless it's numbered, and what the advice quotes.
 - All that's on the page, since the proofs stop at the values that the rules return. That's keeping her list, passing her choices to the rules, the sentences and figures, the drawing, the stakes, the potatoes' motion and the gestures. Page tests read back its sentences and tables, and sample the canvas's pixels.
 
