@@ -205,3 +205,45 @@ test "by proportion, no peak of evenly spaced weights loses its root" (count: u8
   weights = List.filled_by(count % 64, i => Weight(first + i * gap))
   expect_a_root_for_every_peak(weights, :proportion)
 }
+
+// Each pair is a weight in grams, and how many potatoes have it.
+fn tied(heaps: [(Int, Int)]) -> List<Weight> {
+  heaps.flat_map(((grams, count)) => [Weight(100 * grams)].repeat(count))
+}
+
+test "a giant doesn't blur two sizes into one, where the heavier is mostly ties" {
+  crop = in_whole_grams([90, 95, 100, 105, 110]).repeat(10) + tied([(190, 2), (200, 8), (210, 2)])
+  weights = crop + in_whole_grams([each(1800, 5000)])
+  expect counts(lasting_by(each(Measure.grams, :proportion), weights))
+    == [(:sturdy, 50), (:sturdy, 12), (:stray, 1)]
+  survey = Survey(weights)
+  expect survey.range_to(survey.suggested_depth).heaviest == 1000
+}
+
+test "nor where most of the harvest is on one mark of coarse scales" {
+  crop = tied([(25, 10), (50, 60), (75, 5), (175, 3), (200, 6), (225, 3)])
+  weights = crop + in_whole_grams([each(1000, 1500, 5000)])
+  expect counts(lasting_by(each(Measure.grams, :proportion), weights))
+    == [(:sturdy, 75), (:sturdy, 12), (:stray, 1)]
+}
+
+test "nor where each size has just one weight" {
+  weights = tied([(100, 40), (200, 6), (1800, 1)])
+  expect counts(lasting_by(each(Measure.grams, :proportion), weights))
+    == [(:sturdy, 40), (:sturdy, 6), (:stray, 1)]
+}
+
+test "a few bakers beside a tied size are still one size, with or without a giant" {
+  crop = tied([(55, 40)]) + in_whole_grams([150, 165, 180, 195, 210, 225])
+  expect counts(lasting_by(:grams, crop)) == [(:sturdy, 40), (:sturdy, 6)]
+  expect counts(lasting_by(:grams, crop + [Weight(180000)]))
+    == [(:sturdy, 40), (:sturdy, 6), (:stray, 1)]
+}
+
+// This records a limit that README.md gives.
+test "one weight that's off the scales' marks undoes the guess of their step" {
+  marks = tied([(75, 30), (100, 60), (125, 30)])
+  expect counts(lasting_by(:grams, marks)) == [(:sturdy, 120)]
+  expect counts(lasting_by(:grams, marks + [Weight(11000)]))
+    == [(:sturdy, 30), (:sturdy, 61), (:sturdy, 30)]
+}
