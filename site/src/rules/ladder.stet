@@ -118,6 +118,17 @@ fn split_at_fences(
   sorted: [Weight],
   measure: Measure,
 ) -> (List<Weight>, List<Weight>, List<Weight>) {
+  // However many potatoes weigh the same, up to four giants are left out if they're past the top
+  // quartile, and beyond the rest by over three times its length, or three steps if that's more.
+  spec step = if measure == :grams { 2500 } else { step_up_from(sorted[sorted.size / 4], measure) }
+  claim every kept in max(sorted.size * 3 / 4 + 1, sorted.size - 4)..sorted.size {
+    every from: Int, to: Int {
+      if every i in 0..kept { from <= measure.place_of(sorted[i]) <= to } {
+        every weight in result.1 { measure.place_of(weight) <= to + 3 * max(to - from, step) }
+      }
+    }
+  }
+
   low = measure.place_of(sorted[sorted.size / 4])
   high = measure.place_of(sorted[sorted.size * 3 / 4])
   if low == high { return ([], sorted, []) }
@@ -127,6 +138,11 @@ fn split_at_fences(
     sorted.filter(weight => from <= measure.place_of(weight) <= to),
     sorted.filter(weight => measure.place_of(weight) > to),
   )
+}
+
+// The length of the coarsest step of the scales on which a potato could have this weight.
+fn step_up_from(weight: Weight, measure: Measure) -> Int {
+  measure.place_of(weight + step_of_scales([weight])) - measure.place_of(weight)
 }
 
 fn standard_deviation(places: [Int]) -> F64 {

@@ -1,3 +1,5 @@
+import random
+
 fn ladder_for(weights: [Weight]) -> Ladder { Ladder.for_harvest(weights, Ruler.around(weights)) }
 
 fn suggestion(weights: [Weight]) -> Int {
@@ -25,6 +27,39 @@ test "ten outliers get the smoothing that they need, even beside a giant, and ni
   expect suggestion(crop + bakers) == 7000
   expect suggestion(crop + bakers + [Weight(490000)]) == 7000
   expect suggestion(crop + bakers[1..]) == suggestion(crop)
+}
+
+// One to six heaps from 100 g to 200 g, on any scales. A heap may be most of the harvest, or most
+// of its outliers.
+fn tied_heaps(luck: Int) -> List<Weight> {
+  var rng = random.new(luck), weights = List<Weight>()
+  step = [1, 100, 500, 1000, 2500][rng.below(5)]
+  for heap in 0..=rng.below(6) {
+    weight = Weight(10000 + step * rng.below(10000 / step + 1))
+    count = if heap == 0 { rng.between(15, 80) } else { [1, 2, 4, 6, 12, 30][rng.below(6)] }
+    weights.extend([weight].repeat(count))
+  }
+
+  weights
+}
+
+test "however many potatoes weigh the same, it doesn't matter how far off a giant is" (
+  luck: Int,
+  measure: Measure,
+) {
+  crop = tied_heaps(luck)
+  suggestions = [Weight(250000), 500000].map(giant => {
+    ladder = Ladder.for_harvest(crop + [giant], Ruler.around(crop + [giant], measure))
+
+    // The lightest levels do depend on the giant, but never reach 5 g or 0.5%.
+    max(
+      ladder.smoothings[ladder.suggested],
+      measure.length_of(if measure == :grams { 500 } else { 50 }),
+    )
+  })
+
+  expect suggestions[0] == suggestions[1]
+  expect 2 * suggestions[0] <= measure.length_of(10000)
 }
 
 test "the suggestion covers the step of coarse scales" {
