@@ -26,15 +26,17 @@ On a phone, the switch and the verdict are right under the picture, and the slid
 3. A peak is called sturdy only if it persists across the stated range of smoothing, on the ruler that's chosen.
 4. Switching rulers never adds, drops or alters a potato, and the second opinion is exactly the verdict that you get on switching.
 5. Each dividing weight lies in the dip that it's for, on the ruler and at the range that are shown.
+6. Ties never stop a far giant from being left out of the suggested range.
 
-Rules 1 to 3 and 5 hold by either ruler.
+All but rule 4 hold by either ruler.
 
 The brief left these open, and this is what was decided. They're put in grams here, and the next section says what differs by proportion.
 
 - Smoothing is a Gaussian kernel estimate, at 20 to 60 levels that are each about an eighth heavier than the last. "Persists" means at each of those levels. Peaks on neighboring levels are the same peak if each is the other's nearest. A peak that has slid too far for that goes on from the nearest unmatched one that stood on its hill.
 - The stated range begins at the lightest level, and you choose where it ends. The suggested end is Scott's rule of thumb, leaving out far outliers, and raised to the step of coarse scales, up to 25 g. Ten or more outliers on one side could pass for two sizes, so it's also raised to what they would get alone. It goes no further than the last level, which is at a third of the harvest's spread, or half a step of the scales if that's more.
+- A far outlier is beyond a quartile by over three times the length between the quartiles. If they're the same weight, that length is taken to be the median gap from it to the potatoes of other weights, but no more than the fifth largest gap of all. It's then at least a step of the coarsest scales that have that weight.
 - There's one suggested range for the whole harvest. So a wide size can blur two light ones together, one variety with a long heavy tail can pass for two, and nine or fewer far potatoes can be split into strays.
-- The step of your scales is guessed, and you aren't asked for it. Steps over 25 g, and ounces turned into grams, aren't recognized, so on such scales each mark can pass for a size.
+- The step of your scales is guessed, and you aren't asked for it. Steps over 25 g, and ounces turned into grams, aren't recognized, so on such scales each mark can pass for a size. One weight that's off the marks undoes the guess too. So 30 potatoes of 75 g, 60 of 100 g and 30 of 125 g are one size, but with one more of 110 g they're three by grams.
 - A sturdy peak also needs five potatoes. Otherwise one giant, whose peak lasts a long way, would be a size of its own. Such a peak is called a stray.
 - A peak's name is its weight, rounded. The step begins as the slots' sliders' step, and is made ten times finer for as long as it's over a tenth of the weight. Peaks that last through the range and would share a name are then made finer until they differ, but never finer than 0.01 g. The name is the same in the verdict, on the root, in the captions and in the ledger.
 - A peak is placed only to within about a twentieth of the smoothing, so a very light one's name can be finer than it's known. Beside a giant, a size of a gram or two can even be placed at 0 g or below. It's then named 0.01 g.
@@ -93,7 +95,8 @@ Each level of smoothing has a *curve*, and the vine is the one at the end of the
 
 - The curves are this harvest's, and reach past every potato. A curve is worked out at evenly spaced points. Its height at each is the sum of one bell for each potato within about eight standard deviations, to within two billionths of a bell.
 - Each level is heavier than the last, by at most a sixth. The stated range takes in just the levels that a sturdy peak has to last through, and the suggested range has at least two.
-- The suggested range reaches the rule of thumb, or a third of the spread if that's less. However far off a giant is, it ends at most a sixth past that rule, unless it's very short anyway. That means 5 g or less by grams. By proportion, it means a thousandth of the harvest's length, or 0.11% if that's more.
+- The suggested range reaches the rule of thumb, or a third of the spread if that's less. It ends at most a sixth past that rule, unless it's very short anyway. That means 5 g or less by grams. By proportion, it means a thousandth of the harvest's length, or 0.11% if that's more.
+- Rule 6, for the step that picks out the far outliers. However many potatoes weigh the same, it leaves out up to four giants that are past the top quartile, and beyond all the rest by over three times the rest's length, or three steps of the scales if that's more. By grams, that step is 25 g. That the rule of thumb then takes no notice of them is only tested.
 - By grams, if every weight is a multiple of 1, 2, 5, 10, 20 or 25 g, the suggested range reaches at least half that step. By proportion, it reaches half the length of the step that was guessed, up from the fifth lightest potato.
 - Each peak of a curve has a hill that holds it. The hills meet at the valleys, with no gap or overlap.
 
@@ -125,7 +128,7 @@ Finding the bottom is only tested. So it isn't proved that a weight is near the 
 - That equal proportions are equally long, that each level is exactly its stated percent, and where the ruler's marks go. All 500,000 weights are tried, to see that their places are in order and can be read back.
 - The narrowest and widest bins, and the settings of the sketches, of Jiggle and of a drag.
 - That the bells which are left out of a height are too small to matter, and that rounding doesn't ripple a flat top.
-- That there are 20 to 60 levels, how the rule of thumb is worked out, which outliers it leaves out, and which step is guessed.
+- That there are 20 to 60 levels, how the rule of thumb is worked out, which nearer or lighter outliers it leaves out, and which step is guessed. On random harvests that are full of ties, the suggested range doesn't follow a giant that's moved further off.
 - That half a step is enough to merge two neighboring marks on the scales.
 - That every peak at a heavier level has a root, so that the counts of the peaks that last add up to the harvest. One that appeared partway down would get none, and wouldn't be called sturdy.
 - That no curve by grams has two peaks at 0.01 g or below, and that a name is rounded by just the step that the rule gives, and no finer.

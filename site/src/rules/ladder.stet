@@ -40,8 +40,8 @@ pub fn Ladder.for_harvest(weights: [Weight], ruler: Ruler) -> Ladder {
   claim 0 < result.smoothings[0] <= ruler.spread / 100
   claim result.smoothings[result.smoothings.size - 1] >= ruler.spread / 3
 
-  // However far off a giant is, the suggestion is no heavier than the rest of the harvest needs.
-  // It can't be lighter than the second level, though, which is at most 5 g, or about 1%.
+  // The suggestion is no heavier than the rule of thumb needs. It can't be lighter than the second
+  // level, though, which is at most 5 g, or about 1%.
   spec suggestion = result.smoothings[result.suggested]
   claim 6 * suggestion <= 7 * cautious_smoothing(weights, ruler.measure)
     or suggestion <= max(ruler.spread / 1000, if ruler.measure == :grams { 11 } else { 11000 })
@@ -131,13 +131,72 @@ fn split_at_fences(
 
   low = measure.place_of(sorted[sorted.size / 4])
   high = measure.place_of(sorted[sorted.size * 3 / 4])
-  if low == high { return ([], sorted, []) }
-  (from, to) = (low - 3 * (high - low), high + 3 * (high - low))
+  scatter = if low == high {
+    scatter_around(sorted[sorted.size / 4], sorted, measure)
+  } else {
+    high - low
+  }
+
+  prove every kept in max(sorted.size * 3 / 4 + 1, sorted.size - 4)..sorted.size {
+    every from: Int, to: Int {
+      if every i in 0..kept { from <= measure.place_of(sorted[i]) <= to } {
+        high <= to and scatter <= max(to - from, step)
+      }
+    }
+  } by {
+    prove from <= low <= to and from <= high <= to
+    prove step_up_from(sorted[sorted.size / 4], measure) <= step
+    prove every i in 0..kept { (measure.place_of(sorted[i]) - low).abs() <= to - from }
+  }
+
+  (from, to) = (low - 3 * scatter, high + 3 * scatter)
   (
     sorted.filter(weight => measure.place_of(weight) < from),
     sorted.filter(weight => from <= measure.place_of(weight) <= to),
     sorted.filter(weight => measure.place_of(weight) > to),
   )
+}
+
+// This stands in for the length between the quartiles where they're tied. It's the median gap from
+// the tie to the other potatoes, or a step of the scales, which is as much as a tie can hide.
+fn scatter_around(tie: Weight, weights: [Weight], measure: Measure) -> Int {
+  claim every kept in max(weights.size - 4, 1)..=weights.size {
+    every reach: Int {
+      if every i in 0..kept {
+        (measure.place_of(weights[i]) - measure.place_of(tie)).abs() <= reach
+      } {
+        result <= max(reach, step_up_from(tie, measure))
+      }
+    }
+  }
+
+  gaps = weights.map(weight => (measure.place_of(weight) - measure.place_of(tie)).abs())
+  median = (gaps.count(gap => gap == 0) + gaps.size) / 2
+
+  // The farthest four may all be giants, so the gap is never one of theirs.
+  at = min(median, max(gaps.size - fewest_in_a_size, 0))
+  prove every kept in at + 1..=gaps.size {
+    every reach: Int {
+      if every i in 0..kept { gaps[i] <= reach } { gaps.sorted()[at] <= reach }
+    }
+  } by {
+    sorting_keeps_the_least(gaps, kept, reach, at)
+  }
+
+  max(gaps.sorted()[at], step_up_from(tie, measure))
+}
+
+// If the first few items are within a limit, so are that many once they're all sorted.
+proof fn sorting_keeps_the_least(items: [Int], few: Int, limit: Int, at: Int) {
+  require 0 <= at < few <= items.size and every i in 0..few { items[i] <= limit }
+  claim items.sorted()[at] <= limit
+
+  sorted = items.sorted()
+  count_join(items[..few], items[few..], item => item <= limit)
+  prove items.count(item => item <= limit) >= few
+  prove sorted.count(item => item <= limit) >= few
+  count_join(sorted[..at], sorted[at..], item => item <= limit)
+  count_range(sorted[at..], item => item <= limit)
 }
 
 // The length of the coarsest step of the scales on which a potato could have this weight.

@@ -52,7 +52,8 @@ test "two close peaks have finer names only while both last" {
 
 test "a peak that's found below 0 g beside a giant is named 0.01 g" {
   survey = Survey([Weight(1)].repeat(6) + [Weight(500000)])
-  lightest = survey.judge_peaks(survey.suggested_depth)[0]
+  depth = survey.curves.find_where(curve => curve.smoothing == 120000) else panic("no such level")
+  lightest = survey.judge_peaks(depth)[0]
   expect lightest.weight < 0 and lightest.name == 1
 }
 
