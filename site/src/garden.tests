@@ -183,6 +183,23 @@ test "the verdict says where to divide, by either ruler, and the slots don't mov
   expect dividing(tab) == ["Divide them at 141 g."]
 }
 
+test "the verdict and the legend say which bag takes a potato of exactly the dividing weight" {
+  set_time_limit(120s)
+  tab = open_page()
+  weigh(tab, "59 79 86 89 94 105 106 134 152 154 162 180 184 189")
+  expect tab.texts(css(".sizes small")) == ["7 potatoes"; 2]
+  expect dividing(tab) == ["Divide them at 134 g."]
+  expect tab.texts(css(".verdict .tie"))
+    == ["A potato of exactly that weight goes in the heavier bag."]
+  expect tab.has_text(css(".legend"), "exactly that weight goes in the heavier bag")
+  weigh(tab, three_sizes.repeat(4))
+  tab.click("By proportion")
+  expect tab.texts(css(".verdict .tie"))
+    == ["A potato of exactly such a weight goes in the heavier bag."]
+  weigh(tab, "150 ".repeat(6))
+  expect dividing(tab).is_empty() and tab.count(css(".verdict .tie")) == 0
+}
+
 test "where to divide follows the range, the ruler and the harvest" {
   set_time_limit(120s)
   tab = open_page()

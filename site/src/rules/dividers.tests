@@ -101,6 +101,40 @@ test "a size that's placed below 0 g beside a giant is still divided from the ne
   expect divided("0.01 5000 ".repeat(6), :grams) == [250000]
 }
 
+fn counted(typed: Str, measure: Measure) -> List<Int> {
+  survey = Survey(read_weights(typed), measure)
+  survey.judge_peaks(survey.suggested_depth)
+    .filter(peak => peak.verdict != :fleeting)
+    .map(peak => peak.potatoes)
+}
+
+test "a figure isn't the weight of a potato that counts toward the lighter size" {
+  typed = "62 67 83 91 104 110 126 148 163 172 174 183 190 195"
+  expect counted(typed, :grams) == [7, 7] and divided(typed, :grams) == [12700]
+}
+
+test "but it may be that of one that counts toward the heavier" {
+  typed = "59 79 86 89 94 105 106 134 152 154 162 180 184 189"
+  expect counted(typed, :grams) == [7, 7] and divided(typed, :grams) == [13400]
+}
+
+test "a figure isn't rounded past a potato" {
+  typed = "57 65 77 88 93 108 123 151 153 153 166 168 169 194 900"
+  expect counted(typed, :grams) == [5, 9, 1] and divided(typed, :grams) == [10500]
+}
+
+test "a giant doesn't move the figure out of a clear gap" {
+  crop = List.filled_by(17, i => "{96 + i} {117 + i} ").join("").repeat(3)
+  measure = each(Measure.grams, :proportion)
+  expect counted("{crop} 800", measure) == [51, 51, 1]
+  expect divided("{crop} 800", measure) is [11400 | 11500]
+}
+
+test "two sizes that are full of ties have one dividing weight beside a giant" {
+  crop = "{"90 95 100 105 110 ".repeat(10)} 190 190 {"200 ".repeat(8)} 210 210"
+  expect divided("{crop} {each(1800, 5000)}", each(Measure.grams, :proportion)) is [11001..=19000]
+}
+
 test roundest_between {
   11288, 18712 => 15000
   13100, 47500 => 30000
