@@ -24,6 +24,13 @@ pub fn dividing_weights(survey: Survey, depth: Size, peaks: [Peak]) -> List<Int>
     weight >= 1 and measure.weight_at(lighter.peak) < weight < measure.weight_at(heavier.peak)
   }
 
+  // A potato is as heavy as one just when it's counted on the heavier side of that dip.
+  claim every k, weight in result {
+    every i, potato in survey.weights {
+      (potato >= weight) == (survey.places[i] >= vine[wanted[k]].from)
+    }
+  }
+
   // It's within a name's step of the bottom.
   claim every k, weight in result {
     bottom = dip_between(survey, depth, vine[wanted[k] - 1], vine[wanted[k]]).bottom

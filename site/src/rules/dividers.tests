@@ -170,6 +170,17 @@ fn expect_divided_as_the_ticket_says(survey: Survey, depth: Int) {
     .filled_by(last - first, i => first + i)
     .all(i => lasting[i + 1].weight - lasting[i].weight >= 2)
   expect figures.size == (if last - first <= 3 and has_room { last - first } else { 0 })
+  if not figures.is_empty() {
+    bags = List.filled_by(figures.size + 1, bag => {
+      survey.weights.count(potato => figures.count(figure => potato >= figure) == bag)
+    })
+
+    // An end bag also has the strays beyond it.
+    var counts = List.filled(bags.size, 0)
+    for i, peak in lasting { counts[i.clamp(first, last) - first] += peak.potatoes }
+    expect bags == counts
+  }
+
   for i, figure in figures {
     (from, to) = (lasting[first + i].weight, lasting[first + i + 1].weight)
     expect from < figure < to
@@ -223,6 +234,24 @@ test "and so are clumps of any weight and gap" (luck: Int, measure: Measure) {
   }
 
   weights.push(Weight([1, heaviest, 80000, 500000][rng.below(4)]))
+  survey = Survey(weights, measure)
+  for depth in 1..survey.curves.size { expect_divided_as_the_ticket_says(survey, depth) }
+}
+
+test "and sizes that run into each other, on any scales" (luck: Int, measure: Measure) {
+  set_time_limit(120s)
+  var rng = random.new(luck), weights = List<Weight>()
+  (step, gap) = ([1, 100, 100, 500][rng.below(4)], [600, 2000, 8000][rng.below(3)])
+  lightest = rng.between(6000, 12000)
+  for size in 0..rng.between(2, 3) {
+    for _ in 0..rng.between(5, 12) {
+      weights.push(
+        Weight((lightest + size * gap + rng.below(gap / 2) + rng.below(gap / 2)) / step * step)
+      )
+    }
+  }
+
+  if rng.below(2) == 0 { weights.push(80000) }
   survey = Survey(weights, measure)
   for depth in 1..survey.curves.size { expect_divided_as_the_ticket_says(survey, depth) }
 }
