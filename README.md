@@ -12,7 +12,7 @@ It's written in Stet, whose pages are experimental. It has only been tried in Ch
 
 - **Pick a sack,** or press **Weigh your own** to type, paste or add a file of weights in grams. Your list is kept in the browser, and is the same in every tab. The sacks are made up, so you can **wash** one to see what was really planted.
 - **Choose a ruler.** **By grams** suits sizes that scatter by about as many grams as each other. **By proportion** suits a harvest whose big potatoes scatter more than its small ones, or one with a giant.
-- **Bag the sizes apart** where the verdict says to divide them. A red stake stands at each of those weights.
+- **Bag the sizes apart** where the verdict says to divide them. A red stake stands at each of those weights, and a potato of exactly that weight goes in the heavier bag.
 - **Set the slots** with the sliders, with **Jiggle**, by dragging the piles sideways, or by picking one of the twelve sketches.
 - **Test the roots** with the slider, or with a mouse by dragging in the soil. Escape undoes a drag.
 - **Point at or tap** a potato, a bin or a root to name it. The ledger has the figures as tables.
@@ -27,6 +27,7 @@ On a phone, the switch and the verdict are right under the picture, and the slid
 4. Switching rulers never adds, drops or alters a potato, and the second opinion is exactly the verdict that you get on switching.
 5. Each dividing weight lies in the dip that it's for, on the ruler and at the range that are shown.
 6. Ties never stop a far giant from being left out of the suggested range.
+7. Bags sorted at the dividing weights hold just the potatoes that the peaks count. An end bag also holds any strays beyond it.
 
 All but rule 4 hold by either ruler.
 
@@ -68,11 +69,11 @@ By proportion, 20 g to 40 g is as long as 200 g to 400 g. The rules above are me
 The verdict gives one dividing weight for each dip in the vine between the lightest size and the heaviest, lightest first. So a stray between two sizes has one on each side, and a stray beyond them adds none. With no such dip, or more than three, there's no line. The weights are in grams by either ruler. They follow the harvest, the ruler and the range, and never the slots.
 
 - A dip's bottom is found to the nearest 0.01 g. If it's flat, the roundest weight on it is taken, nearest to its middle.
-- The figure begins from the step that a peak's name would have at the bottom, and is always within one such step of it. It's the nearest multiple that will do, and if none will, the step is made ten times finer.
+- The figure begins from the step that a peak's name would have at the bottom, and is within one such step of it. It's the nearest multiple that will do, and if none will, the step is made ten times finer.
 - A figure will do if it's between the dip's two peaks, and nearer to the bottom than to either of them. At 0.01 g, it only has to be between them.
 - At the first step, it also has to be between the peaks' names, so sizes at 106 g and 116 g that are called 110 g and 120 g are divided at 111 g. At a finer step, that only decides among the three nearest multiples. So where a name is rounded right past the bottom, the figure stays by the bottom.
-- By proportion, two peaks of a few grams or less can be just 0.01 g apart. No weight lies between them, so rule 5 wins, and there's no line.
-- Rounding can put a few potatoes on the other side, so the bags needn't match the peaks' counts exactly.
+- If that figure would put a potato in the wrong bag, it's chosen again in the same way from the weights that wouldn't, and the names have no say. If none of those is within a step of the bottom, the nearest of them stands in for the bottom. That happens on a flat bottom that's full of potatoes, since the counts are parted at its light end.
+- If no weight in a dip fills the bags rightly, there's no line. For instance, by proportion two peaks of a few grams or less can be just 0.01 g apart.
 
 A stake's sign is on the plank, below every count and pennant, and takes the place of any figure of the ruler that it would cover. Its point is at its weight. Stakes that are crowded lean apart, so that each sign can be read.
 
@@ -116,9 +117,11 @@ Each level of smoothing has a *curve*, and the vine is the one at the end of the
 
 - The dips that count are just those between the lightest sturdy peak and the heaviest, in order. There's a weight for each or for none, and never more than three.
 - Rule 5. Each weight is at least 0.01 g, and strictly between the weights of its dip's two peaks. The rule is checked on every call, and if no figure passes, there's no line.
-- Each weight is close to what the code takes for the dip's bottom. It's off by no more than the step of the sliders by grams, and by no more than a tenth of the bottom's weight, or 0.01 g if that's more.
+- Rule 7. A potato is as heavy as a dividing weight just when it's on a hill on the heavier side of that dip, and the hills are what the peaks count. That each of those hills has a peak in the verdict is only tested.
+- With one to three dips, the line is left out only if one of them has no weight that does both.
+- Each weight is within one step of what the code takes for the dip's bottom, if any weight that does both is. Otherwise it's at most a step further off than the nearest that does. That step is no more than that of the sliders by grams, and no more than a tenth of the bottom's weight, or 0.01 g if that's more.
 
-Finding the bottom is only tested. So it isn't proved that a weight is near the vine's lowest point, or that you get a line whenever there should be one.
+Finding the bottom is only tested, so it isn't proved that a weight is near the vine's lowest point.
 
 **Switching** leaves the harvest and its washing as they were, and forgets the slots and the range that you had set. This rests on Stet's experimental model of a page's state.
 
@@ -132,7 +135,7 @@ Finding the bottom is only tested. So it isn't proved that a weight is near the 
 - That half a step is enough to merge two neighboring marks on the scales.
 - That every peak at a heavier level has a root, so that the counts of the peaks that last add up to the harvest. One that appeared partway down would get none, and wouldn't be called sturdy.
 - That no curve by grams has two peaks at 0.01 g or below, and that a name is rounded by just the step that the rule gives, and no finer.
-- Finding a dip's bottom, taking a flat one at its roundest weight, and giving the roundest figure that will do. The search and the rounding have claims of their own, but the code that joins them has none. A plain model works the vine out afresh for every sack and for random clumps, at every range. It also finds a line wherever there are one to three dips whose peaks are 0.02 g or more apart.
+- Finding a dip's bottom, taking a flat one at its roundest weight, and giving the roundest figure that will do. The search and the rounding have claims of their own, but the code that joins them has none. A plain model works the vine out afresh for every sack, for random clumps and for sizes that run into each other, at every range. It also fills the bags, and compares them with the counts.
 - Which mistake is named when a list is refused, unless it's numbered, and what the advice quotes.
 - All that's on the page, since the proofs stop at the values that the rules return. That's keeping her list, passing her choices to the rules, the sentences and figures, the drawing, the stakes, the potatoes' motion and the gestures. Page tests read back its sentences and tables, and sample the canvas's pixels.
 

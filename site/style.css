@@ -74,7 +74,7 @@ canvas.in-soil { cursor: ns-resize }
 
 .findings {
   grid-template-rows: auto auto 1fr;
-  min-height: 24rem;
+  min-height: 25.5rem;
   border-color: light-dark(#e8c25c, #6d5620);
   background: light-dark(#fff3cf, #33280f);
 }

@@ -37,6 +37,7 @@ test "the humps change with the slots, and the verdict doesn't" {
     "It looks like two sizes",
     "88 g 76 potatoes 172 g 54 potatoes",
     "Divide them at 136 g.",
+    "A potato of that weight goes in the heavier bag.",
     "Sturdy peaks near 88 g and 172 g last from 1.2 g to 20 g of smoothing.",
   ]
   expect tab.texts(css(".verdict > *")) == verdict

@@ -18,6 +18,7 @@ pub view Findings() {
       <Sizes/>
       if words.about_dividing(garden.dividers) is some(line) {
         <strong class="divide">{line}</strong>
+        <small class="tie">{words.about_a_tie(garden.dividers)}</small>
       }
       <p>{words.about_sturdy_peaks(garden.peaks, garden.stated_range)}</p>
       if words.about_strays(garden.peaks) is some(strays) { <p>{strays}</p> }

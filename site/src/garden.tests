@@ -96,6 +96,7 @@ test "her choice of ruler stays for the next harvest, and the verdict says which
     "It looks like two sizes",
     "101 g 16 potatoes 201 g 16 potatoes",
     "Divide them at 142 g.",
+    "A potato of that weight goes in the heavier bag.",
     "Sturdy peaks near 101 g and 201 g last from 0.5% to 20% of smoothing.",
   ]
   expect tab.texts(css(".ledger tbody tr:has(.badge)"))
@@ -189,13 +190,11 @@ test "the verdict and the legend say which bag takes a potato of exactly the div
   weigh(tab, "59 79 86 89 94 105 106 134 152 154 162 180 184 189")
   expect tab.texts(css(".sizes small")) == ["7 potatoes"; 2]
   expect dividing(tab) == ["Divide them at 134 g."]
-  expect tab.texts(css(".verdict .tie"))
-    == ["A potato of exactly that weight goes in the heavier bag."]
+  expect tab.texts(css(".verdict .tie")) == ["A potato of that weight goes in the heavier bag."]
   expect tab.has_text(css(".legend"), "exactly that weight goes in the heavier bag")
   weigh(tab, three_sizes.repeat(4))
   tab.click("By proportion")
-  expect tab.texts(css(".verdict .tie"))
-    == ["A potato of exactly such a weight goes in the heavier bag."]
+  expect tab.texts(css(".verdict .tie")) == ["A potato of such a weight goes in the heavier bag."]
   weigh(tab, "150 ".repeat(6))
   expect dividing(tab).is_empty() and tab.count(css(".verdict .tie")) == 0
 }

@@ -36,8 +36,9 @@ pub view Legend() {
       <dt><Icon name={icons.signpost}/>"A stake marks where to divide the sizes"</dt>
       <dd>
         "A red stake stands at a round weight near the bottom of each dip in the vine, from the "
-        "lightest size to the heaviest. Bag the potatoes on either side of it apart. With more than "
-        "three such dips, there are no stakes."
+        "lightest size to the heaviest. Bag the potatoes on either side of it apart. A potato of "
+        "exactly that weight goes in the heavier bag. With more than three such dips, there are no "
+        "stakes."
       </dd>
     </dl>
   </section>

@@ -52,6 +52,10 @@ pub fn about_dividing(weights: [Int]) -> Text? {
   "Divide them at {listed(weights.map(grams))}."
 }
 
+pub fn about_a_tie(weights: [Int]) -> Text {
+  "A potato of {if weights.size == 1 { "that" } else { "such a" }} weight goes in the heavier bag."
+}
+
 pub fn about_strays(peaks: [Peak]) -> Text? {
   match peaks.filter(peak => peak.verdict == :stray) {
     [] => none

@@ -3,12 +3,14 @@ import ./curve { Hill }
 import ./names { first_step, finer }
 import ./ruler { power_of_ten_up_to, round_to }
 import ./survey { Peak, Survey }
+import ./weight { Weight }
 
 // With more dips than this, it says nothing.
 const most_dividers = 3
 
-// The weights of a dip's two peaks, and of its bottom.
-data Dip { lighter: Int, bottom: Int, heavier: Int }
+// The weights of a dip's two peaks and of its bottom, and of the nearest potato that's counted on
+// each side of it.
+data Dip { lighter: Int, bottom: Int, heavier: Int, last_light: Weight, first_heavy: Weight }
 
 // There's one for each dip in the vine between the lightest size and the heaviest, lightest first.
 // `peaks` are the survey's at this depth.
@@ -31,10 +33,10 @@ pub fn dividing_weights(survey: Survey, depth: Size, peaks: [Peak]) -> List<Int>
     }
   }
 
-  // It's within a name's step of the bottom.
+  // It's within a name's step of the bottom, unless the bags forbid that.
   claim every k, weight in result {
-    bottom = dip_between(survey, depth, vine[wanted[k] - 1], vine[wanted[k]]).bottom
-    (weight - bottom).abs() <= first_step(bottom, survey.ruler.notch)
+    dip_between(survey, depth, vine[wanted[k] - 1], vine[wanted[k]])
+      .is_near_enough(weight, survey.ruler.notch)
   }
 
   // Up to three dips go without only if one of them has no room for a weight.
@@ -77,12 +79,31 @@ fn dips_between_sizes(hills: [Hill], peaks: [Peak]) -> List<Int> {
 }
 
 fn dip_between(survey: Survey, depth: Size, lighter: Hill, heavier: Hill) -> Dip {
+  claim result.lighter == survey.ruler.measure.weight_at(lighter.peak)
+  claim result.heavier == survey.ruler.measure.weight_at(heavier.peak)
+  claim every i, potato in survey.weights {
+    if survey.places[i] < heavier.from {
+      potato <= result.last_light
+    } else {
+      potato >= result.first_heavy
+    }
+  }
+
+  // Both are potatoes on those sides, so no weight is ruled out that would fill the bags rightly.
+  claim survey.weights.has(result.last_light) and survey.weights.has(result.first_heavy)
+  claim survey.ruler.measure.place_of(result.last_light) < heavier.from
+  claim survey.ruler.measure.place_of(result.first_heavy) >= heavier.from
+
   measure = survey.ruler.measure
   bottom = survey.curves[depth].bottom_before(heavier, survey.places)
+  light = survey.weights.filter(potato => measure.place_of(potato) < heavier.from)
+  heavy = survey.weights.filter(potato => measure.place_of(potato) >= heavier.from)
   Dip {
     lighter: measure.weight_at(lighter.peak),
     bottom: roundest_between(measure.weight_at(bottom.from), measure.weight_at(bottom.to)),
     heavier: measure.weight_at(heavier.peak),
+    last_light: light.max() else panic("there's a size on the lighter side"),
+    first_heavy: heavy.min() else panic("there's a size on the heavier side"),
   }
 }
 
@@ -101,41 +122,83 @@ fn roundest_between(from: Int, to: Int) -> Int {
   middle
 }
 
-// Some weight within 0.01 g of the bottom is between the peaks.
+// A weight has to be in the dip, and to send each potato to the side on which it's counted.
+fn Dip.allows(self, weight: Int) -> Bool {
+  @lighter < weight < @heavier and @last_light < weight <= @first_heavy
+}
+
 spec fn Dip.has_room(self) -> Bool {
-  any weight in @bottom - 1..=@bottom + 1 { weight >= 1 and @lighter < weight < @heavier }
+  any weight: Int { @allows(weight) }
+}
+
+// It's within a name's step of the bottom if any weight that's allowed is, and otherwise no more
+// than a step further off than the nearest.
+spec fn Dip.is_near_enough(self, figure: Int, notch: Int) -> Bool {
+  step = first_step(@bottom, notch)
+  every weight: Int {
+    if @allows(weight) {
+      least = (weight - @bottom).abs()
+      (figure - @bottom).abs() <= (if least <= step { step } else { least + step })
+    }
+  }
 }
 
 fn figure_for(dip: Dip, peaks: [Peak], notch: Int) -> Int? {
   require notch >= 1
-  spec name_step = first_step(dip.bottom, notch)
   claim if result is some(figure) {
-    figure >= 1 and dip.lighter < figure < dip.heavier and (figure - dip.bottom).abs() <= name_step
+    dip.allows(figure) and dip.is_near_enough(figure, notch)
   } else {
     not dip.has_room()
   }
 
   // It's the bottom, rounded as a name would be, whenever that will do.
+  spec name_step = first_step(dip.bottom, notch)
   spec rounded = round_to(dip.bottom, name_step)
   claim if dip.bottom >= 0
-      and dip.is_divided_by(rounded, name_step)
+      and dip.allows(rounded)
+      and dip.is_divided_by(rounded, dip.bottom, name_step)
       and not belies_a_name(rounded, peaks) {
     result == rounded
   }
 
-  // Rounding never cuts a size in two: a figure stays nearer to the bottom than to either peak.
-  claim if result is some(figure) and dip.bottom >= 0 {
+  // Rounding alone never takes a figure nearer to either peak than to the bottom.
+  claim if result is some(figure) and dip.allows(dip.bottom) {
     off_by = (figure - dip.bottom).abs()
     off_by <= 1 or (off_by < figure - dip.lighter and off_by < dip.heavier - figure)
   }
 
+  (least, most) = (max(dip.lighter, 0) + 1, dip.heavier - 1)
+  figure = try round_within(dip, least, most, peaks, notch)
+  if dip.allows(figure) { return figure }
+
+  // The bags may cost it roundness or nearness, so the names have no say, and cost it no more.
+  round_within(dip, max(least, dip.last_light + 1), min(most, dip.first_heavy), [], notch)
+}
+
+// A round figure from `least` to `most` that's near the dip's bottom.
+fn round_within(dip: Dip, least: Int, most: Int, peaks: [Peak], notch: Int) -> Int? {
+  require notch >= 1
+  spec name_step = first_step(dip.bottom, notch)
+  spec rounded = round_to(dip.bottom, name_step)
+  claim if least <= dip.bottom <= most
+      and least <= rounded <= most
+      and dip.bottom >= 0
+      and dip.is_divided_by(rounded, dip.bottom, name_step)
+      and not belies_a_name(rounded, peaks) {
+    result == rounded
+  }
+
+  if least > most { return none }
+  closest = dip.bottom.clamp(least, most)
   reach = first_step(dip.bottom, notch)
+  aim = if (closest - dip.bottom).abs() <= reach { dip.bottom } else { closest }
   var step = reach
   loop {
-    nearest = round_to(dip.bottom, step)
+    nearest = round_to(closest, step)
     best = [nearest, nearest + step, nearest - step]
-      .filter(figure => (figure - dip.bottom).abs() <= reach and dip.is_divided_by(figure, step))
-      .min_by(figure => (belies_a_name(figure, peaks), (figure - dip.bottom).abs()))
+      .filter(figure => least <= figure <= most)
+      .filter(figure => (figure - aim).abs() <= reach and dip.is_divided_by(figure, aim, step))
+      .min_by(figure => (belies_a_name(figure, peaks), (figure - aim).abs()))
     if step == 1 { return best }
 
     // A name may be rounded right past the bottom, so the names cost one step of roundness at most.
@@ -144,10 +207,9 @@ fn figure_for(dip: Dip, peaks: [Peak], notch: Int) -> Int? {
   }
 }
 
-// A round figure that's high on a peak's side would cut that size in two.
-fn Dip.is_divided_by(self, figure: Int, step: Int) -> Bool {
-  room = min(figure - @lighter, @heavier - figure)
-  figure >= 1 and room > 0 and (step == 1 or (figure - @bottom).abs() < room)
+// A round figure that's high on a peak's side wouldn't look as if it were in the dip.
+fn Dip.is_divided_by(self, figure: Int, aim: Int, step: Int) -> Bool {
+  step == 1 or (figure - aim).abs() < min(figure - @lighter, @heavier - figure)
 }
 
 // As in "near 110 g and 120 g, so divide them at 110 g", which reads as a mistake.

@@ -84,7 +84,41 @@ test "a figure is between the sizes' names, unless that would take it away from 
 }
 
 test "if the nearest round figure won't do, the one on the bottom's other side may" {
-  expect figure_for(Dip { lighter: 10900, bottom: 11400, heavier: 16000 }, [], 1000) == 12000
+  dip = Dip { lighter: 10900, bottom: 11400, heavier: 16000, last_light: 10900, first_heavy: 16000 }
+  expect figure_for(dip, [], 1000) == 12000
+}
+
+test "a figure that the bags have moved isn't made finer for a name's sake" {
+  // The heavier size is called 100 g at first, but 99 g would take three from the lighter.
+  expect divided("{"92 94 94 96 99 103 104 106 ".repeat(3)} 800", :grams) == [10000]
+}
+
+fn between_potatoes(last_light: Weight, first_heavy: Weight) -> Int? {
+  figure_for(Dip { lighter: 2000, bottom: 5030, heavier: 8000, last_light, first_heavy }, [], 100)
+}
+
+// A figure gives up roundness before nearness, and both before the bags.
+test between_potatoes {
+  4000, 6000 => 5000
+  5000, 6000 => 5100
+  5000, 5090 => 5030
+  5100, 6000 => 5110
+  5129, 6000 => 5130
+  5130, 6000 => 5200
+  4000, 4650 => 4600
+  4610, 4650 => 4650
+  7999, 9000 => none
+  1000, 2000 => none
+}
+
+test "a flat dip that's full of potatoes is divided where the counts are, and not in its middle" {
+  even = List.filled_by(201, i => "{100 + i}").join(" ")
+  survey = Survey(read_weights("{even} {"100 300 ".repeat(20)}"))
+  depth = survey.curves.find_where(curve => curve.smoothing == 500) else panic("no such level")
+
+  // The heap at 100 g fades to a billionth of a bell 6.9 standard deviations out, at 134.4 g.
+  expect survey.judge_peaks(depth).map(peak => peak.potatoes) == [55, 186]
+  expect dividing_weights(survey, depth, survey.judge_peaks(depth)) == [13500]
 }
 
 test "a flat bottom is divided at the roundest weight on it" {
@@ -166,9 +200,8 @@ fn expect_divided_as_the_ticket_says(survey: Survey, depth: Int) {
   lasting = peaks.filter(peak => peak.verdict != :fleeting)
   first = lasting.find_where(peak => peak.verdict == :sturdy) else 0
   last = lasting.find_last_where(peak => peak.verdict == :sturdy) else 0
-  has_room = List
-    .filled_by(last - first, i => first + i)
-    .all(i => lasting[i + 1].weight - lasting[i].weight >= 2)
+  rooms = List.filled_by(last - first, i => plain_room(survey, lasting, first + i))
+  has_room = rooms.all(((least, most)) => least <= most)
   expect figures.size == (if last - first <= 3 and has_room { last - first } else { 0 })
   if not figures.is_empty() {
     bags = List.filled_by(figures.size + 1, bag => {
@@ -185,21 +218,44 @@ fn expect_divided_as_the_ticket_says(survey: Survey, depth: Int) {
     (from, to) = (lasting[first + i].weight, lasting[first + i + 1].weight)
     expect from < figure < to
 
-    // The vine is as low within a step of the figure as it is anywhere between the peaks. The
-    // bottom is rounded to 0.01 g, and heights to billionths.
-    step = plain_step(figure, survey.ruler.notch)
-    reach = F64(step) + 0.5
+    // The vine is as low within a step of the figure as it is anywhere between the peaks, unless
+    // the bags allow no such figure. The bottom is rounded to 0.01 g, and heights to billionths.
+    (least, most) = rooms[i]
     (low, high) = (F64(max(from, 1)), F64(to))
+    bottom = lowest_at(survey, depth, low, high)
+    step = plain_step(bottom.round().to_int_clamped(), survey.ruler.notch)
+    floor = plain_height(survey, depth, bottom) + 2e-9
+    reach = F64(step) + 0.5
     near = lowest(survey, depth, max(F64(figure) - reach, low), min(F64(figure) + reach, high))
-    expect near <= lowest(survey, depth, low, high) + 2e-9
+    allowed = lowest(survey, depth, max(F64(least - step), low), min(F64(most + step), high))
+    expect near <= floor or (allowed > floor and min(figure - least, most - figure) <= step)
 
-    // Where there's room, it's as round as a name.
-    if min(figure - from, to - figure) >= 3 * step { expect figure % step == 0 }
+    // Where there's room, it's as round as a name, unless the bags rule out the round weights.
+    if min(figure - from, to - figure) >= 3 * step and figure % step != 0 {
+      for round in [figure / step * step, figure.round_up(step)] {
+        expect not (least <= round <= most)
+          or lowest(survey, depth, F64(round - step), F64(round + step)) > floor
+      }
+    }
   }
 }
 
-// The lowest height between two weights, found by closing in on the lowest of twenty.
+// The least and most weights that are in the dip after a peak, and that fill the bags rightly.
+fn plain_room(survey: Survey, lasting: [Peak], peak: Int) -> (Int, Int) {
+  sorted = survey.weights.sorted()
+  lighter = lasting[..=peak].sum(it => it.potatoes)
+  (
+    max(lasting[peak].weight, sorted[lighter - 1]) + 1,
+    min(lasting[peak + 1].weight - 1, sorted[lighter]),
+  )
+}
+
 fn lowest(survey: Survey, depth: Int, from: F64, to: F64) -> F64 {
+  plain_height(survey, depth, lowest_at(survey, depth, from, to))
+}
+
+// Where the vine is lowest between two weights, found by closing in on the lowest of twenty.
+fn lowest_at(survey: Survey, depth: Int, from: F64, to: F64) -> F64 {
   var low = from, high = to
   for _ in 0..7 {
     gap = (high - low) / 20.0
@@ -209,7 +265,7 @@ fn lowest(survey: Survey, depth: Int, from: F64, to: F64) -> F64 {
     high = min(best + gap, to)
   }
 
-  min(plain_height(survey, depth, low), plain_height(survey, depth, high))
+  if plain_height(survey, depth, low) <= plain_height(survey, depth, high) { low } else { high }
 }
 
 test "every sack is divided as a plain model says, at every range" {
