@@ -89,6 +89,25 @@ test "two close sizes have different names, which are the same all over the page
   expect tab.attribute("Bin width", "step") == "1000"
 }
 
+test "a name is made finer to be on its own side of the dividing weight, all over the page" {
+  set_time_limit(120s)
+  tab = open_page()
+  weigh(tab, "{"99 104 ".repeat(10)} 800")
+  for (ruler, figure) in [("By proportion", 101), ("By grams", 102)] {
+    tab.click(ruler)
+    expect tab.texts(css(".sizes li")) == ["99 g 10 potatoes", "104 g 10 potatoes"]
+    expect tab.texts(css(".divide")) == ["Divide them at {figure} g."]
+    expect tab.texts(css(".verdict p"))[0].starts_with("Sturdy peaks near 99 g and 104 g last")
+    expect tab.texts(css(".gallery > p"))[0].contains("The one near 104 g keeps")
+    expect tab.texts(css(".ledger tbody tr:has(.badge) > :first-child")).sorted()
+      == ["104 g", "800 g", "99 g"]
+  }
+
+  // The ruler runs from 28.9 g to 870.1 g, so 104 g is 79 pixels along it.
+  tab.point_at(css("canvas"), 80.0, 420.0)
+  expect tab.texts(css(".caption"))[0].starts_with("A sturdy peak near 104 g.")
+}
+
 test "each mystery sack is a new one, and comes muddy" {
   tab = open_page()
   tab.click("Mystery sack")
