@@ -33,6 +33,16 @@ pub fn dividing_weights(survey: Survey, depth: Size, peaks: [Peak]) -> List<Int>
     }
   }
 
+  // The name of a peak that lasts is on the same side of each as the peak is, and never on it.
+  claim every peak in peaks {
+    every weight in result {
+      if peak.verdict != :fleeting {
+        (peak.weight >= weight or peak.name < weight)
+          and (peak.weight <= weight or peak.name > weight)
+      }
+    }
+  }
+
   // It's within a name's step of the bottom, unless the bags forbid that.
   claim every k, weight in result {
     dip_between(survey, depth, vine[wanted[k] - 1], vine[wanted[k]])

@@ -217,6 +217,7 @@ fn expect_divided_as_the_ticket_says(survey: Survey, depth: Int) {
   for i, figure in figures {
     (from, to) = (lasting[first + i].weight, lasting[first + i + 1].weight)
     expect from < figure < to
+    expect lasting[first + i].name < figure < lasting[first + i + 1].name
 
     // The vine is as low within a step of the figure as it is anywhere between the peaks, unless
     // the bags allow no such figure. The bottom is rounded to 0.01 g, and heights to billionths.
