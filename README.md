@@ -25,7 +25,7 @@ On a phone, the switch and the verdict are right under the picture, and the slid
 2. A weight on a boundary goes to the heavier side. Weights are whole hundredths of a gram, so this is exact.
 3. A peak is called sturdy only if it persists across the stated range of smoothing, on the ruler that's chosen.
 4. Switching rulers never adds, drops or alters a potato, and the second opinion is exactly the verdict that you get on switching.
-5. Each dividing weight lies in the dip that it's for, on the ruler and at the range that are shown.
+5. Each dividing weight lies in the dip that it's for, and strictly between the names of the peaks on either side, on the ruler and at the range that are shown.
 6. Ties never stop a far giant from being left out of the suggested range.
 7. Bags sorted at the dividing weights hold just the potatoes that the peaks count. An end bag also holds any strays beyond it.
 
@@ -39,7 +39,7 @@ The brief left these open, and this is what was decided. They're put in grams he
 - There's one suggested range for the whole harvest. So a wide size can blur two light ones together, one variety with a long heavy tail can pass for two, and nine or fewer far potatoes can be split into strays.
 - The step of your scales is guessed, and you aren't asked for it. Steps over 25 g, and ounces turned into grams, aren't recognized, so on such scales each mark can pass for a size. One weight that's off the marks undoes the guess too. So 30 potatoes of 75 g, 60 of 100 g and 30 of 125 g are one size, but with one more of 110 g they're three by grams.
 - A sturdy peak also needs five potatoes. Otherwise one giant, whose peak lasts a long way, would be a size of its own. Such a peak is called a stray.
-- A peak's name is its weight, rounded. The step begins as the slots' sliders' step, and is made ten times finer for as long as it's over a tenth of the weight. Peaks that last through the range and would share a name are then made finer until they differ, but never finer than 0.01 g. The name is the same in the verdict, on the root, in the captions and in the ledger.
+- A peak's name is its weight, rounded. The step begins as the slots' sliders' step, and is made ten times finer for as long as it's over a tenth of the weight. Peaks that last through the range and would share a name are then made finer until they differ, but never finer than 0.01 g. So is one whose name would be on a dividing weight or past it, until it's on its own side. The name is the same in the verdict, on the root, in the captions and in the ledger.
 - A peak is placed only to within about a twentieth of the smoothing, so a very light one's name can be finer than it's known. Beside a giant, a size of a gram or two can even be placed at 0 g or below. It's then named 0.01 g.
 - A sturdy peak's pennant goes on the tallest hump between its two valleys.
 - The belt takes up to 1,000 potatoes, of 0.01 g to 5,000 g. A list is either refused with a reason, or read whole and exactly. Nothing is skipped or rounded.
@@ -71,7 +71,7 @@ The verdict gives one dividing weight for each dip in the vine between the light
 - A dip's bottom is found to the nearest 0.01 g. If it's flat, the roundest weight on it is taken, nearest to its middle.
 - The figure begins from the step that a peak's name would have at the bottom, and is within one such step of it. It's the nearest multiple that will do, and if none will, the step is made ten times finer.
 - A figure will do if it's between the dip's two peaks, and nearer to the bottom than to either of them. At 0.01 g, it only has to be between them.
-- At the first step, it also has to be between the peaks' names, so sizes at 106 g and 116 g that are called 110 g and 120 g are divided at 111 g. At a finer step, that only decides among the three nearest multiples. So where a name is rounded right past the bottom, the figure stays by the bottom.
+- At the first step, it also has to be between the peaks' names, so sizes at 106 g and 116 g that are called 110 g and 120 g are divided at 111 g. At a finer step, that only decides among the three nearest multiples. So where a name is rounded right past the bottom, the figure stays by the bottom, and the name is made finer: sizes at 99 g and 104 g aren't called 99 g and 100 g.
 - If that figure would put a potato in the wrong bag, it's chosen again in the same way from the weights that wouldn't, and the names have no say. If none of those is within a step of the bottom, the nearest of them stands in for the bottom. That happens on a flat bottom that's full of potatoes, since the counts are parted at its light end.
 - If no weight in a dip fills the bags rightly, there's no line. For instance, by proportion two peaks of a few grams or less can be just 0.01 g apart.
 
@@ -116,7 +116,7 @@ Each level of smoothing has a *curve*, and the vine is the one at the end of the
 **Dividing weights.**
 
 - The dips that count are just those between the lightest sturdy peak and the heaviest, in order. There's a weight for each or for none, and never more than three.
-- Rule 5. Each weight is at least 0.01 g, and strictly between the weights of its dip's two peaks. The rule is checked on every call, and if no figure passes, there's no line.
+- Rule 5. Each weight is over 0.01 g, and strictly between the weights of its dip's two peaks. Every peak that lasts is named on its own side of each weight, and never on it.
 - Rule 7. A potato is as heavy as a dividing weight just when it's on a hill on the heavier side of that dip, and the hills are what the peaks count. That each of those hills has a peak in the verdict is only tested.
 - With one to three dips, the line is left out only if one of them has no weight that does both.
 - Each weight is within one step of what the code takes for the dip's bottom, if any weight that does both is. Otherwise it's at most a step further off than the nearest that does. That step is no more than that of the sliders by grams, and no more than a tenth of the bottom's weight, or 0.01 g if that's more.
@@ -154,7 +154,7 @@ Each ruler has one smoothing for the whole harvest. By grams, a wide heavy size 
 
 ## The code
 
-In site/src, rules/ has the rules and their claims, scene/ works out where things are, and paint/ draws them. rules/measure.stet turns weights into places on either ruler, and the curves and roots know only places. rules/dividers.stet says where to divide. garden.stet has what the gardener has chosen, hand.stet follows the pointer, words.stet has the sentences, and the rest are views.
+In site/src, rules/ has the rules and their claims, scene/ works out where things are, and paint/ draws them. rules/measure.stet turns weights into places on either ruler, and the curves and roots know only places. rules/dividers.stet says where to divide, and gives the peaks as the page names them. garden.stet has what the gardener has chosen, hand.stet follows the pointer, words.stet has the sentences, and the rest are views.
 
 It uses Stet's look, whose segmented buttons are the switch, and its data table, tabs, dialog, file button and icons. Two parts that might fit were left:
 

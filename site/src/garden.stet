@@ -1,7 +1,7 @@
 // What the gardener has chosen, and all that follows from it.
 import ./rules/bins { Slots, sort_into_bins }
 import ./rules/dials { Dials }
-import ./rules/dividers { dividing_weights }
+import ./rules/dividers { divide }
 import ./rules/flags { flag_humps }
 import ./rules/measure { Measure }
 import ./rules/sacks { Harvest, Sack }
@@ -37,8 +37,9 @@ live range = @survey.range_to(@depth)
 pub live stated_range =
   "{@measure.length_text(@range.lightest)} to {@measure.length_text(@range.heaviest)}"
 
-pub live peaks = @survey.judge_peaks(@depth)
-pub live dividers = dividing_weights(@survey, @depth, @peaks)
+live division = divide(@survey, @depth)
+pub live peaks = @division.peaks
+pub live dividers = @division.weights
 pub live flags = flag_humps(@survey.places, @bins, @peaks)
 
 // The peaks that she'd be shown on switching rulers.

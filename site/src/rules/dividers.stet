@@ -1,6 +1,6 @@
 // Says at which weights to divide the sizes.
 import ./curve { Hill }
-import ./names { first_step, finer }
+import ./names { belies, first_step, finer }
 import ./ruler { power_of_ten_up_to, round_to }
 import ./survey { Peak, Survey }
 import ./weight { Weight }
@@ -12,9 +12,31 @@ const most_dividers = 3
 // each side of it.
 data Dip { lighter: Int, bottom: Int, heavier: Int, last_light: Weight, first_heavy: Weight }
 
+// The peaks as the page names them, and the weights at which to divide the sizes.
+pub data Division { peaks: List<Peak>, weights: List<Int> }
+
+// The weights are chosen to suit the roundest names, and any name that still clashes gives way.
+pub fn divide(survey: Survey, depth: Size) -> Division {
+  claim result.weights == dividing_weights(survey, depth, survey.judge_peaks(depth))
+  claim result.peaks == survey.judge_peaks(depth, result.weights)
+
+  // The name of a peak that lasts is on the same side of each as the peak is, and never on it.
+  claim every peak in result.peaks {
+    every weight in result.weights {
+      if peak.verdict != :fleeting {
+        (peak.weight >= weight or peak.name < weight)
+          and (peak.weight <= weight or peak.name > weight)
+      }
+    }
+  }
+
+  weights = dividing_weights(survey, depth, survey.judge_peaks(depth))
+  Division { peaks: survey.judge_peaks(depth, weights), weights }
+}
+
 // There's one for each dip in the vine between the lightest size and the heaviest, lightest first.
 // `peaks` are the survey's at this depth.
-pub fn dividing_weights(survey: Survey, depth: Size, peaks: [Peak]) -> List<Int> {
+fn dividing_weights(survey: Survey, depth: Size, peaks: [Peak]) -> List<Int> {
   spec measure = survey.ruler.measure
   spec vine = survey.curves[depth].hills()
   spec wanted = dips_between_sizes(vine, peaks)
@@ -23,23 +45,13 @@ pub fn dividing_weights(survey: Survey, depth: Size, peaks: [Peak]) -> List<Int>
   // Each lies in the dip that it's for, so no size's own peak ends up in the wrong bag.
   claim every k, weight in result {
     (lighter, heavier) = (vine[wanted[k] - 1], vine[wanted[k]])
-    weight >= 1 and measure.weight_at(lighter.peak) < weight < measure.weight_at(heavier.peak)
+    weight > 1 and measure.weight_at(lighter.peak) < weight < measure.weight_at(heavier.peak)
   }
 
   // A potato is as heavy as one just when it's counted on the heavier side of that dip.
   claim every k, weight in result {
     every i, potato in survey.weights {
       (potato >= weight) == (survey.places[i] >= vine[wanted[k]].from)
-    }
-  }
-
-  // The name of a peak that lasts is on the same side of each as the peak is, and never on it.
-  claim every peak in peaks {
-    every weight in result {
-      if peak.verdict != :fleeting {
-        (peak.weight >= weight or peak.name < weight)
-          and (peak.weight <= weight or peak.name > weight)
-      }
     }
   }
 
@@ -222,10 +234,6 @@ fn Dip.is_divided_by(self, figure: Int, aim: Int, step: Int) -> Bool {
   step == 1 or (figure - aim).abs() < min(figure - @lighter, @heavier - figure)
 }
 
-// As in "near 110 g and 120 g, so divide them at 110 g", which reads as a mistake.
 fn belies_a_name(figure: Int, peaks: [Peak]) -> Bool {
-  peaks.any(peak => {
-    peak.verdict != :fleeting
-      and (if peak.weight < figure { peak.name >= figure } else { peak.name <= figure })
-  })
+  peaks.any(peak => peak.verdict != :fleeting and belies(peak.name, peak.weight, figure))
 }

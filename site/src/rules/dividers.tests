@@ -14,7 +14,7 @@ fn divided(typed: Str, measure: Measure, range: Int? = none) -> List<Int> {
     survey.suggested_depth
   }
 
-  dividing_weights(survey, depth, survey.judge_peaks(depth))
+  divide(survey, depth).weights
 }
 
 test "two sizes have one dividing weight, by either ruler" {
@@ -74,13 +74,19 @@ test "a figure is made finer only if no rounder one will do" {
   expect divided("{"119 124.6 ".repeat(10)} 800", :grams, range: 200) == [12200]
 }
 
-test "a figure is between the sizes' names, unless that would take it away from the bottom" {
-  // Both pairs are called 110 g and 120 g.
-  expect beside_a_giant("106 116.4") == [11100]
-  expect beside_a_giant("105.4 115.2") == [11100]
+fn names_beside_a_giant(pair: Str) -> List<Int> {
+  survey = Survey(read_weights("{"{pair} ".repeat(10)} 800"))
+  divide(survey, survey.suggested_depth).peaks.map(peak => peak.name)
+}
 
-  // These are called 99 g and 100 g.
+test "a figure is made finer to be between the sizes' names" {
+  pair = each("106 116.4", "105.4 115.2")
+  expect beside_a_giant(pair) == [11100] and names_beside_a_giant(pair) == [11000, 12000, 80000]
+}
+
+test "where that would take it away from the bottom, a name is made finer, and no other" {
   expect beside_a_giant("99.2 104.6") == [10200]
+  expect names_beside_a_giant("99.2 104.6") == [9900, 10500, 80000]
 }
 
 test "if the nearest round figure won't do, the one on the bottom's other side may" {
@@ -118,7 +124,7 @@ test "a flat dip that's full of potatoes is divided where the counts are, and no
 
   // The heap at 100 g fades to a billionth of a bell 6.9 standard deviations out, at 134.4 g.
   expect survey.judge_peaks(depth).map(peak => peak.potatoes) == [55, 186]
-  expect dividing_weights(survey, depth, survey.judge_peaks(depth)) == [13500]
+  expect divide(survey, depth).weights == [13500]
 }
 
 test "a flat bottom is divided at the roundest weight on it" {
@@ -195,9 +201,17 @@ fn plain_step(weight: Int, notch: Int) -> Int {
 }
 
 fn expect_divided_as_the_ticket_says(survey: Survey, depth: Int) {
-  peaks = survey.judge_peaks(depth)
-  figures = dividing_weights(survey, depth, peaks)
+  Division { peaks, weights: figures } = divide(survey, depth)
   lasting = peaks.filter(peak => peak.verdict != :fleeting)
+
+  // A name changes only if it was on the wrong side of a figure, and nothing else changes at all.
+  for i, before in survey.judge_peaks(depth) {
+    expect Peak { ..peaks[i], name: before.name } == before
+    is_astray =
+      figures.any(it => min(before.name, before.weight) <= it <= max(before.name, before.weight))
+    expect (peaks[i].name != before.name) == (is_astray and before.verdict != :fleeting)
+  }
+
   first = lasting.find_where(peak => peak.verdict == :sturdy) else 0
   last = lasting.find_last_where(peak => peak.verdict == :sturdy) else 0
   rooms = List.filled_by(last - first, i => plain_room(survey, lasting, first + i))

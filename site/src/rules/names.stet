@@ -10,7 +10,12 @@ pub spec fn is_close_name(name: Int, weight: Int, notch: Int) -> Bool {
   if weight >= 1 { 20 * off_by <= weight and 2 * off_by <= notch } else { name == 1 }
 }
 
-pub fn name_summits(summits: [Summit], notch: Int) -> List<Int> {
+// As in "near 99 g and 100 g, so divide them at 102 g", which reads as a mistake.
+pub fn belies(name: Int, weight: Int, divider: Int) -> Bool {
+  if weight < divider { name >= divider } else { name <= divider }
+}
+
+pub fn name_summits(summits: [Summit], notch: Int, dividers: [Int] = []) -> List<Int> {
   require notch >= 1
   claim result.size == summits.size
   claim every i, name in result { is_close_name(name, summits[i].weight, notch) }
@@ -20,6 +25,15 @@ pub fn name_summits(summits: [Summit], notch: Int) -> List<Int> {
     every j, b in summits {
       if i != j and a.is_lasting and b.is_lasting and result[i] == result[j] {
         max(a.weight, 1) == max(b.weight, 1)
+      }
+    }
+  }
+
+  // One that lasts is named on its own side of each dividing weight that's over 0.01 g.
+  claim every i, summit in summits {
+    every divider in dividers {
+      if summit.is_lasting and divider > 1 and divider != summit.weight {
+        not belies(result[i], summit.weight, divider)
       }
     }
   }
@@ -35,7 +49,9 @@ pub fn name_summits(summits: [Summit], notch: Int) -> List<Int> {
 
     names = List.filled_by(summits.size, i => max(round_to(summits[i].weight, steps[i]), 1))
     next_steps = List.filled_by(summits.size, i => {
-      if is_shared(summits, names, i) { finer(steps[i]) } else { steps[i] }
+      is_astray =
+        summits[i].is_lasting and dividers.any(it => belies(names[i], summits[i].weight, it))
+      if is_astray or is_shared(summits, names, i) { finer(steps[i]) } else { steps[i] }
     })
 
     if next_steps == steps { return names }

@@ -25,6 +25,19 @@ test "names are made finer again if that brings two of them together" {
   expect names_of([10610, 11462, 11523, 12410]) == [10600, 11460, 11520, 12400]
 }
 
+fn names_around(weights: [Int], divider: Int) -> List<Int> {
+  name_summits(weights.map(weight => Summit { weight, is_lasting: true }), 1000, [divider])
+}
+
+// A name that's on a dividing weight or past it is made finer, and no finer than it needs.
+test names_around {
+  [10640, 11640], 11100 => [11000, 12000]
+  [10640, 11640], 11000 => [10600, 12000]
+  [10640, 11440], 11000 => [10600, 11400]
+  [10964, 11640], 11000 => [10960, 12000]
+  [-480, 3], 2          => [1, 3]
+}
+
 type Light = Int where 1 <= it <= 30000
 type Gap = Int where 1 <= it <= 1200
 

@@ -2,7 +2,7 @@
 import ./curve { Curve, Hill, are_apart, smooth }
 import ./ladder { Ladder, is_next_level }
 import ./measure { Measure }
-import ./names { Summit, is_close_name, name_summits }
+import ./names { Summit, belies, is_close_name, name_summits }
 import ./roots { Root, follows_one_peak, grow_roots, is_full_grown, roots_never_meet }
 import ./ruler { Ruler }
 import ./weight { Weight }
@@ -117,7 +117,8 @@ spec fn Survey.persists(self, root: Root, depth: Int) -> Bool {
     and every level in 0..=depth { @curves[level].has_peak_at(root.path[level].peak) }
 }
 
-pub fn Survey.judge_peaks(self, depth: Size) -> List<Peak> {
+// The dividing weights change nothing but the names.
+pub fn Survey.judge_peaks(self, depth: Size, dividers: [Int] = []) -> List<Peak> {
   claim result.size == @roots.size and every i, peak in result { peak.root == @roots[i] }
 
   // A peak is called sturdy only if it persists across the stated range of smoothing.
@@ -186,6 +187,15 @@ pub fn Survey.judge_peaks(self, depth: Size) -> List<Peak> {
     }
   }
 
+  // One that lasts is named on its own side of each dividing weight that's over 0.01 g.
+  claim every peak in result {
+    every divider in dividers {
+      if peak.verdict != :fleeting and divider > 1 and divider != peak.weight {
+        not belies(peak.name, peak.weight, divider)
+      }
+    }
+  }
+
   prove every i, a in @roots {
     every j, b in @roots {
       if i != j and depth < a.path.size and depth < b.path.size {
@@ -196,7 +206,7 @@ pub fn Survey.judge_peaks(self, depth: Size) -> List<Peak> {
     @roots_keep_apart(i, j, depth)
   }
 
-  names = name_summits(@roots.map(root => @summit_of(root, depth)), @ruler.notch)
+  names = name_summits(@roots.map(root => @summit_of(root, depth)), @ruler.notch, dividers)
   List.filled_by(@roots.size, i => @judge(@roots[i], depth, names[i]))
 }
 
