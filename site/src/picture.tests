@@ -172,6 +172,36 @@ test "by proportion, a giant leaves room for the labels of two light sizes" {
   }
 }
 
+// How many gold labels a row crosses in its first 180 pixels. A root is under 16 pixels wide.
+fn count_labels(tab: BrowserTab, y: F64) -> Int {
+  var labels = 0, run = 0
+  for x in 0..180 by 2 {
+    run = if color_at(tab, F64(x), y) == root_gold { run + 2 } else { 0 }
+    if run == 20 { labels += 1 }
+  }
+
+  labels
+}
+
+test "by grams too, both light sizes have labels, and nothing hides where they cross the line" {
+  set_time_limit(120s)
+  tab = open_heaps()
+  weigh(tab, "{"68 74 79 81 86 93 154 168 177 183 192 209 ".repeat(4)} 1800")
+
+  // Each has the window's width, the canvas's, the dashed line's y, and a row through the labels.
+  for (window, width, line, row) in [(1280, 880.0, 490.0, 451.0), (390, 366.0, 349.0, 374.0)] {
+    tab.resize(window, 800)
+    wait(1s)
+    expect tab.texts(css(".sizes b")) == ["80 g", "180 g"]
+    expect count_labels(tab, row) == 2
+
+    // The ruler runs from -105.2 g to 1,973.2 g.
+    for grams in [80.0, 180.0] {
+      expect color_at(tab, (grams + 105.2) * width / 2078.4, line) == root_gold
+    }
+  }
+}
+
 const stake_red = TestColor { r: 0xb5, g: 0x38, b: 0x2a, a: 255 }
 
 fn has_post_at(tab: BrowserTab, x: F64) -> Bool { color_at(tab, x, ground + 36.0) == stake_red }
