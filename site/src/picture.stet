@@ -129,7 +129,7 @@ fn paint(pen: Pen) {
   paint_range(pen, @stage, garden.depth)
   paint_roots(pen, @stage, garden.peaks, garden.depth, @growth)
   for stake in @standing { paint_post(pen, @stage, stake) }
-  paint_depth_marks(pen, @stage, garden.survey, garden.depth)
+  paint_depth_marks(pen, @stage, garden.survey, garden.peaks, garden.depth)
   paint_crates(pen, @stage, @piles, counts)
   paint_potatoes(pen)
   paint_frames(pen, @stage, @piles, counts)

@@ -1,7 +1,7 @@
 // Strokes that all the painters use.
 import browser
 import math { tau }
-import ../scene/stage { Point }
+import ../scene/labels { Label, label_height }
 
 pub type Pen = CanvasRenderingContext2D
 
@@ -70,18 +70,19 @@ pub fn write(
   pen.fill_text(text, x, y)
 }
 
-// A few words on a rounded label. It's centered on `at`, but kept inside the canvas's width.
-pub fn tag(pen: Pen, text: Str, at: Point, canvas_width: F64, color: Str) {
-  width = min(pen.measure_text(text).width + 16.0, canvas_width - 8.0)
-  left = max(min(at.x - width / 2.0, canvas_width - width - 4.0), 4.0)
+pub fn tag_width(pen: Pen, text: Str) -> F64 { pen.measure_text(text).width + 16.0 }
+
+// A few words on a rounded label.
+pub fn tag(pen: Pen, label: Label, color: Str) {
+  Label { text, at, width } = label
   pen.fill_style = color
   pen.begin_path()
-  pen.round_rect(left, at.y - 10.0, width, 20.0, 10.0)
+  pen.round_rect(at.x - width / 2.0, at.y - label_height / 2.0, width, label_height, 10.0)
   pen.fill()
   stroke(pen, 1.0, "#3a2a1c66")
   pen.text_align = :center
   pen.fill_style = ink
-  pen.fill_text(text, left + width / 2.0, at.y + 1.0, max_width: width - 12.0)
+  pen.fill_text(text, at.x, at.y + 1.0, max_width: width - 12.0)
 }
 
 pub fn dashes(pen: Pen, from: (F64, F64), to: (F64, F64), width: F64, color: Str) {

@@ -1,10 +1,10 @@
 // The roots, and the stated range of smoothing that they have to reach through.
 import browser
 import ../rules/survey { Peak, Survey, Verdict }
-import ../rules/weight { grams }
+import ../scene/labels { knot_of, name_roots, place_range_tag }
 import ../scene/quirk { quirk }
-import ../scene/stage { Point, Stage }
-import ./pen { Pen, box, cream, dashes, disc, gold, line, stroke, tag, write }
+import ../scene/stage { Stage }
+import ./pen { Pen, box, cream, dashes, disc, gold, line, stroke, tag, tag_width, write }
 
 pub table color_of(verdict: Verdict) -> Str {
   :sturdy   => gold
@@ -19,7 +19,7 @@ pub fn paint_range(pen: Pen, stage: Stage, depth: Int) {
 }
 
 // The marks have a dark outline, since roots run behind them on a narrow screen.
-pub fn paint_depth_marks(pen: Pen, stage: Stage, survey: Survey, depth: Int) {
+pub fn paint_depth_marks(pen: Pen, stage: Stage, survey: Survey, peaks: [Peak], depth: Int) {
   bottom = stage.y_of(depth)
   for level in 2..survey.curves.size - 1 by 5 {
     y = stage.y_of(level)
@@ -37,13 +37,9 @@ pub fn paint_depth_marks(pen: Pen, stage: Stage, survey: Survey, depth: Int) {
   }
 
   write(pen, "↓ more smoothing", 8.0, stage.height - 10.0, "#d3bd9c", align: :left)
-  tag(
-    pen,
-    "↕ {stage.ruler.measure.length_text(survey.curves[depth].smoothing)}",
-    Point { x: 0.0, y: bottom },
-    stage.width,
-    cream,
-  )
+  range = "↕ {stage.ruler.measure.length_text(survey.curves[depth].smoothing)}"
+  lasting = peaks.filter(peak => peak.verdict != :fleeting)
+  tag(pen, place_range_tag(stage, lasting, depth, range, tag_width(pen, range)), cream)
 }
 
 // `growth` goes from 0 to 1 as the roots push down.
@@ -58,14 +54,13 @@ pub fn paint_roots(pen: Pen, stage: Stage, peaks: [Peak], depth: Int, growth: F6
 // There's a knot where a root crosses the end of the range, with a label if there's room for one.
 fn paint_knots(pen: Pen, stage: Stage, lasting: [Peak], depth: Int) {
   for peak in lasting {
-    (x, y, color) = (stage.x_at(peak.hill.peak), stage.y_of(depth), color_of(peak.verdict))
-    disc(pen, x, y, 11.0, "{color}44")
-    disc(pen, x, y, 6.0, color)
-    if lasting.count(other => (stage.x_at(other.hill.peak) - x).abs() < 64.0) == 1 {
-      // It goes above if it can, where it won't hide the root's tip.
-      offset = if y - 36.0 > stage.soil_top() { -23.0 } else { 23.0 }
-      tag(pen, grams(peak.name), Point { x, y: y + offset }, stage.width, color)
-    }
+    (knot, color) = (knot_of(stage, peak, depth), color_of(peak.verdict))
+    disc(pen, knot.x, knot.y, 11.0, "{color}44")
+    disc(pen, knot.x, knot.y, 6.0, color)
+  }
+
+  for name in name_roots(stage, lasting, depth, text => tag_width(pen, text)) {
+    tag(pen, name.label, color_of(name.verdict))
   }
 }
 
