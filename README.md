@@ -42,6 +42,7 @@ The brief left these open, and this is what was decided. They're put in grams he
 - A peak's name is its weight, rounded. The step begins as the slots' sliders' step, and is made ten times finer for as long as it's over a tenth of the weight. Peaks that last through the range and would share a name are then made finer until they differ, but never finer than 0.01 g. So is one whose name would be on a dividing weight or past it, until it's on its own side. The name is the same in the verdict, on the root, in the captions and in the ledger.
 - A peak is placed only to within about a twentieth of the smoothing, so a very light one's name can be finer than it's known. Beside a giant, a size of a gram or two can even be placed at 0 g or below. It's then named 0.01 g.
 - A sturdy peak's pennant goes on the tallest hump between its two valleys.
+- With up to three sizes, each one's root has its name by the dashed line. Names that are crowded lean apart, each on a string from its root's knot, and take the place of any mark of depth that they would cover. The line's tag moves along it if it would hide a size's knot. Strays, and four or more sizes, are named only where there's room.
 - The belt takes up to 1,000 potatoes, of 0.01 g to 5,000 g. A list is either refused with a reason, or read whole and exactly. Nothing is skipped or rounded.
 - A comma is refused as unclear where it could be a decimal mark. That's after an entry of all digits, if the word has just two entries, as `85,25` does, or if the next entry in the word is a single digit, with or without `g`. The advice quotes the first such pair, so `120,85,5,90,5` is refused for `85,5`. Two commas together count as one, and a comma followed by a space is a plain separator.
 - A list is refused as numbered if three lines in a row begin with the entries 1, 2 and 3, in that order, and each holds a further entry. `1.` counts as 1. A blank line doesn't break the row, and nor does any other line with no entry, such as a spreadsheet's `,`. This advice comes before any other.
@@ -137,7 +138,7 @@ Finding the bottom is only tested, so it isn't proved that a weight is near the 
 - That no curve by grams has two peaks at 0.01 g or below, and that a name is rounded by just the step that the rule gives, and no finer.
 - Finding a dip's bottom, taking a flat one at its roundest weight, and giving the roundest figure that will do. The search and the rounding have claims of their own, but the code that joins them has none. A plain model works the vine out afresh for every sack, for random clumps and for sizes that run into each other, at every range. It also fills the bags, and compares them with the counts.
 - Which mistake is named when a list is refused, unless it's numbered, and what the advice quotes.
-- All that's on the page, since the proofs stop at the values that the rules return. That's keeping her list, passing her choices to the rules, the sentences and figures, the drawing, the stakes, the potatoes' motion and the gestures. Page tests read back its sentences and tables, and sample the canvas's pixels.
+- All that's on the page, since the proofs stop at the values that the rules return. That's keeping her list, passing her choices to the rules, the sentences and figures, the drawing, the stakes, the roots' labels, the potatoes' motion and the gestures. Page tests read back its sentences and tables, and sample the canvas's pixels.
 
 ## How good the verdict is
 

@@ -9,7 +9,7 @@ import ./paint/pen { Pen, prepare }
 import ./paint/potatoes { muddy, paint_potato }
 import ./paint/scenery { paint_plank, paint_sky, paint_soil }
 import ./paint/signs { paint_post, paint_sign }
-import ./paint/underground { paint_depth_marks, paint_range, paint_roots }
+import ./paint/underground { paint_labels, paint_range, paint_roots }
 import ./paint/vine { paint_vine }
 import ./scene/piles { Piles }
 import ./scene/pointing { target_at }
@@ -127,9 +127,9 @@ fn paint(pen: Pen) {
   paint_sky(pen, @stage)
   paint_soil(pen, @stage)
   paint_range(pen, @stage, garden.depth)
-  paint_roots(pen, @stage, garden.peaks, garden.depth, @growth)
+  paint_roots(pen, @stage, garden.peaks, @growth)
   for stake in @standing { paint_post(pen, @stage, stake) }
-  paint_depth_marks(pen, @stage, garden.survey, garden.peaks, garden.depth)
+  paint_labels(pen, @stage, garden.survey, garden.peaks, garden.depth, @standing, @growth)
   paint_crates(pen, @stage, @piles, counts)
   paint_potatoes(pen)
   paint_frames(pen, @stage, @piles, counts)

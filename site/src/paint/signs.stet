@@ -2,13 +2,10 @@
 // count or a pennant.
 import browser
 import ../scene/stage { Stage }
-import ../scene/stakes { Stake }
+import ../scene/stakes { Stake, stake_depth }
 import ./pen { Pen, cream, polygon, stroke }
 
 const stake_red = "#b5382a"
-
-// How far a stake goes into the soil, in pixels.
-const stake_depth = 24.0
 
 pub fn paint_post(pen: Pen, stage: Stage, stake: Stake) {
   (top, point) = (stage.soil_top() - 4.0, stage.soil_top() + stake_depth)

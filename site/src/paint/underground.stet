@@ -1,10 +1,11 @@
 // The roots, and the stated range of smoothing that they have to reach through.
 import browser
 import ../rules/survey { Peak, Survey, Verdict }
-import ../scene/labels { knot_of, name_roots, place_range_tag }
+import ../scene/labels { RootName, knot_of, knot_radius, label_height, name_roots, place_range_tag }
 import ../scene/quirk { quirk }
-import ../scene/stage { Stage }
-import ./pen { Pen, box, cream, dashes, disc, gold, line, stroke, tag, tag_width, write }
+import ../scene/stage { Point, Stage }
+import ../scene/stakes { Stake }
+import ./pen { Pen, box, cream, dashes, disc, gold, ink, line, stroke, tag, tag_width, write }
 
 pub table color_of(verdict: Verdict) -> Str {
   :sturdy   => gold
@@ -18,50 +19,67 @@ pub fn paint_range(pen: Pen, stage: Stage, depth: Int) {
   dashes(pen, (0.0, bottom), (stage.width, bottom), 1.5, cream)
 }
 
-// The marks have a dark outline, since roots run behind them on a narrow screen.
-pub fn paint_depth_marks(pen: Pen, stage: Stage, survey: Survey, peaks: [Peak], depth: Int) {
+// All that's written in the soil. The knots and names go on last, so that nothing covers them.
+pub fn paint_labels(
+  pen: Pen,
+  stage: Stage,
+  survey: Survey,
+  peaks: [Peak],
+  depth: Int,
+  stakes: [Stake],
+  growth: F64,
+) {
+  lasting = peaks.filter(peak => peak.verdict != :fleeting)
+  names = name_roots(stage, lasting, depth, stakes, text => tag_width(pen, text))
+  paint_depth_marks(pen, stage, survey, depth, names)
+  range = "↕ {stage.ruler.measure.length_text(survey.curves[depth].smoothing)}"
+  tag(pen, place_range_tag(stage, lasting, depth, range, tag_width(pen, range)), cream)
+  if depth >= levels_grown(stage, growth) { return }
+  for name in names {
+    if name.is_tied { paint_string(pen, name) }
+  }
+
+  // Where knots are crowded, a size's is on top.
+  for peak in lasting.sorted_by(peak => peak.verdict == :sturdy) {
+    (knot, color) = (knot_of(stage, peak, depth), color_of(peak.verdict))
+    disc(pen, knot.x, knot.y, 11.0, "{color}44")
+    disc(pen, knot.x, knot.y, knot_radius, color)
+  }
+
+  for name in names { tag(pen, name.label, color_of(name.verdict)) }
+}
+
+// The marks have a dark outline, since roots run behind them on a narrow screen. One that a name
+// would partly cover is left off.
+fn paint_depth_marks(pen: Pen, stage: Stage, survey: Survey, depth: Int, names: [RootName]) {
   bottom = stage.y_of(depth)
   for level in 2..survey.curves.size - 1 by 5 {
-    y = stage.y_of(level)
-    if (y - bottom).abs() > 16.0 {
-      write(
-        pen,
-        stage.ruler.measure.length_text(survey.curves[level].smoothing),
-        8.0,
-        y,
-        "#d3bd9c",
-        align: :left,
-        outline: "#3a281b",
-      )
+    (y, text) = (stage.y_of(level), stage.ruler.measure.length_text(survey.curves[level].smoothing))
+    width = pen.measure_text(text).width
+    is_covered = names.any(name => name.label.covers(Point { x: 8.0 + width / 2.0, y }, width))
+    if (y - bottom).abs() > 16.0 and not is_covered {
+      write(pen, text, 8.0, y, "#d3bd9c", align: :left, outline: "#3a281b")
     }
   }
 
   write(pen, "↓ more smoothing", 8.0, stage.height - 10.0, "#d3bd9c", align: :left)
-  range = "↕ {stage.ruler.measure.length_text(survey.curves[depth].smoothing)}"
-  lasting = peaks.filter(peak => peak.verdict != :fleeting)
-  tag(pen, place_range_tag(stage, lasting, depth, range, tag_width(pen, range)), cream)
+}
+
+// It runs from the knot to the middle of the name's nearer edge.
+fn paint_string(pen: Pen, name: RootName) {
+  (knot, at) = (name.knot, name.label.at)
+  edge = if at.y < knot.y { at.y + label_height / 2.0 } else { at.y - label_height / 2.0 }
+  line(pen, (knot.x, knot.y), (at.x, edge), 4.5, ink)
+  line(pen, (knot.x, knot.y), (at.x, edge), 1.8, cream)
 }
 
 // `growth` goes from 0 to 1 as the roots push down.
-pub fn paint_roots(pen: Pen, stage: Stage, peaks: [Peak], depth: Int, growth: F64) {
-  grown = (growth * F64(stage.level_count)).to_int_clamped(low: 0)
-  for number, peak in peaks { paint_root(pen, stage, peak, number, grown) }
-  if depth < grown {
-    paint_knots(pen, stage, peaks.filter(peak => peak.verdict != :fleeting), depth)
-  }
+fn levels_grown(stage: Stage, growth: F64) -> Size {
+  (growth * F64(stage.level_count)).to_int_clamped(low: 0)
 }
 
-// There's a knot where a root crosses the end of the range, with a label if there's room for one.
-fn paint_knots(pen: Pen, stage: Stage, lasting: [Peak], depth: Int) {
-  for peak in lasting {
-    (knot, color) = (knot_of(stage, peak, depth), color_of(peak.verdict))
-    disc(pen, knot.x, knot.y, 11.0, "{color}44")
-    disc(pen, knot.x, knot.y, 6.0, color)
-  }
-
-  for name in name_roots(stage, lasting, depth, text => tag_width(pen, text)) {
-    tag(pen, name.label, color_of(name.verdict))
-  }
+pub fn paint_roots(pen: Pen, stage: Stage, peaks: [Peak], growth: F64) {
+  for number, peak in peaks { paint_root(pen, stage, peak, number, levels_grown(stage, growth)) }
 }
 
 fn paint_root(pen: Pen, stage: Stage, peak: Peak, number: Int, grown: Size) {

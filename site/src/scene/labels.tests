@@ -2,6 +2,7 @@ import random
 import ../rules/curve { Hill }
 import ../rules/roots { Root }
 import ../rules/ruler { Ruler }
+import ./stakes { stand_stakes }
 
 // The ruler runs from 0 g to 1,200 g.
 fn stage_of(width: F64) -> Stage {
@@ -40,13 +41,17 @@ test "up to three sizes all have names, in order, and no label hides another or 
   var rng = random.new(luck)
   stage = stage_of([296.0, 366.0, 880.0][rng.below(3)])
   (peaks, depth) = (random_peaks(edit rng), rng.between(1, 39))
-  names = name_roots(stage, peaks, depth, text => width_of(text))
+  stakes = stand_stakes(stage, [60000][..rng.below(2)])
+  names = name_roots(stage, peaks, depth, stakes, text => width_of(text))
   sizes = peaks.filter(peak => peak.verdict == :sturdy)
   named = names.filter(name => name.verdict == :sturdy)
   expect named.map(name => (name.label.text, name.knot.x))
     == sizes.map(size => (grams(size.name), stage.x_of(size.weight)))
   for i in 1..named.size { expect named[i - 1].label.at.x < named[i].label.at.x }
-  for name in names { expect name.label.width == width_of(name.label.text) }
+  for name in names {
+    expect name.label.width == width_of(name.label.text)
+    expect name.is_tied or 2.0 * (name.label.at.x - name.knot.x).abs() < name.label.width
+  }
 
   tag = place_range_tag(stage, peaks, depth, "↕ 1200 g", 80.0)
   expect tag.at.y == stage.y_of(depth) and tag.width >= 56.0
@@ -58,4 +63,32 @@ test "up to three sizes all have names, in order, and no label hides another or 
   }
 
   expect names.all(name => stage.soil_top() + 10.0 <= name.label.at.y <= stage.height - 30.0)
+}
+
+fn places(peaks: [Peak]) -> List<(F64, F64)> {
+  name_roots(stage_of(300.0), peaks, 39, [], _ => 50.0)
+    .map(name => (name.label.at.x.round(), (name.label.at.y - name.knot.y).round()))
+}
+
+// A pixel is 4 g.
+test "names that have room are right over their knots, and crowded ones lean apart" {
+  expect places([peak_at(20000, :sturdy), peak_at(60000, :sturdy), peak_at(100000, :stray)])
+    == [(50.0, -23.0), (150.0, -23.0), (250.0, -23.0)]
+  expect places([peak_at(58000, :sturdy), peak_at(62000, :sturdy)])
+    == [(123.0, -32.0), (177.0, -32.0)]
+}
+
+test "a stray's name gives way to a size's, and four sizes are named only where there's room" {
+  expect places([peak_at(60000, :sturdy), peak_at(64000, :stray)]) == [(150.0, -23.0)]
+  expect places([20000, 22000, 24000, 80000].map(weight => peak_at(weight, :sturdy)))
+    == [(200.0, -23.0)]
+}
+
+fn tag_x(peaks: [Peak]) -> F64 {
+  place_range_tag(stage_of(300.0), peaks, 9, "↕ 25 g", 60.0).at.x.round()
+}
+
+test "the range's tag leaves the left end only for a size's knot, and then spares a stray's too" {
+  expect tag_x([peak_at(12000, :stray), peak_at(40000, :sturdy)]) == 34.0
+  expect tag_x([peak_at(12000, :sturdy), peak_at(60000, :stray)]) == 225.0
 }

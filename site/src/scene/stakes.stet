@@ -7,6 +7,9 @@ const letter_width = 7.0
 const sign_padding = 12.0
 const sign_gap = 4.0
 
+// How far a stake goes into the soil.
+pub const stake_depth = 24.0
+
 // `x` is its weight's, where its point is. The middle of its sign is at `sign_x`.
 pub data Stake { figure: Text, x: F64, sign_x: F64, sign_width: F64 }
 
@@ -23,7 +26,7 @@ pub fn stand_stakes(stage: Stage, weights: [Int]) -> List<Stake> {
 }
 
 // A sign goes halfway between where those on its left would push it, and those on its right.
-fn room_for_sign(xs: [F64], own: Size, pitch: F64, width: F64) -> F64 {
+pub fn room_for_sign(xs: [F64], own: Size, pitch: F64, width: F64) -> F64 {
   var pushed_right = xs[own], pushed_left = xs[own]
   for other, x in xs {
     clear = x + F64(own - other) * pitch
