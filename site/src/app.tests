@@ -184,6 +184,18 @@ test "on a phone, the Peaks table shows all four columns, even with the longest 
   }
 }
 
+fn expect_to_fit(tab: BrowserTab) {
+  expect not tab.overflows_horizontally(css("html"))
+  expect tab.bounding_box(css(".findings")).width <= tab.bounding_box(css("canvas")).width
+  expect not tab.overflows_horizontally(css(".peaks"))
+}
+
+test "Back bed fits a phone that's 320 pixels wide" {
+  tab = open_page()
+  tab.resize(320, 640)
+  expect_to_fit(tab)
+}
+
 test "the sliders stay put when a second opinion comes and goes" {
   tab = open_page()
   gap = tab.bounding_box(css(".range")).y - tab.bounding_box(css("canvas")).y
