@@ -1,5 +1,6 @@
-import test_tabs { BrowserTab, css, wait }
+import test_tabs { BoundingBox, BrowserTab, css, wait }
 import ./helpers { open_page, two_heaps, weigh }
+import ./rules/sacks { Sack }
 
 with test_tabs
 
@@ -184,16 +185,52 @@ test "on a phone, the Peaks table shows all four columns, even with the longest 
   }
 }
 
+fn is_inside(boxes: [BoundingBox], room: BoundingBox) -> Bool {
+  boxes.all(it => room.x - 0.5 <= it.x and it.x + it.width <= room.x + room.width + 0.5)
+}
+
+// The page is one column wide.
 fn expect_to_fit(tab: BrowserTab) {
   expect not tab.overflows_horizontally(css("html"))
-  expect tab.bounding_box(css(".findings")).width <= tab.bounding_box(css("canvas")).width
-  expect not tab.overflows_horizontally(css(".peaks"))
+  expect is_inside(tab.bounding_boxes(css(".panel")), tab.bounding_box(css("canvas")))
+  expect is_inside(tab.bounding_boxes(css(".findings *")), tab.bounding_box(css(".story")))
+  expect not tab.overflows_horizontally(css(".peaks")) and tab.count(css(".peaks th")) == 4
+  expect is_inside(
+    tab.bounding_boxes(css(".peaks :is(th, th *, .badge)")),
+    tab.bounding_box(css(".ledger [role=tabpanel]")),
+  )
 }
 
 test "Back bed fits a phone that's 320 pixels wide" {
   tab = open_page()
   tab.resize(320, 640)
   expect_to_fit(tab)
+}
+
+test "so does every sack, washed or not and by either ruler, and on a slightly wider phone" {
+  set_time_limit(120s)
+  tab = open_page()
+  tab.resize(each(320, 344), 640)
+  for sack in Sack.all {
+    tab.click(sack.label)
+    expect_to_fit(tab)
+    tab.click("By proportion")
+    expect_to_fit(tab)
+    tab.click("Wash them to see what was planted")
+    expect_to_fit(tab)
+    tab.click("By grams")
+    expect_to_fit(tab)
+  }
+}
+
+test "and so do the longest figures, at any width from there up" {
+  set_time_limit(120s)
+  tab = open_page()
+  weigh(tab, "{"4999.01 4999.37 4999.73 ".repeat(110)} 4990")
+  for width in [320, 330, 345, 360, 375, 414, 480, 540, 600, 900] {
+    tab.resize(width, 640)
+    expect_to_fit(tab)
+  }
 }
 
 test "the sliders stay put when a second opinion comes and goes" {
