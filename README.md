@@ -17,7 +17,7 @@ It's written in Stet, whose pages are experimental. It has only been tried in Ch
 - **Test the roots** with the slider, or with a mouse by dragging in the soil. Escape undoes a drag.
 - **Point at or tap** a potato, a bin or a root to name it. The ledger has the figures as tables.
 
-On a phone, the switch and the verdict are right under the picture, and the sliders come after them. A small sketch of the piles is just above **Bin width**, and follows the slots.
+The page fits screens from 320 pixels wide. On a phone, the switch and the verdict are right under the picture, and the sliders come after them. A small sketch of the piles is just above **Bin width**, and follows the slots.
 
 ## The rules
 

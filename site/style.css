@@ -62,6 +62,7 @@ canvas.in-soil { cursor: ns-resize }
 
 .panel {
   display: grid;
+  grid-template-columns: minmax(0, 1fr);
   gap: 0.5rem;
   padding: 0.85rem 1rem;
   border: 1px solid var(--border);
@@ -112,7 +113,15 @@ canvas.in-soil { cursor: ns-resize }
 .opinion button { flex: none; border: 1px solid var(--border); background: var(--card) }
 
 .washing { align-self: end; outline: none }
-.washing button { width: 100%; border: 1px solid var(--border); background: var(--card) }
+
+.washing button {
+  width: 100%;
+  padding-inline: 0.25rem;
+  border: 1px solid var(--border);
+  background: var(--card);
+  white-space: normal;
+}
+
 .washing ul { margin: 0; padding: 0; list-style: none }
 .washing li { display: flex; align-items: center; gap: 0.5rem; margin: 0 }
 .skin { width: 1.1rem; height: 0.85rem; border: 1px solid #4a2f16; border-radius: 55% 45% 50% 45% }
@@ -130,7 +139,7 @@ canvas.in-soil { cursor: ns-resize }
 /* The legend and the ledger. */
 
 .notes { display: grid; grid-template-columns: repeat(2, minmax(0, 1fr)); gap: 1rem }
-.notes .panel { grid-template-columns: minmax(0, 1fr); align-content: start }
+.notes .panel { align-content: start }
 
 .legend dl { display: block; margin: 0 }
 .legend dt { display: flex; align-items: center; gap: 0.5rem; color: inherit; font-weight: 600 }
@@ -157,9 +166,18 @@ textarea { min-height: 8rem; max-height: 40svh }
   .slots .small-piles svg { height: 5rem }
 }
 
-/* Where the Peaks table would scroll sideways, its columns go by what's in them. */
+/* Where the tables would scroll sideways they shrink, and Peaks' columns go by what's in them. */
 @container (max-width: 30rem) {
-  .peaks table { table-layout: auto; min-width: 0 !important }
+  .sheet table { min-width: 0 !important }
+  .peaks table { table-layout: auto }
   .peaks :is(th, td) { width: auto !important; padding-inline: 0.3rem; white-space: normal }
   .peaks .badge { margin-inline: 0 }
+}
+
+/* Narrower still, a heading has its arrow under it. */
+@container (max-width: 20.5rem) {
+  .peaks table { font-size: 0.8rem }
+  .peaks :is(th, td) { padding-inline: 0.25rem }
+  .peaks th button { flex-direction: column; align-items: end; gap: 0; height: auto }
+  .peaks th:last-child button { align-items: start }
 }

@@ -196,7 +196,7 @@ fn expect_to_fit(tab: BrowserTab) {
   expect is_inside(tab.bounding_boxes(css(".findings *")), tab.bounding_box(css(".story")))
   expect not tab.overflows_horizontally(css(".peaks")) and tab.count(css(".peaks th")) == 4
   expect is_inside(
-    tab.bounding_boxes(css(".peaks :is(th, th *, .badge)")),
+    tab.bounding_boxes(css(".peaks :is(th, th button > *, .badge)")),
     tab.bounding_box(css(".ledger [role=tabpanel]")),
   )
 }
@@ -226,10 +226,20 @@ test "so does every sack, washed or not and by either ruler, and on a slightly w
 test "and so do the longest figures, at any width from there up" {
   set_time_limit(120s)
   tab = open_page()
-  weigh(tab, "{"4999.01 4999.37 4999.73 ".repeat(110)} 4990")
-  for width in [320, 330, 345, 360, 375, 414, 480, 540, 600, 900] {
+  weigh(tab, "{"4998.6 4999.2 4999.8 ".repeat(110)} 4990.37")
+  expect tab.texts(css(".sizes b")) == ["4998.6 g", "4999.2 g", "4999.8 g"]
+  for width in [320, 330, 345, 360, 375, 387, 414, 480, 540, 600, 900] {
     tab.resize(width, 640)
     expect_to_fit(tab)
+  }
+}
+
+test "the Bins table doesn't scroll sideways, on a phone or in the narrowest of two columns" {
+  tab = open_page()
+  tab.click("Bins")
+  for width in [320, 930] {
+    tab.resize(width, 640)
+    expect not tab.overflows_horizontally(css(".sheet"))
   }
 }
 
