@@ -192,11 +192,8 @@ proof fn sorting_keeps_the_least(items: [Int], few: Int, limit: Int, at: Int) {
   claim items.sorted()[at] <= limit
 
   sorted = items.sorted()
-  count_join(items[..few], items[few..], item => item <= limit)
   prove items.count(item => item <= limit) >= few
   prove sorted.count(item => item <= limit) >= few
-  count_join(sorted[..at], sorted[at..], item => item <= limit)
-  count_range(sorted[at..], item => item <= limit)
 }
 
 // The length of the coarsest step of the scales on which a potato could have this weight.
