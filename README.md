@@ -98,7 +98,7 @@ Each level of smoothing has a *curve*, and the vine is the one at the end of the
 - The curves are this harvest's, and reach past every potato. A curve is worked out at evenly spaced points. Its height at each is the sum of one bell for each potato within about eight standard deviations, to within two billionths of a bell.
 - Each level is heavier than the last, by at most a sixth. The stated range takes in just the levels that a sturdy peak has to last through, and the suggested range has at least two.
 - The suggested range reaches the rule of thumb, or a third of the spread if that's less. It ends at most a sixth past that rule, unless it's very short anyway. That means 5 g or less by grams. By proportion, it means a thousandth of the harvest's length, or 0.11% if that's more.
-- Rule 6, for the step that picks out the far outliers. However many potatoes weigh the same, it leaves out up to four giants that are past the top quartile, and beyond all the rest by over three times the rest's length, or three steps of the scales if that's more. By grams, that step is 25 g. That the rule of thumb then takes no notice of them is only tested.
+- Part of rule 6. However many potatoes weigh the same, up to four giants are picked out as far outliers, if they come after the top quartile and are far beyond all the rest. Far means over three times the rest's length, and over 75 g, or by proportion over three steps of the coarsest scales that have the lower quartile's weight. That the rule of thumb then takes no notice of them is only tested.
 - By grams, if every weight is a multiple of 1, 2, 5, 10, 20 or 25 g, the suggested range reaches at least half that step. By proportion, it reaches half the length of the step that was guessed, up from the fifth lightest potato.
 - Each peak of a curve has a hill that holds it. The hills meet at the valleys, with no gap or overlap.
 
@@ -119,8 +119,8 @@ Each level of smoothing has a *curve*, and the vine is the one at the end of the
 - The dips that count are just those between the lightest sturdy peak and the heaviest, in order. There's a weight for each or for none, and never more than three.
 - Rule 5. Each weight is over 0.01 g, and strictly between the weights of its dip's two peaks. Every peak that lasts is named on its own side of each weight, and never on it.
 - Rule 7. A potato is as heavy as a dividing weight just when it's on a hill on the heavier side of that dip, and the hills are what the peaks count. That each of those hills has a peak in the verdict is only tested.
-- With one to three dips, the line is left out only if one of them has no weight that does both.
-- Each weight is within one step of what the code takes for the dip's bottom, if any weight that does both is. Otherwise it's at most a step further off than the nearest that does. That step is no more than that of the sliders by grams, and no more than a tenth of the bottom's weight, or 0.01 g if that's more.
+- With one to three dips, the line is left out only if one of them has no weight in it that fills the bags rightly.
+- Each weight is within one step of what the code takes for the dip's bottom, if any such weight is. Otherwise it's at most a step further off than the nearest such weight. That step is no more than that of the sliders by grams, and no more than a tenth of the bottom's weight, or 0.01 g if that's more.
 
 Finding the bottom is only tested, so it isn't proved that a weight is near the vine's lowest point.
 
