@@ -236,7 +236,8 @@ fn expect_divided_as_the_ticket_says(survey: Survey, depth: Int) {
     // The vine is as low within a step of the figure as it is anywhere between the peaks, unless
     // the bags allow no such figure. The bottom is rounded to 0.01 g, and heights to billionths.
     (least, most) = rooms[i]
-    (low, high) = (F64(max(from, 1)), F64(to))
+    low = top_toward(survey, depth, F64(max(from, 1)), F64(to))
+    high = top_toward(survey, depth, F64(to), low)
     bottom = lowest_at(survey, depth, low, high)
     step = plain_step(bottom.round().to_int_clamped(), survey.ruler.notch)
     floor = plain_height(survey, depth, bottom) + 2e-9
@@ -246,7 +247,9 @@ fn expect_divided_as_the_ticket_says(survey: Survey, depth: Int) {
     expect near <= floor or (allowed > floor and min(figure - least, most - figure) <= step)
 
     // Where there's room, it's as round as a name, unless the bags rule out the round weights.
-    if min(figure - from, to - figure) >= 3 * step and figure % step != 0 {
+    // A bottom at 0.995 g may be rounded either way, so a figure of 0.99 g goes by its own step.
+    is_round = figure % min(step, plain_step(figure, survey.ruler.notch)) == 0
+    if min(figure - from, to - figure) >= 3 * step and not is_round {
       for round in [figure / step * step, figure.round_up(step)] {
         expect not (least <= round <= most)
           or lowest(survey, depth, F64(round - step), F64(round + step)) > floor
@@ -263,6 +266,17 @@ fn plain_room(survey: Survey, lasting: [Peak], peak: Int) -> (Int, Int) {
     max(lasting[peak].weight, sorted[lighter - 1]) + 1,
     min(lasting[peak + 1].weight - 1, sorted[lighter]),
   )
+}
+
+// A peak is placed a little off its top, maybe on the outer slope, which isn't part of the dip.
+fn top_toward(survey: Survey, depth: Int, peak: F64, other: F64) -> F64 {
+  length = F64(survey.curves[depth].smoothing) / (if other > peak { 200.0 } else { -200.0 })
+  var at = peak
+  loop {
+    next = if survey.ruler.measure == :grams { at + length } else { at * (length / 1e7).exp() }
+    if plain_height(survey, depth, next) <= plain_height(survey, depth, at) { return at }
+    at = next
+  }
 }
 
 fn lowest(survey: Survey, depth: Int, from: F64, to: F64) -> F64 {
@@ -294,8 +308,7 @@ test "so are peaks that are only a few hundredths of a gram apart" {
   for depth in 1..survey.curves.size { expect_divided_as_the_ticket_says(survey, depth) }
 }
 
-test "and so are clumps of any weight and gap" (luck: Int, measure: Measure) {
-  set_time_limit(120s)
+fn clumps(luck: Int) -> List<Weight> {
   var rng = random.new(luck), weights = List<Weight>()
   heaviest = (F64(gram) * (8.5 * rng.float()).exp()).to_int_clamped()
   width = max(heaviest / [1, 1, 4, 30][rng.below(4)], 2)
@@ -305,7 +318,17 @@ test "and so are clumps of any weight and gap" (luck: Int, measure: Measure) {
   }
 
   weights.push(Weight([1, heaviest, 80000, 500000][rng.below(4)]))
-  survey = Survey(weights, measure)
+  weights
+}
+
+test "and so is a dip so shallow that its peak is placed lower than its bottom" {
+  survey = Survey(clumps(21265), :proportion)
+  for depth in 1..survey.curves.size { expect_divided_as_the_ticket_says(survey, depth) }
+}
+
+test "and so are clumps of any weight and gap" (luck: Int, measure: Measure) {
+  set_time_limit(120s)
+  survey = Survey(clumps(luck), measure)
   for depth in 1..survey.curves.size { expect_divided_as_the_ticket_says(survey, depth) }
 }
 
