@@ -79,7 +79,9 @@ fn levels_grown(stage: Stage, growth: F64) -> Size {
 }
 
 pub fn paint_roots(pen: Pen, stage: Stage, peaks: [Peak], growth: F64) {
-  for number, peak in peaks { paint_root(pen, stage, peak, number, levels_grown(stage, growth)) }
+  for number, peak in peaks {
+    paint_root(pen, stage, peak, number, levels_grown(stage, growth))
+  }
 }
 
 fn paint_root(pen: Pen, stage: Stage, peak: Peak, number: Int, grown: Size) {
