@@ -1,5 +1,5 @@
 import test_tabs { css }
-import ./helpers { doublings, open_page, two_heaps, weigh }
+import ./helpers { doublings, end_range_at, open_page, two_heaps, weigh }
 
 with test_tabs
 
@@ -45,6 +45,19 @@ test "a setting that hides a peak doesn't count for it" {
   expect tab.count(css(".trials b", text: "1 hump")) == 2
   expect tab.texts(css(".gallery > p"))[0]
     .contains("88 g keeps a hump in 12 of them. The one near 172 g keeps a hump in 10 of")
+}
+
+test "the sentence over the sketches names four sturdy peaks, but not five" {
+  set_time_limit(120s)
+  tab = open_page()
+  weigh(tab, "100 200 300 400 ".repeat(10))
+  end_range_at(tab, "20 g")
+  sentence = tab.texts(css(".gallery > p"))[0]
+  expect [100, 200, 300, 400].all(name => sentence.contains("near {name} g keeps a hump"))
+  weigh(tab, "100 200 300 400 500 ".repeat(10))
+  end_range_at(tab, "20 g")
+  expect tab.texts(css(".gallery > p"))
+    == ["They make 1 to 5 humps. Gold humps have sturdy roots. Pick a setting to try it."]
 }
 
 test "by proportion, a sketch's bins are equally long, and it sets the slots" {

@@ -103,6 +103,17 @@ test "her choice of ruler stays for the next harvest, and the verdict says which
     == ["101 g 28% or more 16 sturdy", "201 g 28% or more 16 sturdy"]
 }
 
+test "a reload goes back to Back bed by grams, and keeps her list" {
+  tab = open_page()
+  weigh(tab, "90 95 100")
+  tab.click("By proportion")
+  tab.reload()
+  expect tab.texts(css(".sacks [aria-pressed=true]")) == ["Back bed"]
+  expect chosen_ruler(tab) == ["By grams"] and tab.has_text(css(".story"), "130 potatoes.")
+  tab.click("Weigh your own")
+  expect tab.value("Weights in grams") == "90 95 100"
+}
+
 test "the thumbs are where the readings say, though a switch changes the sliders' steps" {
   tab = open_page()
   weigh(tab, "20 700")

@@ -40,3 +40,6 @@ pub const doublings = "12.5 36 39 40 40 40 41 44 180 200 200 200 220 400"
 
 // Where a weight in grams is on the canvas by proportion, for `doublings`.
 pub fn x_by_proportion(grams: F64) -> F64 { ((grams / 12.5).log2() + 0.5) * 880.0 / 6.0 }
+
+// The example in README.md. By grams, the ruler runs from 4.2 g to 697.8 g.
+pub const readme_example = "62 70 74 78 81 85 93 168 177 185 190 198 211 640"

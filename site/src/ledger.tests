@@ -43,3 +43,11 @@ test "a peak is listed as sturdy just as long as the range ends within its life"
   expect tab.texts(css(".ledger .badge")) == ["sturdy", "stray", "fleeting"]
   expect tab.texts(rows)[0] == "111 g 100 g or more 12 sturdy"
 }
+
+test "the peaks are sorted by weight, and not by spelling" {
+  tab = open_page()
+  tab.click("Peak near")
+  names = tab.texts(css(".ledger tbody tr:has(.badge) > :first-child"))
+  expect names[..3] == ["53 g", "57 g", "62 g"] and names.last() == "216 g"
+  expect names.join(", ").contains(", 89 g, 105 g, ")
+}
