@@ -1,16 +1,13 @@
-// Says at which weights to divide the sizes.
+// Says at which weights to divide the sizes. It finds the dips, and figures.stet chooses a weight
+// in each.
 import ./curve { Hill }
-import ./names { belies, first_step, finer }
+import ./figures { Dip, figure_for }
+import ./names { finer }
 import ./ruler { power_of_ten_up_to, round_to }
 import ./survey { Peak, Survey }
-import ./weight { Weight }
 
 // With more dips than this, it says nothing.
 const most_dividers = 3
-
-// The weights of a dip's two peaks and of its bottom, and of the nearest potato that's counted on
-// each side of it.
-data Dip { lighter: Int, bottom: Int, heavier: Int, last_light: Weight, first_heavy: Weight }
 
 // The peaks as the page names them, and the weights at which to divide the sizes.
 pub data Division { peaks: List<Peak>, weights: List<Int> }
@@ -142,98 +139,4 @@ fn roundest_between(from: Int, to: Int) -> Int {
   }
 
   middle
-}
-
-// A weight has to be in the dip, and to send each potato to the side on which it's counted.
-fn Dip.allows(self, weight: Int) -> Bool {
-  @lighter < weight < @heavier and @last_light < weight <= @first_heavy
-}
-
-spec fn Dip.has_room(self) -> Bool {
-  any weight: Int { @allows(weight) }
-}
-
-// It's within a name's step of the bottom if any weight that's allowed is, and otherwise no more
-// than a step further off than the nearest.
-spec fn Dip.is_near_enough(self, figure: Int, notch: Int) -> Bool {
-  step = first_step(@bottom, notch)
-  every weight: Int {
-    if @allows(weight) {
-      least = (weight - @bottom).abs()
-      (figure - @bottom).abs() <= (if least <= step { step } else { least + step })
-    }
-  }
-}
-
-fn figure_for(dip: Dip, peaks: [Peak], notch: Int) -> Int? {
-  require notch >= 1
-  claim if result is some(figure) {
-    dip.allows(figure) and dip.is_near_enough(figure, notch)
-  } else {
-    not dip.has_room()
-  }
-
-  // It's the bottom, rounded as a name would be, whenever that will do.
-  spec name_step = first_step(dip.bottom, notch)
-  spec rounded = round_to(dip.bottom, name_step)
-  claim if dip.bottom >= 0
-      and dip.allows(rounded)
-      and dip.is_divided_by(rounded, dip.bottom, name_step)
-      and not belies_a_name(rounded, peaks) {
-    result == rounded
-  }
-
-  // Rounding alone never takes a figure nearer to either peak than to the bottom.
-  claim if result is some(figure) and dip.allows(dip.bottom) {
-    off_by = (figure - dip.bottom).abs()
-    off_by <= 1 or (off_by < figure - dip.lighter and off_by < dip.heavier - figure)
-  }
-
-  (least, most) = (max(dip.lighter, 0) + 1, dip.heavier - 1)
-  figure = try round_within(dip, least, most, peaks, notch)
-  if dip.allows(figure) { return figure }
-
-  // The bags may cost it roundness or nearness, so the names have no say, and cost it no more.
-  round_within(dip, max(least, dip.last_light + 1), min(most, dip.first_heavy), [], notch)
-}
-
-// A round figure from `least` to `most` that's near the dip's bottom.
-fn round_within(dip: Dip, least: Int, most: Int, peaks: [Peak], notch: Int) -> Int? {
-  require notch >= 1
-  spec name_step = first_step(dip.bottom, notch)
-  spec rounded = round_to(dip.bottom, name_step)
-  claim if least <= dip.bottom <= most
-      and least <= rounded <= most
-      and dip.bottom >= 0
-      and dip.is_divided_by(rounded, dip.bottom, name_step)
-      and not belies_a_name(rounded, peaks) {
-    result == rounded
-  }
-
-  if least > most { return none }
-  closest = dip.bottom.clamp(least, most)
-  reach = first_step(dip.bottom, notch)
-  aim = if (closest - dip.bottom).abs() <= reach { dip.bottom } else { closest }
-  var step = reach
-  loop {
-    nearest = round_to(closest, step)
-    best = [nearest, nearest + step, nearest - step]
-      .filter(figure => least <= figure <= most)
-      .filter(figure => (figure - aim).abs() <= reach and dip.is_divided_by(figure, aim, step))
-      .min_by(figure => (belies_a_name(figure, peaks), (figure - aim).abs()))
-    if step == 1 { return best }
-
-    // A name may be rounded right past the bottom, so the names cost one step of roundness at most.
-    if best is some(figure) and (step < reach or not belies_a_name(figure, peaks)) { return figure }
-    step = finer(step)
-  }
-}
-
-// A round figure that's high on a peak's side wouldn't look as if it were in the dip.
-fn Dip.is_divided_by(self, figure: Int, aim: Int, step: Int) -> Bool {
-  step == 1 or (figure - aim).abs() < min(figure - @lighter, @heavier - figure)
-}
-
-fn belies_a_name(figure: Int, peaks: [Peak]) -> Bool {
-  peaks.any(peak => peak.verdict != :fleeting and belies(peak.name, peak.weight, figure))
 }
