@@ -3,8 +3,8 @@ import icons { Icon }
 import ./gallery { Sketch }
 import ./garden
 import ./rules/measure { Measure }
+import ./rules/peaks { fewest_in_a_size }
 import ./rules/sacks { Sack }
-import ./rules/survey { fewest_in_a_size }
 import ./rules/trials { Trial }
 import ./rules/weight { grams }
 import ./weighing { Weighing }

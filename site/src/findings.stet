@@ -2,6 +2,7 @@
 import icons { Icon }
 import ./controls { Rulers }
 import ./garden
+import ./rules/peaks { few_sizes_among }
 import ./rules/weight { grams }
 import ./words
 
@@ -29,11 +30,11 @@ pub view Findings() {
 }
 
 view Sizes() {
-  sturdy = garden.peaks.filter(peak => peak.verdict == :sturdy)
+  sizes = few_sizes_among(garden.peaks)
 
-  if 1 <= sturdy.size <= 3 {
+  if not sizes.is_empty() {
     <ul class="sizes">
-      for i, peak in sturdy key i {
+      for i, peak in sizes key i {
         <li>
           <b>"{grams(peak.name)} "</b>
           <small>{words.potatoes(peak.potatoes)}</small>

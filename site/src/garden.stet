@@ -4,6 +4,7 @@ import ./rules/dials { Dials }
 import ./rules/dividers { divide }
 import ./rules/flags { flag_humps }
 import ./rules/measure { Measure }
+import ./rules/peaks { lasting_among }
 import ./rules/sacks { Harvest, Sack }
 import ./rules/survey { Survey }
 import ./rules/weight { Weight }
@@ -39,6 +40,7 @@ pub live stated_range =
 
 live division = divide(@survey, @depth)
 pub live peaks = @division.peaks
+pub live lasting = lasting_among(@peaks)
 pub live dividers = @division.weights
 pub live flags = flag_humps(@survey.places, @bins, @peaks)
 

@@ -4,7 +4,7 @@ import extra/data_table { column }
 import widgets/tabs
 import ./garden
 import ./rules/bins { Bin }
-import ./rules/survey { Peak, Verdict }
+import ./rules/peaks { Peak, Verdict }
 import ./rules/weight { grams, in_grams }
 import ./words
 
@@ -48,7 +48,7 @@ fn peak_row(peak: Peak) -> PeakRow {
     weight: peak.name,
     levels: peak.root.path.size,
     lifespan: words.lifespan(peak, garden.survey),
-    potatoes: if peak.verdict == :fleeting { none } else { peak.potatoes },
+    potatoes: if peak.lasts() { peak.potatoes } else { none },
     verdict: peak.verdict,
   }
 }

@@ -1,5 +1,5 @@
 import icons { Icon }
-import ./rules/survey { fewest_in_a_size }
+import ./rules/peaks { fewest_in_a_size }
 
 pub view Legend() {
   <section class="panel legend">

@@ -129,7 +129,7 @@ fn paint(pen: Pen) {
   paint_range(pen, @stage, garden.depth)
   paint_roots(pen, @stage, garden.peaks, @growth)
   for stake in @standing { paint_post(pen, @stage, stake) }
-  paint_labels(pen, @stage, garden.survey, garden.peaks, garden.depth, @standing, @growth)
+  paint_labels(pen, @stage, garden.survey, garden.lasting, garden.depth, @standing, @growth)
   paint_crates(pen, @stage, @piles, counts)
   paint_potatoes(pen)
   paint_frames(pen, @stage, @piles, counts)
@@ -146,7 +146,7 @@ fn paint(pen: Pen) {
 fn paint_findings(pen: Pen) {
   pen.global_alpha = (8.0 * @growth - 7.0).clamp(0.0, 1.0)
   lift = F64(garden.measure.length_of(garden.slots.width)) * @piles.rise
-  paint_vine(pen, @stage, garden.survey.curves[garden.depth], garden.peaks, lift)
+  paint_vine(pen, @stage, garden.survey.curves[garden.depth], garden.lasting, lift)
   paint_flags(pen, @piles, garden.flags)
   pen.global_alpha = 1
 }

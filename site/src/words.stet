@@ -2,34 +2,33 @@
 import ./rules/bins { Bin }
 import ./rules/flags { Flag }
 import ./rules/measure { Measure }
-import ./rules/survey { Peak, Survey, fewest_in_a_size }
+import ./rules/peaks { Peak, count_sizes, fewest_in_a_size, most_sizes, sizes_among, strays_among }
+import ./rules/survey { Survey }
 import ./rules/trials { Trial }
 import ./rules/weight { grams }
 
 // With more peaks than this, a sentence counts them and doesn't list them.
 const most_listed = 4
 
+const sizes_in_words: [Str; most_sizes] = ["one size", "two sizes", "three sizes"]
+
 pub fn potatoes(count: Int) -> Text { count.with_noun("potato", "potatoes") }
 
-fn count_sturdy(peaks: [Peak]) -> Int { peaks.count(peak => peak.verdict == :sturdy) }
-
 pub fn headline(peaks: [Peak]) -> Text {
-  match count_sturdy(peaks) {
+  match count_sizes(peaks) {
     0 => "No sturdy peak"
-    1 => "It looks like one size"
-    2 => "It looks like two sizes"
-    3 => "It looks like three sizes"
+    count if count <= most_sizes => "It looks like {sizes_in_words[count - 1]}"
     count => "{count} sturdy peaks"
   }
 }
 
 // The other ruler's headline, if it differs from the one that's shown.
 pub fn second_opinion(shown: [Peak], other: Measure, others: [Peak]) -> Text? {
-  count = count_sturdy(others)
-  if count == count_sturdy(shown) { return none }
+  count = count_sizes(others)
+  if count == count_sizes(shown) { return none }
   opening = match count {
     0 => "there's "
-    1..=3 => ""
+    _ if count <= most_sizes => ""
     else => "there are "
   }
 
@@ -37,7 +36,7 @@ pub fn second_opinion(shown: [Peak], other: Measure, others: [Peak]) -> Text? {
 }
 
 pub fn about_sturdy_peaks(peaks: [Peak], range: Str) -> Text {
-  sturdy = peaks.filter(peak => peak.verdict == :sturdy)
+  sturdy = sizes_among(peaks)
   places = listed(sturdy.map(peak => grams(peak.name)))
   match sturdy.size {
     0 => "No peak of {fewest_in_a_size} or more potatoes lasts from {range} of smoothing."
@@ -57,7 +56,7 @@ pub fn about_a_tie(weights: [Int]) -> Text {
 }
 
 pub fn about_strays(peaks: [Peak]) -> Text? {
-  match peaks.filter(peak => peak.verdict == :stray) {
+  match strays_among(peaks) {
     [] => none
     [stray] => "The peak near {grams(stray.name)} lasts, but it's a stray, with just {potatoes(stray.potatoes)}."
     strays =>
@@ -67,7 +66,7 @@ pub fn about_strays(peaks: [Peak]) -> Text? {
 
 pub fn about_humps(flags: [Flag], peaks: [Peak]) -> Text {
   rooted = flags.count(flag => flag.is_rooted)
-  hidden = count_sturdy(peaks) - rooted
+  hidden = count_sizes(peaks) - rooted
   ending: Text = match rooted {
     0 => "none has a sturdy root"
     1 => "1 has a sturdy root"
@@ -91,7 +90,7 @@ pub fn about_trials(trials: [Trial], peaks: [Peak]) -> Text {
     "They make {fewest} to {most} humps."
   }
 
-  sturdy = peaks.filter(peak => peak.verdict == :sturdy)
+  sturdy = sizes_among(peaks)
   if sturdy.size <= most_listed {
     for i, peak in sturdy {
       subject = if i == 0 { "The sturdy peak" } else { "The one" }

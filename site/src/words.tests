@@ -1,6 +1,6 @@
 import ./rules/curve { Hill }
+import ./rules/peaks { Verdict }
 import ./rules/roots { Root }
-import ./rules/survey { Verdict }
 
 // The first peak is at 100.6 g, is named 101 g and has 1 potato. Each adds 100 g and a potato.
 fn peaks_of(verdicts: [Verdict]) -> List<Peak> {

@@ -1,6 +1,7 @@
 // The roots, and the stated range of smoothing that they have to reach through.
 import browser
-import ../rules/survey { Peak, Survey, Verdict }
+import ../rules/peaks { Peak, Verdict }
+import ../rules/survey { Survey }
 import ../scene/labels { RootName, knot_of, knot_radius, label_height, name_roots, place_range_tag }
 import ../scene/quirk { quirk }
 import ../scene/stage { Point, Stage }
@@ -24,12 +25,11 @@ pub fn paint_labels(
   pen: Pen,
   stage: Stage,
   survey: Survey,
-  peaks: [Peak],
+  lasting: [Peak],
   depth: Int,
   stakes: [Stake],
   growth: F64,
 ) {
-  lasting = peaks.filter(peak => peak.verdict != :fleeting)
   names = name_roots(stage, lasting, depth, stakes, text => tag_width(pen, text))
   paint_depth_marks(pen, stage, survey, depth, names)
   range = "↕ {stage.ruler.measure.length_text(survey.curves[depth].smoothing)}"
@@ -40,7 +40,7 @@ pub fn paint_labels(
   }
 
   // Where knots are crowded, a size's is on top.
-  for peak in lasting.sorted_by(peak => peak.verdict == :sturdy) {
+  for peak in lasting.sorted_by(peak => peak.is_size()) {
     (knot, color) = (knot_of(stage, peak, depth), color_of(peak.verdict))
     disc(pen, knot.x, knot.y, 11.0, "{color}44")
     disc(pen, knot.x, knot.y, knot_radius, color)
@@ -86,7 +86,7 @@ pub fn paint_roots(pen: Pen, stage: Stage, peaks: [Peak], growth: F64) {
 
 fn paint_root(pen: Pen, stage: Stage, peak: Peak, number: Int, grown: Size) {
   color = color_of(peak.verdict)
-  thickening = (if peak.verdict == :sturdy { 0.24 } else { 0.16 }) * min(stage.width / 700.0, 1.0)
+  thickening = (if peak.is_size() { 0.24 } else { 0.16 }) * min(stage.width / 700.0, 1.0)
   path = peak.root.path.first_items(grown)
   var from = (stage.x_at(peak.root.path[0].peak), stage.soil_top() - 2.0)
   for level, hill in path {

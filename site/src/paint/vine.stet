@@ -2,7 +2,7 @@
 import browser
 import math { tau }
 import ../rules/curve { Curve }
-import ../rules/survey { Peak }
+import ../rules/peaks { Peak }
 import ../scene/stage { Point, Stage }
 import ./pen { Pen, dashes, disc, gold, stroke }
 import ./underground { color_of }
@@ -12,9 +12,7 @@ const segment_length = 3.0
 const segments_between_leaves = 11
 
 // `lift` turns a density into pixels, on the same scale as the piles.
-pub fn paint_vine(pen: Pen, stage: Stage, curve: Curve, peaks: [Peak], lift: F64) {
-  lasting = peaks.filter(peak => peak.verdict != :fleeting)
-
+pub fn paint_vine(pen: Pen, stage: Stage, curve: Curve, lasting: [Peak], lift: F64) {
   // With very little smoothing, the spikes would go through the belt, so they're scaled to fit.
   tallest = lasting.map(peak => curve.density_at(peak.hill.peak)).max() else return
   fitted = min(lift, (stage.pile_room() + 30.0) / tallest)
@@ -27,7 +25,7 @@ pub fn paint_vine(pen: Pen, stage: Stage, curve: Curve, peaks: [Peak], lift: F64
   for peak in lasting {
     top = point_on(stage, curve, peak.hill.peak, fitted)
     dashes(pen, (top.x, top.y), (top.x, stage.ground()), 1.5, "#fff6e0cc")
-    if peak.verdict == :sturdy { paint_flower(pen, top) } else { paint_bud(pen, top) }
+    if peak.is_size() { paint_flower(pen, top) } else { paint_bud(pen, top) }
   }
 }
 

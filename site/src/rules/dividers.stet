@@ -3,8 +3,9 @@
 import ./curve { Hill }
 import ./figures { Dip, figure_for }
 import ./names { finer }
+import ./peaks { Peak, sizes_among }
 import ./ruler { power_of_ten_up_to, round_to }
-import ./survey { Peak, Survey }
+import ./survey { Survey }
 
 // With more dips than this, it says nothing.
 const most_dividers = 3
@@ -87,7 +88,7 @@ fn dips_between_sizes(hills: [Hill], peaks: [Peak]) -> List<Int> {
         and peaks.any(peak => peak.verdict == :sturdy and peak.hill.peak >= hills[i].peak))
   }
 
-  sizes = peaks.filter(peak => peak.verdict == :sturdy).map(peak => peak.hill.peak)
+  sizes = sizes_among(peaks).map(peak => peak.hill.peak)
   (some(lightest), some(heaviest)) = (sizes.min(), sizes.max()) else return []
   var dips = List<Int>()
   for i in 1..hills.size {

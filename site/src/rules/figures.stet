@@ -10,8 +10,8 @@
 // There are two exceptions. The names may cost a figure its first step of roundness, and they have
 // no say at all in a figure that the bags have moved.
 import ./names { belies, first_step, finer }
+import ./peaks { Peak }
 import ./ruler { round_to }
-import ./survey { Peak }
 import ./weight { Weight }
 
 // The weights of a dip's two peaks and of its bottom, and of the nearest potato that's counted on
@@ -96,7 +96,7 @@ fn first_between_names(figures: [Int], peaks: [Peak]) -> Int? {
 }
 
 fn belies_a_name(figure: Int, peaks: [Peak]) -> Bool {
-  peaks.any(peak => peak.verdict != :fleeting and belies(peak.name, peak.weight, figure))
+  peaks.any(peak => peak.lasts() and belies(peak.name, peak.weight, figure))
 }
 
 // The figures at the first step that has any, going from `coarsest` to finer and finer ones.

@@ -1,7 +1,8 @@
 // Says which of a histogram's humps stand for a sturdy peak.
 import ./bins { Bin }
 import ./humps { Hump, find_humps }
-import ./survey { Peak, stand_apart }
+import ./peaks { Peak }
+import ./survey { stand_apart }
 
 // `place` is that of the hump's middle potato, and `height` is how many each of its bins holds.
 pub data Flag { hump: Hump, place: Int, height: Int, is_rooted: Bool = false }
@@ -75,7 +76,7 @@ pub fn flag_humps(places: [Int], bins: [Bin], peaks: [Peak]) -> List<Flag> {
         == peaks[..done].count(earlier => earns_pennant(earlier, plain))
     }
 
-    if peak.verdict == :sturdy and best_on_hill(plain, peak) is some(best) {
+    if peak.is_size() and best_on_hill(plain, peak) is some(best) {
       // Hills that are apart can't share a hump, so each pennant is a new one.
       prove if stand_apart(peaks) { not flags[best].is_rooted }
       flags[best].is_rooted = true

@@ -1,7 +1,7 @@
 import ./bins { Slots, sort_into_bins }
 import ./curve { Hill }
+import ./peaks { Verdict }
 import ./roots { Root }
-import ./survey { Verdict }
 import ./weight { Weight }
 
 fn peak(from: Int, weight: Int, to: Int, verdict: Verdict) -> Peak {

@@ -1,8 +1,8 @@
 // Chooses the levels of smoothing at which a harvest is looked at. A smoothing is the
 // standard deviation of the bell that each potato is blurred into, as a length on the ruler.
 import ./measure { Measure }
+import ./peaks { fewest_in_a_size }
 import ./ruler { Ruler }
-import ./survey { fewest_in_a_size }
 import ./weight { Weight }
 
 // These are round numbers that each come about an eighth after the last, and repeat tenfold.

@@ -1,5 +1,6 @@
 import ./measure { Measure }
-import ./survey { Peak, Survey }
+import ./peaks { Peak }
+import ./survey { Survey }
 
 fn sturdy_weights(harvest: Harvest, measure: Measure = :grams) -> List<Int> {
   found = Survey(harvest.weights, measure)

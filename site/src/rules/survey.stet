@@ -3,13 +3,10 @@ import ./curve { Curve, Hill, are_apart, smooth }
 import ./ladder { Ladder, is_next_level }
 import ./measure { Measure }
 import ./names { Summit, belies, is_close_name, name_summits }
+import ./peaks { Peak, Verdict, fewest_in_a_size }
 import ./roots { Root, follows_one_peak, grow_roots, is_full_grown, roots_never_meet }
 import ./ruler { Ruler }
 import ./weight { Weight }
-
-// One giant, far from the rest, makes a peak that outlasts a lot of smoothing. It takes at least
-// this many potatoes to count as a size.
-pub const fewest_in_a_size = 5
 
 // There's a curve for each level of smoothing, lightest first, and `levels` has their hills.
 pub type Survey {
@@ -71,13 +68,6 @@ pub fn Survey.new(weights: [Weight], measure: Measure = :grams) -> Survey {
     suggested_depth: ladder.suggested,
   }
 }
-
-// A stray peak lasts through the stated range, but has too few potatoes under it.
-pub type Verdict = sturdy | stray | fleeting
-
-// A peak as it is at the end of the stated range, or at its last level if it's gone by then.
-// Its place is `hill.peak`, and its `name` is the rounded weight that the page says it's near.
-pub data Peak { root: Root, weight: Int, name: Int, hill: Hill, potatoes: Int, verdict: Verdict }
 
 spec fn overlap(a: Hill, b: Hill) -> Bool { a.from < b.to and b.from < a.to }
 

@@ -1,7 +1,7 @@
 // Sorts one harvest in many ways, to see which humps keep turning up.
 import ./bins { Bin, Slots, sort_into_bins }
 import ./flags { Flag, flag_humps }
-import ./survey { Peak }
+import ./peaks { Peak }
 import ./weight { Weight }
 
 pub data Trial { slots: Slots, bins: List<Bin>, flags: List<Flag> }

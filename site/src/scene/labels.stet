@@ -1,11 +1,8 @@
 // Finds room for the roots' names, and for the tag on the dashed line.
-import ../rules/survey { Peak, Verdict }
+import ../rules/peaks { Peak, Verdict, few_sizes_among }
 import ../rules/weight { grams }
 import ./stage { Point, Stage }
 import ./stakes { Stake, room_for_sign, stake_depth }
-
-// With more sizes than this, they're named only where there's room, as strays are.
-const most_sizes = 3
 
 // These are in pixels.
 pub const label_height = 20.0
@@ -36,7 +33,7 @@ pub fn name_roots(
   stakes: [Stake],
   width_of: fn(Str) -> F64,
 ) -> List<RootName> {
-  sizes = few_sizes(lasting)
+  sizes = few_sizes_among(lasting)
   xs = across(stage, sizes)
   pitch = margin + (sizes.map(size => width_of(grams(size.name))).max() else 0.0)
   leaned = List.filled_by(xs.size, i => room_for_sign(xs, i, pitch, stage.width))
@@ -53,7 +50,7 @@ pub fn name_roots(
   })
 
   for peak in lasting {
-    if peak.verdict == :sturdy and not sizes.is_empty() { continue }
+    if peak.is_size() and not sizes.is_empty() { continue }
     (knot, text) = (knot_of(stage, peak, depth), grams(peak.name))
     label = inside(stage, Label { text, at: Point { x: knot.x, y }, width: width_of(text) })
     if lasting.count(other => (stage.x_at(other.hill.peak) - knot.x).abs() < elbow_room) == 1
@@ -69,7 +66,7 @@ pub fn name_roots(
 pub fn place_range_tag(stage: Stage, lasting: [Peak], depth: Int, text: Str, width: F64) -> Label {
   y = stage.y_of(depth)
   at_left = inside(stage, Label { text, at: Point { x: 0.0, y }, width })
-  sizes = across(stage, few_sizes(lasting))
+  sizes = across(stage, few_sizes_among(lasting))
   clearance = 2.0 * (knot_radius + 2.0)
   if not sizes.any(x => at_left.covers(Point { x, y }, clearance)) { return at_left }
 
@@ -82,11 +79,6 @@ pub fn place_range_tag(stage: Stage, lasting: [Peak], depth: Int, text: Str, wid
   }
 
   Label { text, at: Point { x: (from + to) / 2.0, y }, width: min(width, to - from - clearance) }
-}
-
-fn few_sizes(lasting: [Peak]) -> List<Peak> {
-  sizes = lasting.filter(peak => peak.verdict == :sturdy)
-  if sizes.size <= most_sizes { sizes } else { [] }
 }
 
 fn across(stage: Stage, peaks: [Peak]) -> List<F64> {

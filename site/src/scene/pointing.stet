@@ -1,5 +1,5 @@
 // Finds what's under the pointer.
-import ../rules/survey { Peak }
+import ../rules/peaks { Peak }
 import ./piles { Piles }
 import ./stage { Point, Stage }
 
