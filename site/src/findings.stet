@@ -15,7 +15,7 @@ pub view Findings() {
     <Rulers/>
     <div class="verdict" role="status">
       <small>"Measured {garden.measure.label.lower_ascii()}"</small>
-      <h2>{words.headline(garden.peaks)}</h2>
+      <h2>{words.headline(garden.size_count)}</h2>
       <Sizes/>
       if words.about_dividing(garden.dividers) is some(line) {
         <strong class="divide">{line}</strong>
@@ -48,7 +48,7 @@ view SecondOpinion() {
   other = garden.measure.other()
 
   <div class="opinion" tabindex="-1" aria-live="polite">
-    if words.second_opinion(garden.peaks, other, garden.other_peaks) is some(opinion) {
+    if words.second_opinion(garden.size_count, other, garden.other_size_count) is some(opinion) {
       <p>{opinion}</p>
       <button class="small" aria-label="Switch to {other.name}" on.click={garden.switch_to(other)}>
         "Switch"

@@ -4,7 +4,7 @@ import ./rules/dials { Dials }
 import ./rules/dividers { divide }
 import ./rules/flags { flag_humps }
 import ./rules/measure { Measure }
-import ./rules/peaks { lasting_among }
+import ./rules/peaks { count_sizes, lasting_among }
 import ./rules/sacks { Harvest, Sack }
 import ./rules/survey { Survey }
 import ./rules/weight { Weight }
@@ -41,11 +41,12 @@ pub live stated_range =
 live division = divide(@survey, @depth)
 pub live peaks = @division.peaks
 pub live lasting = lasting_among(@peaks)
+pub live size_count = count_sizes(@peaks)
 pub live dividers = @division.weights
 pub live flags = flag_humps(@survey.places, @bins, @peaks)
 
-// The peaks that she'd be shown on switching rulers.
-pub live other_peaks = @other_survey.judge_peaks(@other_survey.suggested_depth)
+// How many sizes she'd be shown on switching rulers.
+pub live other_size_count = @other_survey.suggested_size_count()
 
 pub fn set_slots(width: Int, start: Int) { @chosen_slots = @dials.setting(width, start) }
 

@@ -14,25 +14,24 @@ const sizes_in_words: [Str; most_sizes] = ["one size", "two sizes", "three sizes
 
 pub fn potatoes(count: Int) -> Text { count.with_noun("potato", "potatoes") }
 
-pub fn headline(peaks: [Peak]) -> Text {
-  match count_sizes(peaks) {
+pub fn headline(size_count: Int) -> Text {
+  match size_count {
     0 => "No sturdy peak"
-    count if count <= most_sizes => "It looks like {sizes_in_words[count - 1]}"
-    count => "{count} sturdy peaks"
+    _ if size_count <= most_sizes => "It looks like {sizes_in_words[size_count - 1]}"
+    else => "{size_count} sturdy peaks"
   }
 }
 
 // The other ruler's headline, if it differs from the one that's shown.
-pub fn second_opinion(shown: [Peak], other: Measure, others: [Peak]) -> Text? {
-  count = count_sizes(others)
-  if count == count_sizes(shown) { return none }
-  opening = match count {
+pub fn second_opinion(shown_count: Int, other: Measure, other_count: Int) -> Text? {
+  if other_count == shown_count { return none }
+  opening = match other_count {
     0 => "there's "
-    _ if count <= most_sizes => ""
+    _ if other_count <= most_sizes => ""
     else => "there are "
   }
 
-  "{other.label}, {opening}{headline(others).lower_ascii()}"
+  "{other.label}, {opening}{headline(other_count).lower_ascii()}"
 }
 
 pub fn about_sturdy_peaks(peaks: [Peak], range: Str) -> Text {

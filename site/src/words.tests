@@ -22,7 +22,7 @@ fn plain(text: Str) -> Text { text.replace("\u{a0}", " ") }
 
 test "the headline counts the sturdy peaks and no others" {
   headlines = List.filled_by(5, count => {
-    headline(peaks_of([Verdict.sturdy].repeat(count) + [Verdict.stray, :fleeting]))
+    headline(count_sizes(peaks_of([Verdict.sturdy].repeat(count) + [Verdict.stray, :fleeting])))
   })
 
   expect headlines == [
@@ -59,9 +59,9 @@ test "one stray is named, and several are counted" {
 
 fn opinion(shown: Int, others: Int) -> Text? {
   second_opinion(
-    peaks_of([Verdict.sturdy].repeat(shown) + [Verdict.stray]),
+    count_sizes(peaks_of([Verdict.sturdy].repeat(shown) + [Verdict.stray])),
     :proportion,
-    peaks_of([Verdict.sturdy].repeat(others) + [Verdict.fleeting; 2]),
+    count_sizes(peaks_of([Verdict.sturdy].repeat(others) + [Verdict.fleeting; 2])),
   )
 }
 

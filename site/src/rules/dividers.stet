@@ -15,7 +15,7 @@ pub data Division { peaks: List<Peak>, weights: List<Int> }
 
 // The weights are chosen to suit the roundest names, and any name that still clashes gives way.
 pub fn divide(survey: Survey, depth: Size) -> Division {
-  claim result.weights == dividing_weights(survey, depth, survey.judge_peaks(depth))
+  claim result.weights == dividing_weights(survey, depth, survey.judge_peaks(depth, dividers: []))
   claim result.peaks == survey.judge_peaks(depth, result.weights)
 
   // The name of a peak that lasts is on the same side of each as the peak is, and never on it.
@@ -28,7 +28,7 @@ pub fn divide(survey: Survey, depth: Size) -> Division {
     }
   }
 
-  weights = dividing_weights(survey, depth, survey.judge_peaks(depth))
+  weights = dividing_weights(survey, depth, survey.judge_peaks(depth, dividers: []))
   Division { peaks: survey.judge_peaks(depth, weights), weights }
 }
 

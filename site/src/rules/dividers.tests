@@ -100,7 +100,7 @@ test "a flat dip that's full of potatoes is divided where the counts are, and no
   depth = survey.curves.find_where(curve => curve.smoothing == 500) else panic("no such level")
 
   // The heap at 100 g fades to a billionth of a bell 6.9 standard deviations out, at 134.4 g.
-  expect survey.judge_peaks(depth).map(peak => peak.potatoes) == [55, 186]
+  expect survey.judge_peaks(depth, dividers: []).map(peak => peak.potatoes) == [55, 186]
   expect divide(survey, depth).weights == [13500]
 }
 
@@ -120,7 +120,7 @@ test "a size that's placed below 0 g beside a giant is still divided from the ne
 
 fn counted(typed: Str, measure: Measure) -> List<Int> {
   survey = Survey(read_weights(typed), measure)
-  survey.judge_peaks(survey.suggested_depth)
+  survey.judge_peaks(survey.suggested_depth, dividers: [])
     .filter(peak => peak.verdict != :fleeting)
     .map(peak => peak.potatoes)
 }
@@ -182,7 +182,7 @@ fn expect_divided_as_the_ticket_says(survey: Survey, depth: Int) {
   lasting = peaks.filter(peak => peak.verdict != :fleeting)
 
   // A name changes only if it was on the wrong side of a figure, and nothing else changes at all.
-  for i, before in survey.judge_peaks(depth) {
+  for i, before in survey.judge_peaks(depth, dividers: []) {
     expect Peak { ..peaks[i], name: before.name } == before
     is_astray =
       figures.any(it => min(before.name, before.weight) <= it <= max(before.name, before.weight))

@@ -15,7 +15,7 @@ pub fn belies(name: Int, weight: Int, divider: Int) -> Bool {
   if weight < divider { name >= divider } else { name <= divider }
 }
 
-pub fn name_summits(summits: [Summit], notch: Int, dividers: [Int] = []) -> List<Int> {
+pub fn name_summits(summits: [Summit], notch: Int, dividers: [Int]) -> List<Int> {
   require notch >= 1
   claim result.size == summits.size
   claim every i, name in result { is_close_name(name, summits[i].weight, notch) }

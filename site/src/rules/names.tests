@@ -1,6 +1,6 @@
 // The notch is 10 g.
 fn names_of(weights: [Int]) -> List<Int> {
-  name_summits(weights.map(weight => Summit { weight, is_lasting: true }), 1000)
+  name_summits(weights.map(weight => Summit { weight, is_lasting: true }), 1000, dividers: [])
 }
 
 test "a step is made finer while it's over a tenth of the weight, down to 0.01 g" {
@@ -60,5 +60,5 @@ test "two peaks are named as a plain model names them" (
     Summit { weight: light, is_lasting: lasting.0 },
     Summit { weight: heavy, is_lasting: lasting.1 },
   ]
-  expect expected?.list() == name_summits(summits, 1000)
+  expect expected?.list() == name_summits(summits, 1000, dividers: [])
 }

@@ -4,7 +4,7 @@ import ./survey { Survey }
 
 fn sturdy_weights(harvest: Harvest, measure: Measure = :grams) -> List<Int> {
   found = Survey(harvest.weights, measure)
-  found.judge_peaks(found.suggested_depth)
+  found.judge_peaks(found.suggested_depth, dividers: [])
     .filter(peak => peak.verdict == :sturdy)
     .map(peak => peak.weight)
 }
@@ -45,7 +45,7 @@ test "a few dozen bakers among many small potatoes are one size, and not several
 
 fn lasting_weights(weights: [Weight]) -> List<Int> {
   found = Survey(weights)
-  found.judge_peaks(found.suggested_depth)
+  found.judge_peaks(found.suggested_depth, dividers: [])
     .filter(peak => peak.verdict != :fleeting)
     .map(peak => peak.weight)
 }
@@ -74,7 +74,7 @@ test "sizes of very different widths pass for two, until the range is shortened"
   for luck in 0..100 {
     found = Survey(dig(planted, luck).weights)
     sizes = List.filled_by(found.suggested_depth + 1, depth => {
-      found.judge_peaks(depth).filter(peak => peak.verdict == :sturdy)
+      found.judge_peaks(depth, dividers: []).filter(peak => peak.verdict == :sturdy)
     })
 
     expect sizes[found.suggested_depth].size == 2

@@ -3,7 +3,7 @@ import ./curve { Curve, Hill, are_apart, smooth }
 import ./ladder { Ladder, is_next_level }
 import ./measure { Measure }
 import ./names { Summit, belies, is_close_name, name_summits }
-import ./peaks { Peak, Verdict, fewest_in_a_size }
+import ./peaks { Peak, Verdict, count_sizes, fewest_in_a_size }
 import ./roots { Root, follows_one_peak, grow_roots, is_full_grown, roots_never_meet }
 import ./ruler { Ruler }
 import ./weight { Weight }
@@ -107,8 +107,9 @@ spec fn Survey.persists(self, root: Root, depth: Int) -> Bool {
     and every level in 0..=depth { @curves[level].has_peak_at(root.path[level].peak) }
 }
 
-// The dividing weights change nothing but the names.
-pub fn Survey.judge_peaks(self, depth: Size, dividers: [Int] = []) -> List<Peak> {
+// The dividing weights change nothing but the names. For the peaks as the page names them, call
+// `divide`, which finds those weights.
+pub fn Survey.judge_peaks(self, depth: Size, dividers: [Int]) -> List<Peak> {
   claim result.size == @roots.size and every i, peak in result { peak.root == @roots[i] }
 
   // A peak is called sturdy only if it persists across the stated range of smoothing.
@@ -227,6 +228,11 @@ fn Survey.judge(self, root: Root, depth: Size, name: Int) -> Peak {
   }
 
   Peak { root, weight: @ruler.measure.weight_at(hill.peak), name, hill, potatoes, verdict }
+}
+
+// How many sizes there are at the suggested range. A count doesn't depend on the names.
+pub fn Survey.suggested_size_count(self) -> Int {
+  count_sizes(@judge_peaks(@suggested_depth, dividers: []))
 }
 
 // The heaviest smoothing at which a root's peak is still there.

@@ -7,7 +7,7 @@ fn heaps(light: Int, heavy: Int) -> Survey {
 fn verdicts(survey: Survey, smoothing: Int) -> List<Verdict> {
   depth =
     survey.curves.find_where(curve => curve.smoothing == smoothing) else panic("no such level")
-  survey.judge_peaks(depth).map(peak => peak.verdict)
+  survey.judge_peaks(depth, dividers: []).map(peak => peak.verdict)
 }
 
 test "equal heaps 20 g apart are two peaks until the range reaches 10 g" {
@@ -24,7 +24,7 @@ test "it takes five potatoes to make a size" {
 test "a peak's weight and count are those at the end of the range, or at its root's tip" {
   survey = heaps(8, 8)
   depth = survey.curves.find_where(curve => curve.smoothing == 2000) else panic("no such level")
-  shown = survey.judge_peaks(depth).map(peak => (peak.name, peak.potatoes))
+  shown = survey.judge_peaks(depth, dividers: []).map(peak => (peak.name, peak.potatoes))
 
   // At 9 g, which is their last level apart, each heap's peak has moved 3 g toward the other.
   expect shown == [(10400, 8), (11100, 16), (40100, 1)]
@@ -33,27 +33,30 @@ test "a peak's weight and count are those at the end of the range, or at its roo
 test "one giant doesn't blur two small sizes into one" {
   small = [18, 19, 20, 21, 22, 38, 39, 40, 41, 42].map(it => Weight(100 * it)).repeat(4)
   survey = Survey(small + [Weight(400000)])
-  lasting = survey.judge_peaks(survey.suggested_depth).filter(peak => peak.verdict != :fleeting)
+  lasting = survey.judge_peaks(survey.suggested_depth, dividers: [])
+    .filter(peak => peak.verdict != :fleeting)
   expect lasting.map(peak => (peak.verdict, peak.potatoes))
     == [(:sturdy, 20), (:sturdy, 20), (:stray, 1)]
 }
 
 test "two neighboring marks on coarse scales aren't two sizes" {
   survey = Survey([Weight(5000), 7500].repeat(10))
-  expect survey.judge_peaks(survey.suggested_depth).count(peak => peak.verdict == :sturdy) == 1
+  expect survey.judge_peaks(survey.suggested_depth, dividers: [])
+      .count(peak => peak.verdict == :sturdy)
+    == 1
 }
 
 test "two close peaks have finer names only while both last" {
   survey = Survey([Weight(11600), 12400].repeat(10) + [Weight(80000)])
-  expect survey.judge_peaks(1).map(peak => peak.name) == [11600, 12400, 80000]
-  expect survey.judge_peaks(25).map(peak => peak.name) == [12000, 12000, 80000]
-  expect survey.judge_peaks(25).count(peak => peak.verdict == :fleeting) == 1
+  expect survey.judge_peaks(1, dividers: []).map(peak => peak.name) == [11600, 12400, 80000]
+  expect survey.judge_peaks(25, dividers: []).map(peak => peak.name) == [12000, 12000, 80000]
+  expect survey.judge_peaks(25, dividers: []).count(peak => peak.verdict == :fleeting) == 1
 }
 
 test "a peak that's found below 0 g beside a giant is named 0.01 g" {
   survey = Survey([Weight(1)].repeat(6) + [Weight(500000)])
   depth = survey.curves.find_where(curve => curve.smoothing == 120000) else panic("no such level")
-  lightest = survey.judge_peaks(depth)[0]
+  lightest = survey.judge_peaks(depth, dividers: [])[0]
   expect lightest.weight < 0 and lightest.name == 1
 }
 
@@ -62,25 +65,26 @@ test "even the lightest peaks have names of their own" (light: List<u8>, heavy: 
   set_time_limit(120s)
   survey = Survey(light.map(it => Weight(Int(it) + 1)) + [Weight(1), heavy])
   for depth in 0..survey.curves.size {
-    peaks = survey.judge_peaks(depth)
+    peaks = survey.judge_peaks(depth, dividers: [])
     names = peaks.filter(peak => peak.verdict != :fleeting).map(peak => peak.name)
     expect Set.of(names).size == names.size and peaks.all(peak => peak.name > 0)
   }
 }
 
-test "an empty harvest has no peaks" { expect Survey([]).judge_peaks(3).is_empty() }
+test "an empty harvest has no peaks" { expect Survey([]).judge_peaks(3, dividers: []).is_empty() }
 
 test "potatoes that all weigh the same are one size at every depth" {
   survey = Survey([Weight(1)].repeat(6))
   for depth in 0..survey.curves.size {
-    expect survey.judge_peaks(depth).map(peak => (peak.verdict, peak.potatoes)) == [(:sturdy, 6)]
+    expect survey.judge_peaks(depth, dividers: []).map(peak => (peak.verdict, peak.potatoes))
+      == [(:sturdy, 6)]
   }
 }
 
 fn expect_a_root_for_every_peak(weights: [Weight], measure: Measure = :grams) {
   survey = Survey(weights, measure)
   for depth, curve in survey.curves {
-    lasting = survey.judge_peaks(depth).filter(peak => peak.verdict != :fleeting)
+    lasting = survey.judge_peaks(depth, dividers: []).filter(peak => peak.verdict != :fleeting)
     expect lasting.map(peak => peak.hill.peak) == curve.hills().map(hill => hill.peak)
     expect lasting.sum(peak => peak.potatoes) == weights.size
   }
@@ -118,7 +122,7 @@ fn in_whole_grams(grams: [Int]) -> List<Weight> { grams.map(it => Weight(100 * i
 
 fn lasting_by(measure: Measure, weights: [Weight]) -> List<Peak> {
   survey = Survey(weights, measure)
-  survey.judge_peaks(survey.suggested_depth).filter(peak => peak.verdict != :fleeting)
+  survey.judge_peaks(survey.suggested_depth, dividers: []).filter(peak => peak.verdict != :fleeting)
 }
 
 fn counts(peaks: [Peak]) -> List<(Verdict, Int)> {
@@ -182,7 +186,7 @@ test "by proportion, a lasting peak is a top of the plain curve at the stated pe
   survey = Survey(weights, :proportion)
   depth = Int(level) % survey.curves.size
   percent = F64(Measure.proportion.amount_of(survey.range_to(depth).heaviest)) / 100.0
-  for peak in survey.judge_peaks(depth).filter(peak => peak.verdict != :fleeting) {
+  for peak in survey.judge_peaks(depth, dividers: []).filter(peak => peak.verdict != :fleeting) {
     heights = [-1, 0, 1].map(side => {
       place = peak.hill.peak + side * survey.curves[depth].step
       plain_height(weights, percent, 10000.0 * (F64(place) / 1e7).exp())
