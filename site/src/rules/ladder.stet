@@ -1,8 +1,10 @@
 // Chooses the levels of smoothing at which a harvest is looked at. A smoothing is the
 // standard deviation of the bell that each potato is blurred into, as a length on the ruler.
 import ./measure { Measure }
+import ./outliers { Split, split_at_fences }
 import ./peaks { fewest_in_a_size }
 import ./ruler { Ruler }
+import ./scales { guess_step, smoothing_to_merge_marks, step_length }
 import ./weight { Weight }
 
 // These are round numbers that each come about an eighth after the last, and repeat tenfold.
@@ -60,10 +62,10 @@ pub fn Ladder.for_harvest(weights: [Weight], ruler: Ruler) -> Ladder {
   claim if ruler.measure == :proportion and weights.size > 0 {
     fifth: Int = weights.sorted()[min(4, weights.size - 1)]
     2 * suggestion
-      >= ruler.measure.place_of(fifth + step_of_scales(weights)) - ruler.measure.place_of(fifth)
+      >= ruler.measure.place_of(fifth + guess_step(weights)) - ruler.measure.place_of(fifth)
   }
 
-  heaviest = max(ruler.spread / 3, half_a_step(weights, ruler.measure))
+  heaviest = max(ruler.spread / 3, smoothing_to_merge_marks(weights, ruler.measure))
   cautious = min(cautious_smoothing(weights, ruler.measure), heaviest)
 
   // The lighter a level is, the more heights its curve has, so there's a limit.
@@ -89,11 +91,13 @@ fn levels_of(measure: Measure) -> List<Int> {
 // This is Scott's rule of thumb, which errs toward too few peaks. It's raised on account of the
 // scales, since rounding makes a spike at every step.
 fn cautious_smoothing(weights: [Weight], measure: Measure) -> Int {
-  claim if weights.size > 0 and measure == :grams { result >= step_of_scales(weights) }
-  claim if weights.size > 0 and measure == :proportion { result >= half_a_step(weights, measure) }
+  claim if weights.size > 0 and measure == :grams { result >= guess_step(weights) }
+  claim if weights.size > 0 and measure == :proportion {
+    result >= smoothing_to_merge_marks(weights, measure)
+  }
 
   if weights.is_empty() { return 0 }
-  (too_light, crop, too_heavy) = split_at_fences(weights.sorted(), measure)
+  Split { too_light, crop, too_heavy } = split_at_fences(weights.sorted(), measure)
   smoothing = standard_deviation(measure.places_of(crop)) * F64(crop.size).pow(-0.2)
 
   // A giant may not fit the crop's step, and light outliers move the fifth lightest potato.
@@ -103,8 +107,13 @@ fn cautious_smoothing(weights: [Weight], measure: Measure) -> Int {
   max(max(smoothing.to_int_clamped(), for_scales), for_outliers)
 }
 
+// By grams it's a whole step. By proportion that would blur the heavy sizes, since the step is
+// measured where it's longest.
 fn smoothing_for_scales(weights: [Weight], measure: Measure) -> Int {
-  if measure == :grams { step_of_scales(weights) } else { half_a_step(weights, measure) }
+  match measure {
+    :grams => step_length(weights, measure)
+    :proportion => smoothing_to_merge_marks(weights, measure)
+  }
 }
 
 // One giant mustn't blur away the shape of all the rest. But outliers that are enough to pass for
@@ -113,109 +122,8 @@ fn smoothing_for_outliers(outliers: [Weight], measure: Measure) -> Int {
   if outliers.size < 2 * fewest_in_a_size { 0 } else { cautious_smoothing(outliers, measure) }
 }
 
-// Returns the weights that are below Tukey's outer fences, those between them, and those above.
-fn split_at_fences(
-  sorted: [Weight],
-  measure: Measure,
-) -> (List<Weight>, List<Weight>, List<Weight>) {
-  // However many potatoes weigh the same, up to four giants are left out if they're past the top
-  // quartile, and beyond the rest by over three times its length, or three steps if that's more.
-  spec step = if measure == :grams { 2500 } else { step_up_from(sorted[sorted.size / 4], measure) }
-  claim every kept in max(sorted.size * 3 / 4 + 1, sorted.size - 4)..sorted.size {
-    every from: Int, to: Int {
-      if every i in 0..kept { from <= measure.place_of(sorted[i]) <= to } {
-        every weight in result.1 { measure.place_of(weight) <= to + 3 * max(to - from, step) }
-      }
-    }
-  }
-
-  low = measure.place_of(sorted[sorted.size / 4])
-  high = measure.place_of(sorted[sorted.size * 3 / 4])
-  scatter = if low == high {
-    scatter_around(sorted[sorted.size / 4], sorted, measure)
-  } else {
-    high - low
-  }
-
-  prove every kept in max(sorted.size * 3 / 4 + 1, sorted.size - 4)..sorted.size {
-    every from: Int, to: Int {
-      if every i in 0..kept { from <= measure.place_of(sorted[i]) <= to } {
-        high <= to and scatter <= max(to - from, step)
-      }
-    }
-  } by {
-    prove from <= low <= to and from <= high <= to
-    prove step_up_from(sorted[sorted.size / 4], measure) <= step
-    prove every i in 0..kept { (measure.place_of(sorted[i]) - low).abs() <= to - from }
-  }
-
-  (from, to) = (low - 3 * scatter, high + 3 * scatter)
-  (
-    sorted.filter(weight => measure.place_of(weight) < from),
-    sorted.filter(weight => from <= measure.place_of(weight) <= to),
-    sorted.filter(weight => measure.place_of(weight) > to),
-  )
-}
-
-// This stands in for the length between the quartiles where they're tied. It's the median gap from
-// the tie to the other potatoes, or a step of the scales, which is as much as a tie can hide.
-fn scatter_around(tie: Weight, weights: [Weight], measure: Measure) -> Int {
-  claim every kept in max(weights.size - 4, 1)..=weights.size {
-    every reach: Int {
-      if every i in 0..kept {
-        (measure.place_of(weights[i]) - measure.place_of(tie)).abs() <= reach
-      } {
-        result <= max(reach, step_up_from(tie, measure))
-      }
-    }
-  }
-
-  gaps = weights.map(weight => (measure.place_of(weight) - measure.place_of(tie)).abs())
-  median = (gaps.count(gap => gap == 0) + gaps.size) / 2
-
-  // The farthest four may all be giants, so the gap is never one of theirs.
-  at = min(median, max(gaps.size - fewest_in_a_size, 0))
-  prove every kept in at + 1..=gaps.size {
-    every reach: Int {
-      if every i in 0..kept { gaps[i] <= reach } { gaps.sorted()[at] <= reach }
-    }
-  } by {
-    sorting_keeps_the_least(gaps, kept, reach, at)
-  }
-
-  max(gaps.sorted()[at], step_up_from(tie, measure))
-}
-
-// If the first few items are within a limit, so are that many once they're all sorted.
-proof fn sorting_keeps_the_least(items: [Int], few: Int, limit: Int, at: Int) {
-  require 0 <= at < few <= items.size and every i in 0..few { items[i] <= limit }
-  claim items.sorted()[at] <= limit
-
-  sorted = items.sorted()
-  prove items.count(item => item <= limit) >= few
-  prove sorted.count(item => item <= limit) >= few
-}
-
-// The length of the coarsest step of the scales on which a potato could have this weight.
-fn step_up_from(weight: Weight, measure: Measure) -> Int {
-  measure.place_of(weight + step_of_scales([weight])) - measure.place_of(weight)
-}
-
 fn standard_deviation(places: [Int]) -> F64 {
   count = F64(places.size)
   mean = places.sum(place => F64(place)) / count
   (places.sum(place => (F64(place) - mean).powi(2)) / count).sqrt()
-}
-
-// Half the length of one step of the scales, up from the fifth lightest potato.
-fn half_a_step(weights: [Weight], measure: Measure) -> Int {
-  if weights.is_empty() { return 0 }
-  fifth: Int = weights.sorted()[min(fewest_in_a_size, weights.size) - 1]
-  (measure.place_of(fifth + step_of_scales(weights)) - measure.place_of(fifth)).ceil_div(2)
-}
-
-// The coarsest of the steps that kitchen scales have which all the weights fit.
-fn step_of_scales(weights: [Weight]) -> Int {
-  steps = [2500, 2000, 1000, 500, 200, 100, 50, 10]
-  steps.first_where(step => weights.all(weight => weight % step == 0)) else 1
 }

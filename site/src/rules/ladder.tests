@@ -94,7 +94,7 @@ test "by proportion, the levels and the suggestion reach half a step up from the
   expect percents([Weight(1000)].repeat(4) + [Weight(3000)].repeat(200))[1] == "16%"
 
   // Among fewer it's the heaviest, and from 50 g to 60 g is 9.5%.
-  expect half_a_step([4000, 5000, 3000], :proportion) == 911608
+  expect smoothing_to_merge_marks([4000, 5000, 3000], :proportion) == 911608
 }
 
 test "by proportion, a giant that's off the scales' marks doesn't hide their step" {
