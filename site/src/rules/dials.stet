@@ -2,7 +2,8 @@
 import random
 import ./bins { Slots }
 import ./measure { Measure }
-import ./ruler { Ruler, round_number_from, round_to }
+import ./rounding { round_number_from, round_to }
+import ./ruler { Ruler }
 import ./weight { gram }
 
 // Widths are amounts on the measure, and starting points are weights. Both are whole notches.

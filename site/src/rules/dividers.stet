@@ -2,9 +2,8 @@
 // in each.
 import ./curve { Hill }
 import ./figures { Dip, figure_for }
-import ./names { finer }
 import ./peaks { Peak, sizes_among }
-import ./ruler { power_of_ten_up_to, round_to }
+import ./rounding { roundest_between }
 import ./survey { Survey }
 
 // With more dips than this, it says nothing.
@@ -125,19 +124,4 @@ fn dip_between(survey: Survey, depth: Size, lighter: Hill, heavier: Hill) -> Dip
     last_light: light.max() else panic("there's a size on the lighter side"),
     first_heavy: heavy.min() else panic("there's a size on the heavier side"),
   }
-}
-
-// Of those that are equally round, it's the nearest to the middle.
-fn roundest_between(from: Int, to: Int) -> Int {
-  claim if from <= to { from <= result <= to }
-
-  middle = from + (to - from) / 2
-  var step = power_of_ten_up_to(to)
-  while step > 1 {
-    rounded = round_to(middle, step)
-    if from <= rounded <= to { return rounded }
-    step = finer(step)
-  }
-
-  middle
 }

@@ -152,14 +152,6 @@ test "two sizes that are full of ties have one dividing weight beside a giant" {
   expect divided("{crop} {each(1800, 5000)}", each(Measure.grams, :proportion)) is [11001..=19000]
 }
 
-test roundest_between {
-  11288, 18712 => 15000
-  13100, 47500 => 30000
-  14120, 14490 => 14300
-  14117, 14119 => 14118
-  14117, 14117 => 14117
-}
-
 // This works the vine out afresh from the weights.
 fn plain_height(survey: Survey, depth: Int, weight: F64) -> F64 {
   smoothing = F64(survey.curves[depth].smoothing)

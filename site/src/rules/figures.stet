@@ -9,9 +9,9 @@
 //
 // There are two exceptions. The names may cost a figure its first step of roundness, and they have
 // no say at all in a figure that the bags have moved.
-import ./names { belies, first_step, finer }
+import ./names { belies }
 import ./peaks { Peak }
-import ./ruler { round_to }
+import ./rounding { finer, first_step, round_to }
 import ./weight { Weight }
 
 // The weights of a dip's two peaks and of its bottom, and of the nearest potato that's counted on

@@ -1,5 +1,5 @@
 // Rounds the peaks' weights into the names by which the page calls them.
-import ./ruler { round_to }
+import ./rounding { finer, first_step, round_to }
 
 // A peak's weight, and whether it lasts through the stated range.
 pub data Summit { weight: Int, is_lasting: Bool }
@@ -58,19 +58,6 @@ pub fn name_summits(summits: [Summit], notch: Int, dividers: [Int]) -> List<Int>
     steps = next_steps
   }
 }
-
-pub fn first_step(weight: Int, notch: Int) -> Int {
-  claim if notch >= 1 {
-    1 <= result <= notch and (result == 1 or 10 * result <= weight)
-  }
-
-  var step = notch
-  while step > 1 and 10 * step > weight { step = finer(step) }
-  step
-}
-
-// A hundredth of a gram stays as it is.
-pub fn finer(step: Int) -> Int { step.ceil_div(10) }
 
 fn is_shared(summits: [Summit], names: [Int], own: Size) -> Bool {
   if not summits[own].is_lasting { return false }

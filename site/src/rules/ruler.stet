@@ -1,5 +1,6 @@
-// The stretch of weights that the page looks at, and the round numbers that suit it.
+// The stretch of weights that the page looks at, and the round weights that are marked along it.
 import ./measure { Measure }
+import ./rounding { power_of_ten_up_to, round_number_from }
 import ./weight { Weight, gram }
 
 // `from` and `to` are places, and `spread` is the length from the lightest potato to the heaviest.
@@ -49,15 +50,6 @@ fn ends_of(weights: [Weight], measure: Measure) -> (Int, Int) {
   (places.min() else measure.place_of(gram), places.max() else measure.place_of(gram))
 }
 
-// The nearest multiple of `step`.
-pub fn round_to(weight: Int, step: Int) -> Int {
-  require step >= 1
-  claim result >= 0 and result % step == 0
-  claim if weight >= 0 { 2 * (result - weight).abs() <= step }
-
-  max(weight + step / 2, 0) / step * step
-}
-
 // Round weights to write along the ruler, at most `most_gaps` steps from end to end.
 pub fn Ruler.marks(self, most_gaps: Int) -> List<Int> {
   gap = (@to - @from).ceil_div(most_gaps)
@@ -101,16 +93,4 @@ fn list_round_places() -> List<(Int, Int)> {
   }
 
   places
-}
-
-// The first of 1, 2, 5, 10, 20, 50 and so on that's no less than `least`.
-pub fn round_number_from(least: Int) -> Int {
-  power = power_of_ten_up_to(least)
-  [power, 2 * power, 5 * power].first_where(number => number >= least) else (10 * power)
-}
-
-pub fn power_of_ten_up_to(limit: Int) -> Int {
-  var power = 1
-  while power <= limit / 10 { power *= 10 }
-  power
 }
