@@ -56,7 +56,7 @@ pub view SlotControls() {
       setting={slots.width}
       least={dials.narrowest}
       most={dials.widest}
-      step={dials.notch}
+      step={dials.width_step}
       on.turn={garden.set_slots(value, min(garden.slots.start, garden.dials.last_start(value)))}
     />
     <Dial
@@ -65,7 +65,7 @@ pub view SlotControls() {
       setting={slots.start}
       least={dials.measure.origin}
       most={dials.last_start(slots.width)}
-      step={dials.notch}
+      step={dials.start_step}
       on.turn={garden.set_slots(garden.slots.width, value)}
     />
     <p class="humps" role="status">{words.about_humps(garden.flags, garden.peaks)}</p>
