@@ -5,7 +5,7 @@ import ../rules/survey { Survey }
 import ../scene/labels { RootName, knot_of, knot_radius, label_height, name_roots, place_range_tag }
 import ../scene/quirk { quirk }
 import ../scene/stage { Point, Stage }
-import ../scene/stakes { Stake }
+import ../scene/stakes { Stake, top_of_clear_soil }
 import ./pen { Pen, box, cream, dashes, disc, gold, ink, line, stroke, tag, tag_width, write }
 
 pub table color_of(verdict: Verdict) -> Str {
@@ -30,7 +30,13 @@ pub fn paint_labels(
   stakes: [Stake],
   growth: F64,
 ) {
-  names = name_roots(stage, lasting, depth, stakes, text => tag_width(pen, text))
+  names = name_roots(
+    stage,
+    lasting,
+    depth,
+    top_of_clear_soil(stage, stakes),
+    text => tag_width(pen, text),
+  )
   paint_depth_marks(pen, stage, survey, depth, names)
   range = "↕ {stage.ruler.measure.length_text(survey.curves[depth].smoothing)}"
   tag(pen, place_range_tag(stage, lasting, depth, range, tag_width(pen, range)), cream)

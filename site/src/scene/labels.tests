@@ -2,7 +2,7 @@ import random
 import ../rules/curve { Hill }
 import ../rules/roots { Root }
 import ../rules/ruler { Ruler }
-import ./stakes { stand_stakes }
+import ./stakes { stand_stakes, top_of_clear_soil }
 
 // The ruler runs from 0 g to 1,200 g.
 fn stage_of(width: F64) -> Stage {
@@ -42,7 +42,7 @@ test "up to three sizes all have names, in order, and no label hides another or 
   stage = stage_of([296.0, 366.0, 880.0][rng.below(3)])
   (peaks, depth) = (random_peaks(edit rng), rng.between(1, 39))
   stakes = stand_stakes(stage, [60000][..rng.below(2)])
-  names = name_roots(stage, peaks, depth, stakes, text => width_of(text))
+  names = name_roots(stage, peaks, depth, top_of_clear_soil(stage, stakes), text => width_of(text))
   sizes = peaks.filter(peak => peak.verdict == :sturdy)
   named = names.filter(name => name.verdict == :sturdy)
   expect named.map(name => (name.label.text, name.knot.x))
@@ -66,7 +66,8 @@ test "up to three sizes all have names, in order, and no label hides another or 
 }
 
 fn places(peaks: [Peak]) -> List<(F64, F64)> {
-  name_roots(stage_of(300.0), peaks, 39, [], _ => 50.0)
+  stage = stage_of(300.0)
+  name_roots(stage, peaks, 39, stage.soil_top(), _ => 50.0)
     .map(name => (name.label.at.x.round(), (name.label.at.y - name.knot.y).round()))
 }
 

@@ -1,5 +1,6 @@
 // Stands a stake at each dividing weight. Its sign is on the plank, where no count or pennant is.
 import ../rules/weight { grams }
+import ./leaning { lean_apart }
 import ./stage { Stage }
 
 // These are in pixels.
@@ -19,23 +20,18 @@ pub fn stand_stakes(stage: Stage, weights: [Int]) -> List<Stake> {
   longest = figures.map(figure => figure.char_count()).max() else return []
   sign_width = letter_width * F64(longest) + sign_padding
   xs = weights.map(weight => stage.x_of(weight))
-  List.filled_by(weights.size, i => {
-    sign_x = room_for_sign(xs, i, sign_width + sign_gap, stage.width)
-    Stake { figure: figures[i], x: xs[i], sign_x, sign_width }
+  sign_xs = lean_apart(xs, sign_width + sign_gap, stage.width)
+  List.filled_by(xs.size, i => Stake {
+    figure: figures[i],
+    x: xs[i],
+    sign_x: sign_xs[i],
+    sign_width,
   })
 }
 
-// A sign goes halfway between where those on its left would push it, and those on its right.
-pub fn room_for_sign(xs: [F64], own: Size, pitch: F64, width: F64) -> F64 {
-  var pushed_right = xs[own], pushed_left = xs[own]
-  for other, x in xs {
-    clear = x + F64(own - other) * pitch
-    if other < own { pushed_right = max(pushed_right, clear) }
-    if other > own { pushed_left = min(pushed_left, clear) }
-  }
-
-  (least, most) = ((F64(own) + 0.5) * pitch, width - (F64(xs.size - own) - 0.5) * pitch)
-  max(min((pushed_right + pushed_left) / 2.0, most), least)
+// The top of the soil that no stake reaches into.
+pub fn top_of_clear_soil(stage: Stage, stakes: [Stake]) -> F64 {
+  stage.soil_top() + (if stakes.is_empty() { 0.0 } else { stake_depth })
 }
 
 // Whether its sign is in the way of something this wide on the plank.
