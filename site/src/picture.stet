@@ -5,16 +5,22 @@ import ./garden
 import ./hand
 import ./paint/belt { paint_belt, paint_hopper, paint_slots }
 import ./paint/crates { paint_counts, paint_crates, paint_flags, paint_frames }
+import ./paint/labels as label_painters {
+  label_width, paint_depth_marks, paint_names, paint_range_tag,
+}
 import ./paint/pen { Pen, prepare }
 import ./paint/potatoes { muddy, paint_potato }
 import ./paint/scenery { paint_plank, paint_sky, paint_soil }
-import ./paint/signs { paint_post, paint_sign }
-import ./paint/underground { paint_labels, paint_range, paint_roots }
+import ./paint/stakes as stake_painters { paint_post, paint_sign }
+import ./paint/underground {
+  have_roots_reached, paint_knots, paint_range, paint_roots, paint_strings,
+}
 import ./paint/vine { paint_vine }
+import ./scene/labels { name_roots }
 import ./scene/piles { Piles }
 import ./scene/pointing { target_at }
 import ./scene/stage { Stage }
-import ./scene/stakes { stand_stakes }
+import ./scene/stakes { stand_stakes, top_of_clear_soil }
 import ./scene/tumble { Tumble }
 
 // These are in seconds.
@@ -71,8 +77,8 @@ pub view Picture() {
 
 fn keep_painted(canvas: HTMLCanvasElement) {
   pen = canvas.get_context("2d") else return
-  measure(canvas)
-  ResizeObserver(_ => measure(canvas)).observe(canvas)
+  read_size(canvas)
+  ResizeObserver(_ => read_size(canvas)).observe(canvas)
   loop {
     await until @is_stale
     var last_frame = await Window.next_frame()
@@ -106,7 +112,7 @@ fn advance(seconds: F64) {
   @is_stale = @growth < 1.0 or not @tumble.is_still()
 }
 
-fn measure(canvas: HTMLCanvasElement) {
+fn read_size(canvas: HTMLCanvasElement) {
   if canvas.client_width > 0 {
     @size = (F64(canvas.client_width), F64(canvas.client_height))
   }
@@ -129,7 +135,7 @@ fn paint(pen: Pen) {
   paint_range(pen, @stage, garden.depth)
   paint_roots(pen, @stage, garden.peaks, @growth)
   for stake in @standing { paint_post(pen, @stage, stake) }
-  paint_labels(pen, @stage, garden.survey, garden.lasting, garden.depth, @standing, @growth)
+  paint_over_roots(pen)
   paint_crates(pen, @stage, @piles, counts)
   paint_potatoes(pen)
   paint_frames(pen, @stage, @piles, counts)
@@ -140,6 +146,18 @@ fn paint(pen: Pen) {
   paint_counts(pen, @piles, counts)
   paint_plank(pen, @stage, @standing)
   for stake in @standing { paint_sign(pen, @stage, stake) }
+}
+
+// The knots and names come once the roots reach the line. They go on last, so nothing covers them.
+fn paint_over_roots(pen: Pen) {
+  top = top_of_clear_soil(@stage, @standing)
+  names = name_roots(@stage, garden.lasting, garden.depth, top, text => label_width(pen, text))
+  paint_depth_marks(pen, @stage, garden.survey, garden.depth, names)
+  paint_range_tag(pen, @stage, garden.survey, garden.lasting, garden.depth)
+  if not have_roots_reached(@stage, garden.depth, @growth) { return }
+  paint_strings(pen, names)
+  paint_knots(pen, @stage, garden.lasting, garden.depth)
+  paint_names(pen, names)
 }
 
 // These fade in as the roots finish growing.

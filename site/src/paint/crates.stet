@@ -3,7 +3,8 @@ import browser
 import ../rules/flags { Flag }
 import ../scene/piles { Piles }
 import ../scene/stage { Stage }
-import ./pen { Pen, box, disc, gold, ink, line, polygon, stroke, write }
+import ./colors { gold, ink }
+import ./pen { Pen, box, disc, line, polygon, stroke, write }
 
 // `counts` has how many potatoes have landed in each crate.
 pub fn paint_crates(pen: Pen, stage: Stage, piles: Piles, counts: [Int]) {

@@ -1,13 +1,8 @@
 // Strokes that all the painters use.
 import browser
 import math { tau }
-import ../scene/labels { Label, label_height }
 
 pub type Pen = CanvasRenderingContext2D
-
-pub const ink = "#3a2a1c"
-pub const cream = "#fff6e0"
-pub const gold = "#ffc233"
 
 pub fn box(pen: Pen, x: F64, y: F64, width: F64, height: F64, color: Str) {
   pen.fill_style = color
@@ -68,21 +63,6 @@ pub fn write(
 
   pen.fill_style = color
   pen.fill_text(text, x, y)
-}
-
-pub fn tag_width(pen: Pen, text: Str) -> F64 { pen.measure_text(text).width + 16.0 }
-
-// A few words on a rounded label.
-pub fn tag(pen: Pen, label: Label, color: Str) {
-  Label { text, at, width } = label
-  pen.fill_style = color
-  pen.begin_path()
-  pen.round_rect(at.x - width / 2.0, at.y - label_height / 2.0, width, label_height, 10.0)
-  pen.fill()
-  stroke(pen, 1.0, "#3a2a1c66")
-  pen.text_align = :center
-  pen.fill_style = ink
-  pen.fill_text(text, at.x, at.y + 1.0, max_width: width - 12.0)
 }
 
 pub fn dashes(pen: Pen, from: (F64, F64), to: (F64, F64), width: F64, color: Str) {

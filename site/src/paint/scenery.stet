@@ -4,7 +4,8 @@ import ../rules/weight { grams }
 import ../scene/quirk { quirk }
 import ../scene/stage { Stage, plank_height }
 import ../scene/stakes { Stake }
-import ./pen { Pen, box, disc, ink, line, write }
+import ./colors { ink }
+import ./pen { Pen, box, disc, line, write }
 
 pub fn paint_sky(pen: Pen, stage: Stage) {
   sky = pen.create_linear_gradient(0, 0, 0, stage.ground())

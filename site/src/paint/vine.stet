@@ -4,8 +4,8 @@ import math { tau }
 import ../rules/curve { Curve }
 import ../rules/peaks { Peak }
 import ../scene/stage { Point, Stage }
-import ./pen { Pen, dashes, disc, gold, stroke }
-import ./underground { color_of }
+import ./colors { color_of, gold }
+import ./pen { Pen, dashes, disc, stroke }
 
 const leaf_green = "#3f7d2c"
 const segment_length = 3.0

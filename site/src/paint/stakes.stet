@@ -3,7 +3,8 @@
 import browser
 import ../scene/stage { Stage }
 import ../scene/stakes { Stake, stake_depth }
-import ./pen { Pen, cream, polygon, stroke }
+import ./colors { cream }
+import ./pen { Pen, polygon, stroke }
 
 const stake_red = "#b5382a"
 
