@@ -1,5 +1,6 @@
 import test_tabs { BrowserTab, css }
-import ./helpers { end_range_at, open_page, two_sizes, weigh }
+import ./helpers { end_range_at, open_page, weigh }
+import ./rules/harvests { three_sizes, two_sizes, two_sizes_and_a_giant }
 
 with test_tabs
 
@@ -125,12 +126,10 @@ test "the thumbs are where the readings say, though a switch changes the sliders
 
 fn opinion(tab: BrowserTab) -> List<Text> { tab.texts(css(".opinion p")) }
 
-const three_sizes = "24 27 29 30 31 33 37 81 91 97 101 104 111 123 243 272 291 302 313 334 368 "
-
 test "when the rulers disagree, there's a second opinion, whose button gives that verdict" {
   set_time_limit(120s)
   tab = open_page()
-  weigh(tab, three_sizes.repeat(4))
+  weigh(tab, three_sizes)
   expect tab.texts(css(".sizes small")) == ["56 potatoes", "28 potatoes"]
   expect opinion(tab) == ["By proportion, it looks like three sizes"]
   tab.click("Switch to proportion")
@@ -144,7 +143,7 @@ test "when the rulers disagree, there's a second opinion, whose button gives tha
 test "the second opinion is at its own suggested range, and is weighed against what's shown" {
   set_time_limit(120s)
   tab = open_page()
-  weigh(tab, "{"68 74 79 81 86 93 154 168 177 183 192 209 ".repeat(4)} 1800")
+  weigh(tab, two_sizes_and_a_giant)
   expect opinion(tab).is_empty()
   tab.click("By proportion")
   expect opinion(tab).is_empty()
@@ -203,7 +202,7 @@ test "the verdict and the legend say which bag takes a potato of exactly the div
   expect dividing(tab) == ["Divide them at 134 g."]
   expect tab.texts(css(".verdict .tie")) == ["A potato of that weight goes in the heavier bag."]
   expect tab.has_text(css(".legend"), "exactly that weight goes in the heavier bag")
-  weigh(tab, three_sizes.repeat(4))
+  weigh(tab, three_sizes)
   tab.click("By proportion")
   expect tab.texts(css(".verdict .tie")) == ["A potato of such a weight goes in the heavier bag."]
   weigh(tab, "150 ".repeat(6))
@@ -213,7 +212,7 @@ test "the verdict and the legend say which bag takes a potato of exactly the div
 test "where to divide follows the range, the ruler and the harvest" {
   set_time_limit(120s)
   tab = open_page()
-  weigh(tab, three_sizes.repeat(4))
+  weigh(tab, three_sizes)
   expect dividing(tab) == ["Divide them at 201 g."]
   end_range_at(tab, "20 g")
   expect dividing(tab) == ["Divide them at 66 g and 184 g."]

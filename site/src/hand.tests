@@ -3,7 +3,7 @@ import ./helpers { doublings, ground, open_page, two_heaps, weigh, x_by_proporti
 
 with test_tabs
 
-fn open_heaps() -> BrowserTab {
+fn open_heaps_in_wide_bins() -> BrowserTab {
   tab = open_page()
   weigh(tab, two_heaps)
   tab.type("Bin width", "2000")
@@ -19,7 +19,7 @@ fn drag(tab: BrowserTab, from: (F64, F64), to: (F64, F64)) {
 fn settings(tab: BrowserTab) -> List<Text> { tab.texts(css(".dial b")) }
 
 test "the boundaries follow a drag, until it's let go" {
-  tab = open_heaps()
+  tab = open_heaps_in_wide_bins()
   drag(tab, (x_of(150.0), 200.0), (x_of(143.0), 600.0))
   tab.pointer_up()
   tab.point_at(css("canvas"), 100.0, 200.0)
@@ -27,7 +27,7 @@ test "the boundaries follow a drag, until it's let go" {
 }
 
 test "a drag in the soil moves the end of the range, which keeps two levels" {
-  tab = open_heaps()
+  tab = open_heaps_in_wide_bins()
   drag(tab, (400.0, 500.0), (300.0, 670.0))
   expect settings(tab) == ["20 g", "0 g", "0.7 g to 36 g"]
   tab.point_at(css("canvas"), 300.0, 10.0)
@@ -36,7 +36,7 @@ test "a drag in the soil moves the end of the range, which keeps two levels" {
 
 test "Escape undoes a drag" {
   set_time_limit(120s)
-  tab = open_heaps()
+  tab = open_heaps_in_wide_bins()
   drag(tab, (400.0, each(200.0, 500.0)), (450.0, 450.0))
   tab.press("escape")
   tab.point_at(css("canvas"), 470.0, 470.0)
@@ -45,7 +45,7 @@ test "Escape undoes a drag" {
 }
 
 test "a second finger doesn't take over, and an interrupted touch is undone" {
-  tab = open_heaps()
+  tab = open_heaps_in_wide_bins()
   tab.finger_down(css("canvas"), x_of(120.0), 200.0)
   tab.finger_move(css("canvas"), x_of(125.0), 200.0)
   tab.finger_down(css("canvas"), 600.0, 500.0, finger: 2)
@@ -55,7 +55,7 @@ test "a second finger doesn't take over, and an interrupted touch is undone" {
 }
 
 test "pointing names a potato, a bin or a root" {
-  tab = open_heaps()
+  tab = open_heaps_in_wide_bins()
   tab.point_at(css("canvas"), x_of(130.0), ground - 10.0)
   expect tab.texts(css(".caption"))
     == ["120 g is right on a boundary, so it goes to the heavier bin, from 120 g to under 140 g."]
@@ -69,7 +69,7 @@ test "pointing names a potato, a bin or a root" {
 }
 
 test "a tap labels a root, and changes nothing" {
-  tab = open_heaps()
+  tab = open_heaps_in_wide_bins()
   tab.finger_down(css("canvas"), x_of(110.0), 500.0)
   tab.finger_up()
   expect tab.has_text(css(".caption"), "A sturdy peak")

@@ -23,9 +23,6 @@ pub fn end_range_at(tab: BrowserTab, reading: Str) {
   }
 }
 
-// By grams, the ruler runs from 78 g to 222 g.
-pub const two_sizes = "90 95 100 100 105 110 190 195 200 200 205 210"
-
 // Seven potatoes around 110 g and five around 190 g. The ruler runs from 90 g to 210 g.
 pub const two_heaps = "100 109 110 110 110 111 120 180 190 190 190 200"
 

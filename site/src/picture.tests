@@ -1,7 +1,8 @@
 import test_tabs { BrowserTab, TestColor, css, wait }
 import ./helpers {
-  doublings, end_range_at, ground, open_page, two_heaps, two_sizes, weigh, x_by_proportion, x_of,
+  doublings, end_range_at, ground, open_page, two_heaps, weigh, x_by_proportion, x_of,
 }
+import ./rules/harvests { two_sizes, two_sizes_and_a_giant }
 
 with test_tabs
 
@@ -31,7 +32,7 @@ test "washing shows the light potatoes red and the heavy ones gold" {
   expect heavy.has(TestColor { r: 0xec, g: 0xc4, b: 0x60, a: 255 })
 }
 
-fn open_heaps() -> BrowserTab {
+fn open_still_picture() -> BrowserTab {
   tab = open_page()
   tab.set_reduced_motion(true)
   weigh(tab, two_heaps)
@@ -51,7 +52,7 @@ fn has_rim(tab: BrowserTab, grams: F64, height: F64) -> Bool {
 
 test "each crate is as tall as its count, and moves with the slots" {
   // A bin is 73.3 pixels wide, and a potato takes up 880 square pixels, so each adds 12.
-  tab = open_heaps()
+  tab = open_still_picture()
   expect has_rim(tab, 110.3, 48.0) and has_rim(tab, 190.3, 36.0)
   tab.type("Starting point", "500")
   wait(1s)
@@ -59,7 +60,7 @@ test "each crate is as tall as its count, and moves with the slots" {
 }
 
 test "a root is gold only while it reaches the end of the range" {
-  tab = open_heaps()
+  tab = open_still_picture()
   expect color_at(tab, x_of(110.0), 440.0) == root_gold
     and color_at(tab, x_of(190.0), 440.0) == root_gold
   tab.press_in("Range of smoothing", "end")
@@ -69,7 +70,7 @@ test "a root is gold only while it reaches the end of the range" {
 }
 
 test "the vine is on the piles' scale" {
-  tab = open_heaps()
+  tab = open_still_picture()
   tab.type("Range of smoothing", "15")
   wait(1s)
   expect tab.texts(css(".range b")) == ["0.7 g to 4 g"]
@@ -80,7 +81,7 @@ test "the vine is on the piles' scale" {
 
 test "only the humps with sturdy roots fly pennants" {
   // In 5 g bins the piles are 1, 1, 4, 0, 1 and then 1, 0, 3, 0, 1, and each potato adds 24 pixels.
-  tab = open_heaps()
+  tab = open_still_picture()
   tab.type("Bin width", "500")
   wait(1s)
   humps = [(112.5, 4.0), (122.5, 1.0), (182.5, 1.0), (192.5, 3.0), (202.5, 1.0)]
@@ -91,7 +92,7 @@ test "only the humps with sturdy roots fly pennants" {
 
 test "the dashed line is at the end of the range" {
   // The range takes in 32 of the 35 levels, which share the 240 pixels below 414.
-  tab = open_heaps()
+  tab = open_still_picture()
   across = List.filled_by(8, i => color_at(tab, 440.0 + F64(i), 633.0))
   expect across.any(color => color.b > 200)
 }
@@ -99,7 +100,7 @@ test "the dashed line is at the end of the range" {
 // A test can't read a canvas's text, but it can tell one digit from two.
 test "the count over a pile of 10 is a digit wider than the one over a pile of 9" {
   set_time_limit(120s)
-  tab = open_heaps()
+  tab = open_still_picture()
   weigh(tab, "{"100 ".repeat(9)}{"200 ".repeat(10)}")
   wait(1s)
 
@@ -115,7 +116,7 @@ fn ink_width(tab: BrowserTab, grams: F64, height: F64) -> Int {
 
 test "the label on a root under 1 g has decimals, and so is wider than one near 30 g" {
   set_time_limit(120s)
-  tab = open_heaps()
+  tab = open_still_picture()
   expect end_of_label(tab, "0.35") >= end_of_label(tab, "30") + 6
 }
 
@@ -130,7 +131,7 @@ fn end_of_label(tab: BrowserTab, weight: Str) -> Int {
 
 test "switching to proportion moves the crates, roots, vine and pennants to that ruler" {
   set_time_limit(120s)
-  tab = open_heaps()
+  tab = open_still_picture()
   weigh(tab, doublings)
   tab.click("By proportion")
   tab.type("Bin width", "10000")
@@ -156,8 +157,8 @@ test "switching to proportion moves the crates, roots, vine and pennants to that
 
 test "by proportion, a giant leaves room for the labels of two light sizes" {
   set_time_limit(120s)
-  tab = open_heaps()
-  weigh(tab, "{"68 74 79 81 86 93 154 168 177 183 192 209 ".repeat(4)} 1800")
+  tab = open_still_picture()
+  weigh(tab, two_sizes_and_a_giant)
   tab.click("By proportion")
   wait(1s)
   expect tab.texts(css(".sizes small")) == ["24 potatoes", "24 potatoes"]
@@ -185,8 +186,8 @@ fn count_labels(tab: BrowserTab, y: F64) -> Int {
 
 test "by grams too, both light sizes have labels, and nothing hides where they cross the line" {
   set_time_limit(120s)
-  tab = open_heaps()
-  weigh(tab, "{"68 74 79 81 86 93 154 168 177 183 192 209 ".repeat(4)} 1800")
+  tab = open_still_picture()
+  weigh(tab, two_sizes_and_a_giant)
 
   // Each has the window's width, the canvas's, the dashed line's y, and a row through the labels.
   for (window, width, line, row) in [(1280, 880.0, 490.0, 451.0), (390, 366.0, 349.0, 374.0)] {
@@ -214,7 +215,7 @@ fn count_signs(tab: BrowserTab) -> Int {
 
 test "a stake stands at the dividing weight, where the slots leave it and the ruler moves it" {
   set_time_limit(120s)
-  tab = open_heaps()
+  tab = open_still_picture()
   weigh(tab, two_sizes)
   wait(1s)
   expect has_post_at(tab, 440.0) and count_signs(tab) == 1
@@ -234,7 +235,7 @@ test "a stake stands at the dividing weight, where the slots leave it and the ru
 
 test "three dips have a stake each, and four have none" {
   set_time_limit(120s)
-  tab = open_heaps()
+  tab = open_still_picture()
   weigh(tab, "100 200 300 400 ".repeat(10))
   end_range_at(tab, "20 g")
   wait(1s)

@@ -1,20 +1,10 @@
-import ./rules/curve { Hill }
+import ./rules/helpers { peak_at }
 import ./rules/peaks { Verdict }
-import ./rules/roots { Root }
 
 // The first peak is at 100.6 g, is named 101 g and has 1 potato. Each adds 100 g and a potato.
 fn peaks_of(verdicts: [Verdict]) -> List<Peak> {
   List.filled_by(verdicts.size, i => {
-    weight = 10060 + 10000 * i
-    hill = Hill { from: weight - 5000, peak: weight, to: weight + 5000 }
-    Peak {
-      root: Root { path: [hill] },
-      weight,
-      name: weight + 40,
-      hill,
-      potatoes: i + 1,
-      verdict: verdicts[i],
-    }
+    Peak { ..peak_at(10060 + 10000 * i, verdicts[i]), name: 10100 + 10000 * i, potatoes: i + 1 }
   })
 }
 

@@ -1,5 +1,7 @@
 import random
 import ./entry { read_weights }
+import ./harvests { three_sizes, two_sizes, two_sizes_and_a_giant, two_tied_sizes }
+import ./helpers { depth_of, lasting_found, peaks_found }
 import ./measure { Measure }
 import ./sacks { Sack }
 import ./weight { Weight, gram }
@@ -7,34 +9,25 @@ import ./weight { Weight, gram }
 // `range` is where the range ends, in hundredths of a gram or a percent, if it's been moved.
 fn divided(typed: Str, measure: Measure, range: Int? = none) -> List<Int> {
   survey = Survey(read_weights(typed), measure)
-  depth = if range is some(amount) {
-    survey.curves.find_where(curve => curve.smoothing == measure.length_of(amount))
-      else panic("no such level")
-  } else {
-    survey.suggested_depth
-  }
-
+  depth = if range is some(amount) { depth_of(survey, amount) } else { survey.suggested_depth }
   divide(survey, depth).weights
 }
 
 test "two sizes have one dividing weight, by either ruler" {
-  typed = "90 95 100 100 105 110 190 195 200 200 205 210"
-  expect divided(typed, :grams) == [15000]
-  expect divided(typed, :proportion) is [14000 | 14100]
+  expect divided(two_sizes, :grams) == [15000]
+  expect divided(two_sizes, :proportion) is [14000 | 14100]
 }
 
 test "the weights follow the ruler and the range" {
-  typed = "24 27 29 30 31 33 37 81 91 97 101 104 111 123 243 272 291 302 313 334 368 ".repeat(4)
-  expect divided(typed, :grams) is [20100 | 20200]
-  expect divided(typed, :grams, range: 2000) is [6500 | 6600, 18300 | 18400 | 18500]
-  expect divided(typed, :proportion) is [5400 | 5500, 17400 | 17500]
+  expect divided(three_sizes, :grams) is [20100 | 20200]
+  expect divided(three_sizes, :grams, range: 2000) is [6500 | 6600, 18300 | 18400 | 18500]
+  expect divided(three_sizes, :proportion) is [5400 | 5500, 17400 | 17500]
 }
 
 test "a stray beyond the sizes adds none" {
-  crop = "68 74 79 81 86 93 154 168 177 183 192 209 ".repeat(4)
-  expect divided("{crop} 1800", :grams) is [12000 | 13000]
-  expect divided("{crop} 1800", :proportion) is [11000 | 12000]
-  expect divided("2 {crop} 1800", :proportion) is [11000 | 12000]
+  expect divided(two_sizes_and_a_giant, :grams) is [12000 | 13000]
+  expect divided(two_sizes_and_a_giant, :proportion) is [11000 | 12000]
+  expect divided("2 {two_sizes_and_a_giant}", :proportion) is [11000 | 12000]
   expect divided("{"150 ".repeat(6)} 1800", :proportion).is_empty()
 }
 
@@ -75,8 +68,7 @@ test "a figure is made finer only if no rounder one will do" {
 }
 
 fn names_beside_a_giant(pair: Str) -> List<Int> {
-  survey = Survey(read_weights("{"{pair} ".repeat(10)} 800"))
-  divide(survey, survey.suggested_depth).peaks.map(peak => peak.name)
+  peaks_found(read_weights("{"{pair} ".repeat(10)} 800")).map(peak => peak.name)
 }
 
 test "a figure is made finer to be between the sizes' names" {
@@ -97,7 +89,7 @@ test "a figure that the bags have moved isn't made finer for a name's sake" {
 test "a flat dip that's full of potatoes is divided where the counts are, and not in its middle" {
   even = List.filled_by(201, i => "{100 + i}").join(" ")
   survey = Survey(read_weights("{even} {"100 300 ".repeat(20)}"))
-  depth = survey.curves.find_where(curve => curve.smoothing == 500) else panic("no such level")
+  depth = depth_of(survey, 500)
 
   // The heap at 100 g fades to a billionth of a bell 6.9 standard deviations out, at 134.4 g.
   expect survey.judge_peaks(depth, dividers: []).map(peak => peak.potatoes) == [55, 186]
@@ -119,10 +111,7 @@ test "a size that's placed below 0 g beside a giant is still divided from the ne
 }
 
 fn counted(typed: Str, measure: Measure) -> List<Int> {
-  survey = Survey(read_weights(typed), measure)
-  survey.judge_peaks(survey.suggested_depth, dividers: [])
-    .filter(peak => peak.verdict != :fleeting)
-    .map(peak => peak.potatoes)
+  lasting_found(read_weights(typed), measure).map(peak => peak.potatoes)
 }
 
 test "a figure isn't the weight of a potato that counts toward the lighter size" {
@@ -148,8 +137,8 @@ test "a giant doesn't move the figure out of a clear gap" {
 }
 
 test "two sizes that are full of ties have one dividing weight beside a giant" {
-  crop = "{"90 95 100 105 110 ".repeat(10)} 190 190 {"200 ".repeat(8)} 210 210"
-  expect divided("{crop} {each(1800, 5000)}", each(Measure.grams, :proportion)) is [11001..=19000]
+  typed = "{two_tied_sizes} {each(1800, 5000)}"
+  expect divided(typed, each(Measure.grams, :proportion)) is [11001..=19000]
 }
 
 // This works the vine out afresh from the weights.

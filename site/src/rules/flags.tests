@@ -1,13 +1,6 @@
 import ./bins { Slots, sort_into_bins }
-import ./curve { Hill }
-import ./peaks { Verdict }
-import ./roots { Root }
+import ./helpers { peak_on }
 import ./weight { Weight }
-
-fn peak(from: Int, weight: Int, to: Int, verdict: Verdict) -> Peak {
-  hill = Hill { from, peak: weight, to }
-  Peak { root: Root { path: [hill] }, weight, name: weight, hill, potatoes: 5, verdict }
-}
 
 // In bins that are 10 wide, these pile up as 2, 0, 3, 0, 2, 0, 2.
 fn rooted(width: Weight, peaks: [Peak]) -> List<Bool> {
@@ -17,17 +10,17 @@ fn rooted(width: Weight, peaks: [Peak]) -> List<Bool> {
 }
 
 test "a sturdy peak roots the tallest hump on its hill, and then the nearest" {
-  expect rooted(10, [peak(0, 15, 45, :sturdy), peak(45, 70, 99, :sturdy)])
+  expect rooted(10, [peak_on(0, 15, 45, :sturdy), peak_on(45, 70, 99, :sturdy)])
     == [false, true, false, true]
 }
 
 test "other peaks root nothing" {
-  expect rooted(10, [peak(0, 30, 45, :fleeting), peak(45, 70, 99, :stray)]) == [false; 4]
+  expect rooted(10, [peak_on(0, 30, 45, :fleeting), peak_on(45, 70, 99, :stray)]) == [false; 4]
 }
 
 test "wide bins can leave a sturdy peak with no hump" {
-  expect rooted(40, [peak(0, 30, 45, :sturdy), peak(45, 70, 99, :sturdy)]) == [true]
-  expect rooted(40, [peak(45, 70, 99, :sturdy)]) == [false]
+  expect rooted(40, [peak_on(0, 30, 45, :sturdy), peak_on(45, 70, 99, :sturdy)]) == [true]
+  expect rooted(40, [peak_on(45, 70, 99, :sturdy)]) == [false]
 }
 
 test "a flat hump's place is that of the middle potato in all its bins" {
@@ -37,6 +30,6 @@ test "a flat hump's place is that of the middle potato in all its bins" {
 }
 
 test "a hump that's right in a valley belongs to the heavier hill" {
-  expect rooted(10, [peak(0, 30, 32, :sturdy), peak(32, 70, 99, :sturdy)])
+  expect rooted(10, [peak_on(0, 30, 32, :sturdy), peak_on(32, 70, 99, :sturdy)])
     == [true, true, false, false]
 }

@@ -8,22 +8,22 @@ fn suggestion(weights: [Weight]) -> Int {
 }
 
 // These 32 have a standard deviation of 50 g, and 50 g ÷ 32^0.2 is 25 g.
-fn two_heaps() -> List<Weight> { [Weight(10100), 20100].repeat(16) }
+fn equal_heaps() -> List<Weight> { [Weight(10100), 20100].repeat(16) }
 
 test "the ladder runs from very light smoothing to a third of the spread" {
-  ladder = ladder_for(two_heaps())
+  ladder = ladder_for(equal_heaps())
   expect ladder.smoothings.first() == 70 and ladder.smoothings.last() == 3600
-  expect suggestion(two_heaps()) == 2500
+  expect suggestion(equal_heaps()) == 2500
 }
 
 test "one giant doesn't change the suggestion" {
-  expect suggestion(two_heaps() + [Weight(490000)]) == 2500
+  expect suggestion(equal_heaps() + [Weight(490000)]) == 2500
 }
 
 test "ten outliers get the smoothing that they need, even beside a giant, and nine don't" {
   // These ten have a standard deviation of 100 g, and 100 g ÷ 10^0.2 is 63.1 g.
   bakers = [Weight(70100), 90100].repeat(5)
-  crop = two_heaps().repeat(2)
+  crop = equal_heaps().repeat(2)
   expect suggestion(crop + bakers) == 7000
   expect suggestion(crop + bakers + [Weight(490000)]) == 7000
   expect suggestion(crop + bakers[1..]) == suggestion(crop)
@@ -83,8 +83,8 @@ fn percents(weights: [Weight]) -> List<Text> {
 
 test "by proportion, the same rules are measured along that ruler" {
   // These are 0.688 apart. A 150th of that is 0.46%, a third 25.8%, and half ÷ 32^0.2 is 18.8%.
-  expect percents(two_heaps()) == ["0.5%", "20%", "28%"]
-  expect percents(two_heaps() + [Weight(490000)])[1] == "20%"
+  expect percents(equal_heaps()) == ["0.5%", "20%", "28%"]
+  expect percents(equal_heaps() + [Weight(490000)])[1] == "20%"
 }
 
 test "by proportion, the levels and the suggestion reach half a step up from the fifth lightest" {

@@ -1,21 +1,19 @@
+import ./helpers { lasting_found, peaks_found }
 import ./measure { Measure }
-import ./peaks { Peak }
+import ./peaks { Peak, sizes_among }
 import ./survey { Survey }
 
-fn sturdy_weights(harvest: Harvest, measure: Measure = :grams) -> List<Int> {
-  found = Survey(harvest.weights, measure)
-  found.judge_peaks(found.suggested_depth, dividers: [])
-    .filter(peak => peak.verdict == :sturdy)
-    .map(peak => peak.weight)
+fn sizes_found(harvest: Harvest, measure: Measure = :grams) -> List<Peak> {
+  sizes_among(peaks_found(harvest.weights, measure))
 }
 
 test "the sturdy peaks of each sample are the varieties that were planted" {
   harvest = each(Sack.back_bed, :long_row, :allotment, :prize_patch).harvest(0)
   planted = harvest.varieties.filter(planted => planted.count > 1)
-  found = sturdy_weights(harvest)
+  found = sizes_found(harvest)
   expect found.size == planted.size
-  for i, weight in found {
-    expect (weight - planted[i].typical * gram).abs() <= 12 * gram
+  for i, size in found {
+    expect (size.weight - planted[i].typical * gram).abs() <= 12 * gram
   }
 }
 
@@ -24,7 +22,7 @@ test "the roots are right about most mystery sacks, and seldom see a size that i
   var right = 0, too_many = 0
   for luck in 0..100 {
     harvest = Sack.mystery.harvest(luck)
-    found = sturdy_weights(harvest).size
+    found = sizes_found(harvest).size
     if found == harvest.varieties.size { right += 1 }
     if found > harvest.varieties.size { too_many += 1 }
   }
@@ -37,17 +35,10 @@ test "a few dozen bakers among many small potatoes are one size, and not several
   planted = [variety(:red, 160, 60, 12), variety(:gold, 40, 250, 40)]
   var right = 0
   for luck in 0..100 {
-    if sturdy_weights(dig(planted, luck)).size == 2 { right += 1 }
+    if sizes_found(dig(planted, luck)).size == 2 { right += 1 }
   }
 
   expect right >= 80
-}
-
-fn lasting_weights(weights: [Weight]) -> List<Int> {
-  found = Survey(weights)
-  found.judge_peaks(found.suggested_depth, dividers: [])
-    .filter(peak => peak.verdict != :fleeting)
-    .map(peak => peak.weight)
 }
 
 // Fewer than ten potatoes can't be taken for two sizes.
@@ -59,9 +50,9 @@ test "a size of ten or more has no more peaks beside a far one than it has alone
     (light_count, heavy_count) = if luck % 2 == 0 { (few, many) } else { (many, few) }
     light = dig([variety(:red, light_count, 150, rng.between(3, 40))], luck).weights
     heavy = dig([variety(:gold, heavy_count, 850, rng.between(3, 40))], luck + 1).weights
-    together = lasting_weights(light + heavy)
-    expect 1 <= together.count(weight => weight < 500 * gram) <= lasting_weights(light).size
-    expect 1 <= together.count(weight => weight >= 500 * gram) <= lasting_weights(heavy).size
+    together = lasting_found(light + heavy)
+    expect 1 <= together.count(peak => peak.weight < 500 * gram) <= lasting_found(light).size
+    expect 1 <= together.count(peak => peak.weight >= 500 * gram) <= lasting_found(heavy).size
   }
 }
 
@@ -74,7 +65,7 @@ test "sizes of very different widths pass for two, until the range is shortened"
   for luck in 0..100 {
     found = Survey(dig(planted, luck).weights)
     sizes = List.filled_by(found.suggested_depth + 1, depth => {
-      found.judge_peaks(depth, dividers: []).filter(peak => peak.verdict == :sturdy)
+      sizes_among(found.judge_peaks(depth, dividers: []))
     })
 
     expect sizes[found.suggested_depth].size == 2
@@ -104,11 +95,11 @@ test "Mixed bed is two sizes by grams, and by proportion the three that were pla
   harvest = Sack.mixed_bed.harvest(0)
   expect harvest.varieties.map(it => (it.count, it.typical, it.scatter))
     == [(40, 30, 6), (40, 100, 20), (40, 300, 60)]
-  expect sturdy_weights(harvest).size == 2
-  found = sturdy_weights(harvest, :proportion)
+  expect sizes_found(harvest).size == 2
+  found = sizes_found(harvest, :proportion)
   expect found.size == 3
   for i, planted in harvest.varieties {
-    expect 10 * (found[i] - planted.typical * gram).abs() <= planted.typical * gram
+    expect 10 * (found[i].weight - planted.typical * gram).abs() <= planted.typical * gram
   }
 }
 
@@ -116,7 +107,7 @@ test "Mixed bed is two sizes by grams, and by proportion the three that were pla
 fn score(measure: Measure, harvest_for: fn(Int) -> Harvest) -> (Int, Int, Int) {
   errors = List.filled_by(100, luck => {
     harvest = harvest_for(luck)
-    sturdy_weights(harvest, measure).size - harvest.varieties.size
+    sizes_found(harvest, measure).size - harvest.varieties.size
   })
 
   (errors.count(it => it < 0), errors.count(it => it == 0), errors.count(it => it > 0))

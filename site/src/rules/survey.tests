@@ -1,13 +1,14 @@
 import random
+import ./entry { read_weights }
+import ./harvests { three_sizes, two_sizes_and_a_giant, two_tied_sizes }
+import ./helpers { depth_of, lasting_found }
 
 fn heaps(light: Int, heavy: Int) -> Survey {
   Survey([Weight(10100)].repeat(light) + [Weight(12100)].repeat(heavy) + [Weight(40100)])
 }
 
 fn verdicts(survey: Survey, smoothing: Int) -> List<Verdict> {
-  depth =
-    survey.curves.find_where(curve => curve.smoothing == smoothing) else panic("no such level")
-  survey.judge_peaks(depth, dividers: []).map(peak => peak.verdict)
+  survey.judge_peaks(depth_of(survey, smoothing), dividers: []).map(peak => peak.verdict)
 }
 
 test "equal heaps 20 g apart are two peaks until the range reaches 10 g" {
@@ -23,7 +24,7 @@ test "it takes five potatoes to make a size" {
 
 test "a peak's weight and count are those at the end of the range, or at its root's tip" {
   survey = heaps(8, 8)
-  depth = survey.curves.find_where(curve => curve.smoothing == 2000) else panic("no such level")
+  depth = depth_of(survey, 2000)
   shown = survey.judge_peaks(depth, dividers: []).map(peak => (peak.name, peak.potatoes))
 
   // At 9 g, which is their last level apart, each heap's peak has moved 3 g toward the other.
@@ -31,19 +32,13 @@ test "a peak's weight and count are those at the end of the range, or at its roo
 }
 
 test "one giant doesn't blur two small sizes into one" {
-  small = [18, 19, 20, 21, 22, 38, 39, 40, 41, 42].map(it => Weight(100 * it)).repeat(4)
-  survey = Survey(small + [Weight(400000)])
-  lasting = survey.judge_peaks(survey.suggested_depth, dividers: [])
-    .filter(peak => peak.verdict != :fleeting)
-  expect lasting.map(peak => (peak.verdict, peak.potatoes))
+  small = in_whole_grams([18, 19, 20, 21, 22, 38, 39, 40, 41, 42]).repeat(4)
+  expect counts(lasting_found(small + [Weight(400000)]))
     == [(:sturdy, 20), (:sturdy, 20), (:stray, 1)]
 }
 
 test "two neighboring marks on coarse scales aren't two sizes" {
-  survey = Survey([Weight(5000), 7500].repeat(10))
-  expect survey.judge_peaks(survey.suggested_depth, dividers: [])
-      .count(peak => peak.verdict == :sturdy)
-    == 1
+  expect count_sizes(lasting_found([Weight(5000), 7500].repeat(10))) == 1
 }
 
 test "two close peaks have finer names only while both last" {
@@ -55,7 +50,7 @@ test "two close peaks have finer names only while both last" {
 
 test "a peak that's found below 0 g beside a giant is named 0.01 g" {
   survey = Survey([Weight(1)].repeat(6) + [Weight(500000)])
-  depth = survey.curves.find_where(curve => curve.smoothing == 120000) else panic("no such level")
+  depth = depth_of(survey, 120000)
   lightest = survey.judge_peaks(depth, dividers: [])[0]
   expect lightest.weight < 0 and lightest.name == 1
 }
@@ -120,11 +115,6 @@ test "rounding makes no new peaks on a flat top" {
 
 fn in_whole_grams(grams: [Int]) -> List<Weight> { grams.map(it => Weight(100 * it)) }
 
-fn lasting_by(measure: Measure, weights: [Weight]) -> List<Peak> {
-  survey = Survey(weights, measure)
-  survey.judge_peaks(survey.suggested_depth, dividers: []).filter(peak => peak.verdict != :fleeting)
-}
-
 fn counts(peaks: [Peak]) -> List<(Verdict, Int)> {
   peaks.map(peak => (peak.verdict, peak.potatoes))
 }
@@ -134,18 +124,15 @@ fn Peak.is_named_within(self, percent: Int, of_grams: Int) -> Bool {
 }
 
 test "three sizes that scatter in proportion are two by grams, and three by proportion" {
-  weights = in_whole_grams([
-    24, 27, 29, 30, 31, 33, 37, 81, 91, 97, 101, 104, 111, 123, 243, 272, 291, 302, 313, 334, 368,
-  ]).repeat(4)
-  expect counts(lasting_by(:grams, weights)) == [(:sturdy, 56), (:sturdy, 28)]
-  found = lasting_by(:proportion, weights)
+  weights = read_weights(three_sizes)
+  expect counts(lasting_found(weights, :grams)) == [(:sturdy, 56), (:sturdy, 28)]
+  found = lasting_found(weights, :proportion)
   expect counts(found) == [(Verdict.sturdy, 28); 3]
   for i, planted in [30, 100, 300] { expect found[i].is_named_within(15, planted) }
 }
 
 test "by proportion, a giant is a stray beside two sizes" {
-  crop = in_whole_grams([68, 74, 79, 81, 86, 93, 154, 168, 177, 183, 192, 209]).repeat(4)
-  found = lasting_by(:proportion, crop + [Weight(180000)])
+  found = lasting_found(read_weights(two_sizes_and_a_giant), :proportion)
   expect counts(found) == [(:sturdy, 24), (:sturdy, 24), (:stray, 1)]
   expect found[2].is_named_within(2, 1800)
 
@@ -155,13 +142,13 @@ test "by proportion, a giant is a stray beside two sizes" {
 
 test "three marks on coarse scales are one size by either ruler" {
   weights = in_whole_grams([10, 20, 30]).repeat(10)
-  expect counts(lasting_by(each(Measure.grams, :proportion), weights)) == [(:sturdy, 30)]
+  expect counts(lasting_found(weights, each(Measure.grams, :proportion))) == [(:sturdy, 30)]
 }
 
 test "by proportion, a size is well named beside a giant, and alone" {
-  light = lasting_by(:proportion, in_whole_grams([1, 1, 1, 1, 1, 1, 4000]))
+  light = lasting_found(in_whole_grams([1, 1, 1, 1, 1, 1, 4000]), :proportion)
   expect counts(light) == [(:sturdy, 6), (:stray, 1)] and light[0].is_named_within(2, 1)
-  alone = lasting_by(:proportion, in_whole_grams([150]).repeat(6))
+  alone = lasting_found(in_whole_grams([150]).repeat(6), :proportion)
   expect counts(alone) == [(:sturdy, 6)] and alone[0].is_named_within(2, 150)
 }
 
@@ -217,9 +204,8 @@ fn tied(heaps: [(Int, Int)]) -> List<Weight> {
 }
 
 test "a giant doesn't blur two sizes into one, where the heavier is mostly ties" {
-  crop = in_whole_grams([90, 95, 100, 105, 110]).repeat(10) + tied([(190, 2), (200, 8), (210, 2)])
-  weights = crop + in_whole_grams([each(1800, 5000)])
-  expect counts(lasting_by(each(Measure.grams, :proportion), weights))
+  weights = read_weights("{two_tied_sizes} {each(1800, 5000)}")
+  expect counts(lasting_found(weights, each(Measure.grams, :proportion)))
     == [(:sturdy, 50), (:sturdy, 12), (:stray, 1)]
   survey = Survey(weights)
   expect survey.range_to(survey.suggested_depth).heaviest == 1000
@@ -228,27 +214,27 @@ test "a giant doesn't blur two sizes into one, where the heavier is mostly ties"
 test "nor where most of the harvest is on one mark of coarse scales" {
   crop = tied([(25, 10), (50, 60), (75, 5), (175, 3), (200, 6), (225, 3)])
   weights = crop + in_whole_grams([each(1000, 1500, 5000)])
-  expect counts(lasting_by(each(Measure.grams, :proportion), weights))
+  expect counts(lasting_found(weights, each(Measure.grams, :proportion)))
     == [(:sturdy, 75), (:sturdy, 12), (:stray, 1)]
 }
 
 test "nor where each size has just one weight" {
   weights = tied([(100, 40), (200, 6), (1800, 1)])
-  expect counts(lasting_by(each(Measure.grams, :proportion), weights))
+  expect counts(lasting_found(weights, each(Measure.grams, :proportion)))
     == [(:sturdy, 40), (:sturdy, 6), (:stray, 1)]
 }
 
 test "a few bakers beside a tied size are still one size, with or without a giant" {
   crop = tied([(55, 40)]) + in_whole_grams([150, 165, 180, 195, 210, 225])
-  expect counts(lasting_by(:grams, crop)) == [(:sturdy, 40), (:sturdy, 6)]
-  expect counts(lasting_by(:grams, crop + [Weight(180000)]))
+  expect counts(lasting_found(crop, :grams)) == [(:sturdy, 40), (:sturdy, 6)]
+  expect counts(lasting_found(crop + [Weight(180000)], :grams))
     == [(:sturdy, 40), (:sturdy, 6), (:stray, 1)]
 }
 
 // This records a limit that README.md gives.
 test "one weight that's off the scales' marks undoes the guess of their step" {
   marks = tied([(75, 30), (100, 60), (125, 30)])
-  expect counts(lasting_by(:grams, marks)) == [(:sturdy, 120)]
-  expect counts(lasting_by(:grams, marks + [Weight(11000)]))
+  expect counts(lasting_found(marks, :grams)) == [(:sturdy, 120)]
+  expect counts(lasting_found(marks + [Weight(11000)], :grams))
     == [(:sturdy, 30), (:sturdy, 61), (:sturdy, 30)]
 }

@@ -1,6 +1,5 @@
 import random
-import ../rules/curve { Hill }
-import ../rules/roots { Root }
+import ../rules/helpers { peak_at }
 import ../rules/ruler { Ruler }
 import ./stakes { stand_stakes, top_of_clear_soil }
 
@@ -8,11 +7,6 @@ import ./stakes { stand_stakes, top_of_clear_soil }
 fn stage_of(width: F64) -> Stage {
   ruler = Ruler { from: 0, to: 120000, spread: 100000, notch: 1000 }
   Stage { width, height: 480.0, ruler, level_count: 40 }
-}
-
-fn peak_at(weight: Int, verdict: Verdict) -> Peak {
-  hill = Hill { from: weight, peak: weight, to: weight + 1 }
-  Peak { root: Root { path: [hill] }, weight, name: weight, hill, potatoes: 5, verdict }
 }
 
 // This is a little wider than the page's letters.
