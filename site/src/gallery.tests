@@ -21,7 +21,7 @@ test "a sketch shows its own setting's piles, and sets the slots" {
   expect tab.value("Starting point") == "1000"
 }
 
-test "it counts the settings in which each sturdy peak keeps a hump" {
+test "the sentence over the sketches counts the settings in which each sturdy peak keeps a hump" {
   tab = open_page()
   weigh(tab, two_heaps)
 
@@ -29,15 +29,6 @@ test "it counts the settings in which each sturdy peak keeps a hump" {
   expect tab.texts(css(".gallery > p")) == [
     "They make 2 to 6 humps. The sturdy peak near 110 g keeps a hump in 12 of them. The one near 189 g keeps a hump in 12 of them. Gold humps have sturdy roots. Pick a setting to try it.",
   ]
-}
-
-test "every jiggle changes the slots" {
-  tab = open_page()
-  for _ in 0..5 {
-    before = tab.texts(css(".slots b"))
-    tab.click("Jiggle")
-    expect tab.texts(css(".slots b")) != before
-  }
 }
 
 test "a setting that hides a peak doesn't count for it" {

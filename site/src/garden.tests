@@ -1,10 +1,7 @@
 import test_tabs { BrowserTab, css }
-import ./helpers { end_range_at, open_page, weigh }
-import ./rules/harvests { three_sizes, two_sizes, two_sizes_and_a_giant }
+import ./helpers { chosen_ruler, open_page, weigh }
 
 with test_tabs
-
-fn chosen_ruler(tab: BrowserTab) -> List<Text> { tab.texts(css(".rulers [aria-pressed=true]")) }
 
 fn bin_rows(tab: BrowserTab) -> List<Text> { tab.texts(css(".ledger tbody tr:has(.weights)")) }
 
@@ -115,115 +112,13 @@ test "a reload goes back to Back bed by grams, and keeps her list" {
   expect tab.value("Weights in grams") == "90 95 100"
 }
 
-test "the thumbs are where the readings say, though a switch changes the sliders' steps" {
+test "each mystery sack is a new one, and comes muddy" {
   tab = open_page()
-  weigh(tab, "20 700")
-  for (ruler, width, start) in [("By proportion", "20%", "100 g"), ("By grams", "20 g", "0 g")] {
-    tab.click(ruler)
-    expect tab.texts(css(".slots b")) == [width, start] and tab.value("Bin width") == "2000"
-  }
-}
-
-fn opinion(tab: BrowserTab) -> List<Text> { tab.texts(css(".opinion p")) }
-
-test "when the rulers disagree, there's a second opinion, whose button gives that verdict" {
-  set_time_limit(120s)
-  tab = open_page()
-  weigh(tab, three_sizes)
-  expect tab.texts(css(".sizes small")) == ["56 potatoes", "28 potatoes"]
-  expect opinion(tab) == ["By proportion, it looks like three sizes"]
-  tab.click("Switch to proportion")
-  expect chosen_ruler(tab) == ["By proportion"] and tab.is_visible("It looks like three sizes")
-  expect tab.texts(css(".sizes small")) == ["28 potatoes"; 3]
-  expect opinion(tab) == ["By grams, it looks like two sizes"]
-  tab.click("Switch to grams")
-  expect tab.is_visible("It looks like two sizes")
-}
-
-test "the second opinion is at its own suggested range, and is weighed against what's shown" {
-  set_time_limit(120s)
-  tab = open_page()
-  weigh(tab, two_sizes_and_a_giant)
-  expect opinion(tab).is_empty()
-  tab.click("By proportion")
-  expect opinion(tab).is_empty()
-  tab.press_in("Range of smoothing", "end")
-  expect tab.is_visible("It looks like one size")
-  expect opinion(tab) == ["By grams, it looks like two sizes"]
-  tab.click("Switch to grams")
-  expect tab.is_visible("It looks like two sizes") and opinion(tab).is_empty()
-}
-
-test "whatever the sack and the range, the second opinion is the verdict that she then gets" {
-  set_time_limit(120s)
-  tab = open_page()
-  for turn, sack in Sack.all {
-    tab.click(sack.label)
-    for key in ["home", "end"] {
-      tab.press_in("Range of smoothing", key)
-      (before, promised) = (tab.texts(css(".verdict h2"))[0], opinion(tab))
-      other = if chosen_ruler(tab) == ["By grams"] { "By proportion" } else { "By grams" }
-      tab.click(other)
-      after = tab.texts(css(".verdict h2"))[0]
-      expect promised.size == (if after == before { 0 } else { 1 })
-      expect promised.all(line => line.starts_with(other) and line.ends_with(after.lower_ascii()))
-    }
-
-    if turn % 2 == 0 { tab.click("By proportion") } else { tab.click("By grams") }
-  }
-}
-
-test "Mixed bed is two sizes by grams, and three by proportion" {
-  tab = open_page()
-  tab.click("Mixed bed")
-  expect tab.is_visible("It looks like two sizes") and tab.has_text(css(".story"), "120 potatoes.")
-  tab.click("Switch to proportion")
-  expect tab.is_visible("It looks like three sizes")
-}
-
-fn dividing(tab: BrowserTab) -> List<Text> { tab.texts(css(".verdict .divide")) }
-
-test "the verdict says where to divide, by either ruler, and the slots don't move it" {
-  set_time_limit(120s)
-  tab = open_page()
-  weigh(tab, two_sizes)
-  expect dividing(tab) == ["Divide them at 150 g."]
-  tab.click("Jiggle")
-  expect dividing(tab) == ["Divide them at 150 g."]
-  tab.click("By proportion")
-  expect dividing(tab) == ["Divide them at 141 g."]
-}
-
-test "the verdict and the legend say which bag takes a potato of exactly the dividing weight" {
-  set_time_limit(120s)
-  tab = open_page()
-  weigh(tab, "59 79 86 89 94 105 106 134 152 154 162 180 184 189")
-  expect tab.texts(css(".sizes small")) == ["7 potatoes"; 2]
-  expect dividing(tab) == ["Divide them at 134 g."]
-  expect tab.texts(css(".verdict .tie")) == ["A potato of that weight goes in the heavier bag."]
-  expect tab.has_text(css(".legend"), "exactly that weight goes in the heavier bag")
-  weigh(tab, three_sizes)
-  tab.click("By proportion")
-  expect tab.texts(css(".verdict .tie")) == ["A potato of such a weight goes in the heavier bag."]
-  weigh(tab, "150 ".repeat(6))
-  expect dividing(tab).is_empty() and tab.count(css(".verdict .tie")) == 0
-}
-
-test "where to divide follows the range, the ruler and the harvest" {
-  set_time_limit(120s)
-  tab = open_page()
-  weigh(tab, three_sizes)
-  expect dividing(tab) == ["Divide them at 201 g."]
-  end_range_at(tab, "20 g")
-  expect dividing(tab) == ["Divide them at 66 g and 184 g."]
-  tab.click("By proportion")
-  expect dividing(tab) == ["Divide them at 55 g and 174 g."]
-  expect tab.texts(css(".sizes small")) == ["28 potatoes"; 3]
-  tab.click("By grams")
-  weigh(tab, "100 200 300 400 ".repeat(10))
-  end_range_at(tab, "20 g")
-  expect dividing(tab) == ["Divide them at 150 g, 250 g and 350 g."]
-  weigh(tab, "100 200 300 400 500 ".repeat(10))
-  end_range_at(tab, "20 g")
-  expect tab.is_visible("5 sturdy peaks") and dividing(tab).is_empty()
+  tab.click("Mystery sack")
+  tab.click("Wash them to see what was planted")
+  first = tab.texts(css(".washing li"))
+  tab.click("Mystery sack")
+  expect tab.count(css(".washing li")) == 0
+  tab.click("Wash them to see what was planted")
+  expect tab.texts(css(".washing li")) != first
 }

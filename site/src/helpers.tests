@@ -40,3 +40,5 @@ pub fn x_by_proportion(grams: F64) -> F64 { ((grams / 12.5).log2() + 0.5) * 880.
 
 // The example in README.md. By grams, the ruler runs from 4.2 g to 697.8 g.
 pub const readme_example = "62 70 74 78 81 85 93 168 177 185 190 198 211 640"
+
+pub fn chosen_ruler(tab: BrowserTab) -> List<Text> { tab.texts(css(".rulers [aria-pressed=true]")) }

@@ -184,7 +184,7 @@ fn count_labels(tab: BrowserTab, y: F64) -> Int {
   labels
 }
 
-test "by grams too, both light sizes have labels, and nothing hides where they cross the line" {
+test "by grams, two light sizes beside a giant have labels, and nothing hides their knots" {
   set_time_limit(120s)
   tab = open_still_picture()
   weigh(tab, two_sizes_and_a_giant)

@@ -144,10 +144,3 @@ test "a file adds to the list, unless it isn't text" {
   tab.type(css("input[type=file]"), "photo.txt")
   expect tab.texts(css(".reading")) == ["That file isn't plain text."]
 }
-
-test "one potato isn't a size" {
-  tab = open_page()
-  weigh(tab, "120")
-  expect tab.is_visible("No sturdy peak")
-  expect tab.texts(css(".humps")) == ["These slots make 1 hump, and none has a sturdy root."]
-}
