@@ -37,7 +37,7 @@ test "evenly spaced weights make one flat top, with no ripples" {
   expect smoothed(weights, 500).peaks() == [20000]
 }
 
-test "nor does a flat top ripple when it's halfway between two heights" {
+test "a flat top doesn't ripple when it's halfway between two heights" {
   weights = List.filled_by(26, i => Weight(5000 + i * 403))
   expect smoothed(weights, 500).peaks().size == 1
 }

@@ -54,7 +54,7 @@ test "by proportion, the slots slide along the ruler, and wrap around" {
   expect wide.trial_settings()[10..] == [percent_from(300, 100), percent_from(300, 200)]
 }
 
-test "nor can a harvest be cut into more than about a hundred bins by proportion" (
+test "by proportion, no harvest can be cut into more than about a hundred bins" (
   a: u16,
   b: Weight,
 ) {

@@ -18,20 +18,20 @@ test "two sizes have one dividing weight, by either ruler" {
   expect divided(two_sizes, :proportion) is [14000 | 14100]
 }
 
-test "the weights follow the ruler and the range" {
+test "the dividing weights follow the ruler and the range" {
   expect divided(three_sizes, :grams) is [20100 | 20200]
   expect divided(three_sizes, :grams, range: 2000) is [6500 | 6600, 18300 | 18400 | 18500]
   expect divided(three_sizes, :proportion) is [5400 | 5500, 17400 | 17500]
 }
 
-test "a stray beyond the sizes adds none" {
+test "a stray beyond the sizes adds no dividing weight" {
   expect divided(two_sizes_and_a_giant, :grams) is [12000 | 13000]
   expect divided(two_sizes_and_a_giant, :proportion) is [11000 | 12000]
   expect divided("2 {two_sizes_and_a_giant}", :proportion) is [11000 | 12000]
   expect divided("{"150 ".repeat(6)} 1800", :proportion).is_empty()
 }
 
-test "a stray between two sizes has one on each side" {
+test "a stray between two sizes has a dividing weight on each side" {
   typed = "{"90 95 100 100 105 110 490 495 500 500 505 510 ".repeat(8)} 300"
   expect divided(typed, :grams, range: 4000) is [23800 | 23900, 36100 | 36200]
 }
@@ -44,7 +44,7 @@ test "three dips are given, but not four, and not none" {
     .is_empty()
 }
 
-test "the dips beside strays count toward the three" {
+test "the dips beside strays count toward the limit of three" {
   sizes = "100 500 ".repeat(10)
   expect divided("{sizes} 200 300", :grams, range: 1000).size == 3
   expect divided("{sizes} 200 300 400", :grams, range: 1000).is_empty()
@@ -76,7 +76,7 @@ test "a figure is made finer to be between the sizes' names" {
   expect beside_a_giant(pair) == [11100] and names_beside_a_giant(pair) == [11000, 12000, 80000]
 }
 
-test "where that would take it away from the bottom, a name is made finer, and no other" {
+test "a name that's rounded past the dip's bottom is made finer, and no other is" {
   expect beside_a_giant("99.2 104.6") == [10200]
   expect names_beside_a_giant("99.2 104.6") == [9900, 10500, 80000]
 }
@@ -119,7 +119,7 @@ test "a figure isn't the weight of a potato that counts toward the lighter size"
   expect counted(typed, :grams) == [7, 7] and divided(typed, :grams) == [12700]
 }
 
-test "but it may be that of one that counts toward the heavier" {
+test "a figure may be the weight of a potato that counts toward the heavier size" {
   typed = "59 79 86 89 94 105 106 134 152 154 162 180 184 189"
   expect counted(typed, :grams) == [7, 7] and divided(typed, :grams) == [13400]
 }

@@ -24,7 +24,7 @@ test "decimal commas are refused in a word of any length, and the first pair is 
   expect read_weights("1,200, 85,5,90") fails Mistake.unclear_comma("1,200,")
 }
 
-test "other commas part weights" {
+test "a comma that can't be a decimal mark parts two weights" {
   expect read_weights("120, 135, 8") == [12000, 13500, 800]
   expect read_weights("120,12.5,8") == [12000, 1250, 800]
   expect read_weights("120,135g,8") == [12000, 13500, 800]
@@ -63,7 +63,7 @@ test "potatoes may weigh 1 g, 2 g and 3 g" {
   expect read_weights("1 148\n2 152") == [100, 14800, 200, 15200]
 }
 
-test "numbering of any other form is read as weights" {
+test "numbering is read as weights, unless three lines in a row begin with 1, 2 and 3" {
   text = each(
     "2 148\n3 152\n4 139",
     "3 148\n2 152\n1 139",
@@ -87,7 +87,7 @@ test "a weight isn't rounded onto a boundary" {
   expect read_weights("99.999") fails Mistake.too_fine("99.999")
 }
 
-test "the limits" {
+test "a list has 1 to 1,000 weights, of 0.01 g to 5,000 g" {
   expect read_weights("0.01 5000") == [1, 500000]
   expect read_weights(each("0", "5000.01", "99999999999999999999")) fails Mistake.out_of_range(_)
   expect read_weights(" , \n") fails Mistake.no_weights

@@ -14,7 +14,7 @@ test "a sturdy peak roots the tallest hump on its hill, and then the nearest" {
     == [false, true, false, true]
 }
 
-test "other peaks root nothing" {
+test "a stray or a fleeting peak roots no hump" {
   expect rooted(10, [peak_on(0, 30, 45, :fleeting), peak_on(45, 70, 99, :stray)]) == [false; 4]
 }
 

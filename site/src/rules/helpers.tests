@@ -32,3 +32,5 @@ pub fn peaks_found(weights: [Weight], measure: Measure = :grams) -> List<Peak> {
 pub fn lasting_found(weights: [Weight], measure: Measure = :grams) -> List<Peak> {
   lasting_among(peaks_found(weights, measure))
 }
+
+pub fn in_whole_grams(grams: [Int]) -> List<Weight> { grams.map(it => Weight(100 * it)) }

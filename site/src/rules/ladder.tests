@@ -81,7 +81,7 @@ fn percents(weights: [Weight]) -> List<Text> {
   )
 }
 
-test "by proportion, the same rules are measured along that ruler" {
+test "by proportion, the ladder's ends and its suggestion are measured along that ruler" {
   // These are 0.688 apart. A 150th of that is 0.46%, a third 25.8%, and half ÷ 32^0.2 is 18.8%.
   expect percents(equal_heaps()) == ["0.5%", "20%", "28%"]
   expect percents(equal_heaps() + [Weight(490000)])[1] == "20%"

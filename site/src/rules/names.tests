@@ -16,7 +16,7 @@ test "only the peaks that share a name get finer ones, and no finer than they ne
   expect names_of([12001, 12003]) == [12001, 12003]
 }
 
-test "two that share a name are both made finer, though their steps differ" {
+test "two peaks that share a name are both made finer, though their steps differ" {
   expect names_of([9962, 10312]) == [9960, 10300]
 }
 

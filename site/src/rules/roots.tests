@@ -8,7 +8,7 @@ test "when two peaks merge, the nearer goes on" {
   expect paths([[10, 20, 90], [17, 88], [40]]) == [[10], [20, 17, 40], [90, 88]]
 }
 
-test "when two merge halfway, the heavier goes on" {
+test "when two peaks merge halfway, the heavier goes on" {
   expect paths([[10, 20], [15]]) == [[10], [20, 15]]
 }
 

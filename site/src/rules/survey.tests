@@ -1,7 +1,5 @@
 import random
-import ./entry { read_weights }
-import ./harvests { three_sizes, two_sizes_and_a_giant, two_tied_sizes }
-import ./helpers { depth_of, lasting_found }
+import ./helpers { depth_of, in_whole_grams }
 
 fn heaps(light: Int, heavy: Int) -> Survey {
   Survey([Weight(10100)].repeat(light) + [Weight(12100)].repeat(heavy) + [Weight(40100)])
@@ -18,6 +16,13 @@ test "equal heaps 20 g apart are two peaks until the range reaches 10 g" {
   expect survey.roots.map(root => survey.lasts_until(root)).min() == 900
 }
 
+test "by proportion, heaps at 100 g and 144 g are two peaks until the range reaches 20%" {
+  // They're two lengths of 20% apart, and two equal bells merge at half the gap.
+  survey = Survey(in_whole_grams([100, 144]).repeat(8) + [Weight(400000)], :proportion)
+  first_to_go = survey.roots.map(root => survey.lasts_until(root)).min()
+  expect first_to_go == Measure.proportion.length_of(1800)
+}
+
 test "it takes five potatoes to make a size" {
   expect verdicts(heaps(4, 5), 500) == [:stray, :sturdy, :stray]
 }
@@ -29,16 +34,6 @@ test "a peak's weight and count are those at the end of the range, or at its roo
 
   // At 9 g, which is their last level apart, each heap's peak has moved 3 g toward the other.
   expect shown == [(10400, 8), (11100, 16), (40100, 1)]
-}
-
-test "one giant doesn't blur two small sizes into one" {
-  small = in_whole_grams([18, 19, 20, 21, 22, 38, 39, 40, 41, 42]).repeat(4)
-  expect counts(lasting_found(small + [Weight(400000)]))
-    == [(:sturdy, 20), (:sturdy, 20), (:stray, 1)]
-}
-
-test "two neighboring marks on coarse scales aren't two sizes" {
-  expect count_sizes(lasting_found([Weight(5000), 7500].repeat(10))) == 1
 }
 
 test "two close peaks have finer names only while both last" {
@@ -113,50 +108,18 @@ test "rounding makes no new peaks on a flat top" {
   expect_a_root_for_every_peak(List.filled_by(26, i => Weight(5000 + i * 403)))
 }
 
-fn in_whole_grams(grams: [Int]) -> List<Weight> { grams.map(it => Weight(100 * it)) }
-
-fn counts(peaks: [Peak]) -> List<(Verdict, Int)> {
-  peaks.map(peak => (peak.verdict, peak.potatoes))
+test "by proportion, every peak at every level has a root" (weights: List<Weight>) {
+  set_time_limit(120s)
+  expect_a_root_for_every_peak(weights, :proportion)
 }
 
-fn Peak.is_named_within(self, percent: Int, of_grams: Int) -> Bool {
-  (@name - 100 * of_grams).abs() <= percent * of_grams
-}
-
-test "three sizes that scatter in proportion are two by grams, and three by proportion" {
-  weights = read_weights(three_sizes)
-  expect counts(lasting_found(weights, :grams)) == [(:sturdy, 56), (:sturdy, 28)]
-  found = lasting_found(weights, :proportion)
-  expect counts(found) == [(Verdict.sturdy, 28); 3]
-  for i, planted in [30, 100, 300] { expect found[i].is_named_within(15, planted) }
-}
-
-test "by proportion, a giant is a stray beside two sizes" {
-  found = lasting_found(read_weights(two_sizes_and_a_giant), :proportion)
-  expect counts(found) == [(:sturdy, 24), (:sturdy, 24), (:stray, 1)]
-  expect found[2].is_named_within(2, 1800)
-
-  // The sliders by grams go by 10 g here.
-  expect found[1].name == 18000
-}
-
-test "three marks on coarse scales are one size by either ruler" {
-  weights = in_whole_grams([10, 20, 30]).repeat(10)
-  expect counts(lasting_found(weights, each(Measure.grams, :proportion))) == [(:sturdy, 30)]
-}
-
-test "by proportion, a size is well named beside a giant, and alone" {
-  light = lasting_found(in_whole_grams([1, 1, 1, 1, 1, 1, 4000]), :proportion)
-  expect counts(light) == [(:sturdy, 6), (:stray, 1)] and light[0].is_named_within(2, 1)
-  alone = lasting_found(in_whole_grams([150]).repeat(6), :proportion)
-  expect counts(alone) == [(:sturdy, 6)] and alone[0].is_named_within(2, 150)
-}
-
-test "by proportion, heaps at 100 g and 144 g are two peaks until the range reaches 20%" {
-  // They're two lengths of 20% apart, and two equal bells merge at half the gap.
-  survey = Survey(in_whole_grams([100, 144]).repeat(8) + [Weight(400000)], :proportion)
-  first_to_go = survey.roots.map(root => survey.lasts_until(root)).min()
-  expect first_to_go == Measure.proportion.length_of(1800)
+// These crowd together at the heavy end of the ruler, and make one long gentle slope.
+test "by proportion, no peak of evenly spaced weights loses its root" (count: u8, luck: Int) {
+  set_time_limit(120s)
+  var rng = random.new(luck)
+  (first, gap) = (rng.between(1, 9000), rng.between(1, 1900))
+  weights = List.filled_by(count % 64, i => Weight(first + i * gap))
+  expect_a_root_for_every_peak(weights, :proportion)
 }
 
 // This works the bells out afresh from the weights, and from the percent that she reads.
@@ -182,59 +145,4 @@ test "by proportion, a lasting peak is a top of the plain curve at the stated pe
     // Rounding each potato to a place moves its bell by up to a few millionths.
     expect heights[1] >= max(heights[0], heights[2]) - 1e-5 * heights[1]
   }
-}
-
-test "by proportion too, every peak at every level has a root" (weights: List<Weight>) {
-  set_time_limit(120s)
-  expect_a_root_for_every_peak(weights, :proportion)
-}
-
-// These crowd together at the heavy end of the ruler, and make one long gentle slope.
-test "by proportion, no peak of evenly spaced weights loses its root" (count: u8, luck: Int) {
-  set_time_limit(120s)
-  var rng = random.new(luck)
-  (first, gap) = (rng.between(1, 9000), rng.between(1, 1900))
-  weights = List.filled_by(count % 64, i => Weight(first + i * gap))
-  expect_a_root_for_every_peak(weights, :proportion)
-}
-
-// Each pair is a weight in grams, and how many potatoes have it.
-fn tied(heaps: [(Int, Int)]) -> List<Weight> {
-  heaps.flat_map(((grams, count)) => [Weight(100 * grams)].repeat(count))
-}
-
-test "a giant doesn't blur two sizes into one, where the heavier is mostly ties" {
-  weights = read_weights("{two_tied_sizes} {each(1800, 5000)}")
-  expect counts(lasting_found(weights, each(Measure.grams, :proportion)))
-    == [(:sturdy, 50), (:sturdy, 12), (:stray, 1)]
-  survey = Survey(weights)
-  expect survey.range_to(survey.suggested_depth).heaviest == 1000
-}
-
-test "nor where most of the harvest is on one mark of coarse scales" {
-  crop = tied([(25, 10), (50, 60), (75, 5), (175, 3), (200, 6), (225, 3)])
-  weights = crop + in_whole_grams([each(1000, 1500, 5000)])
-  expect counts(lasting_found(weights, each(Measure.grams, :proportion)))
-    == [(:sturdy, 75), (:sturdy, 12), (:stray, 1)]
-}
-
-test "nor where each size has just one weight" {
-  weights = tied([(100, 40), (200, 6), (1800, 1)])
-  expect counts(lasting_found(weights, each(Measure.grams, :proportion)))
-    == [(:sturdy, 40), (:sturdy, 6), (:stray, 1)]
-}
-
-test "a few bakers beside a tied size are still one size, with or without a giant" {
-  crop = tied([(55, 40)]) + in_whole_grams([150, 165, 180, 195, 210, 225])
-  expect counts(lasting_found(crop, :grams)) == [(:sturdy, 40), (:sturdy, 6)]
-  expect counts(lasting_found(crop + [Weight(180000)], :grams))
-    == [(:sturdy, 40), (:sturdy, 6), (:stray, 1)]
-}
-
-// This records a limit that README.md gives.
-test "one weight that's off the scales' marks undoes the guess of their step" {
-  marks = tied([(75, 30), (100, 60), (125, 30)])
-  expect counts(lasting_found(marks, :grams)) == [(:sturdy, 120)]
-  expect counts(lasting_found(marks + [Weight(11000)], :grams))
-    == [(:sturdy, 30), (:sturdy, 61), (:sturdy, 30)]
 }

@@ -40,7 +40,11 @@ fn expect_all_in_crates_by_proportion(weights: [Weight], width: Int, start: Int)
   }
 }
 
-test "and so it is by proportion" (weights: List<Weight>, width: u16, start: u16) {
+test "by proportion, each potato's spot is inside the crate for its weight" (
+  weights: List<Weight>,
+  width: u16,
+  start: u16,
+) {
   expect_all_in_crates_by_proportion(weights, width, start)
 }
 
