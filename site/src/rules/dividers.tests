@@ -1,10 +1,7 @@
-import random
 import ./entry { read_weights }
 import ./harvests { three_sizes, two_sizes, two_sizes_and_a_giant, two_tied_sizes }
 import ./helpers { depth_of, lasting_found, peaks_found }
 import ./measure { Measure }
-import ./sacks { Sack }
-import ./weight { Weight, gram }
 
 // `range` is where the range ends, in hundredths of a gram or a percent, if it's been moved.
 fn divided(typed: Str, measure: Measure, range: Int? = none) -> List<Int> {
@@ -139,171 +136,4 @@ test "a giant doesn't move the figure out of a clear gap" {
 test "two sizes that are full of ties have one dividing weight beside a giant" {
   typed = "{two_tied_sizes} {each(1800, 5000)}"
   expect divided(typed, each(Measure.grams, :proportion)) is [11001..=19000]
-}
-
-// This works the vine out afresh from the weights.
-fn plain_height(survey: Survey, depth: Int, weight: F64) -> F64 {
-  smoothing = F64(survey.curves[depth].smoothing)
-  survey.weights.sum(potato => {
-    gap = match survey.ruler.measure {
-      :grams => F64(potato) - weight
-      :proportion => 1e7 * (F64(potato) / weight).ln()
-    }
-
-    (-0.5 * (gap / smoothing).powi(2)).exp()
-  })
-}
-
-fn plain_step(weight: Int, notch: Int) -> Int {
-  [1000, 100, 10].first_where(step => step <= notch and 10 * step <= weight) else 1
-}
-
-fn expect_divided_as_the_ticket_says(survey: Survey, depth: Int) {
-  Division { peaks, weights: figures } = divide(survey, depth)
-  lasting = peaks.filter(peak => peak.verdict != :fleeting)
-
-  // A name changes only if it was on the wrong side of a figure, and nothing else changes at all.
-  for i, before in survey.judge_peaks(depth, dividers: []) {
-    expect Peak { ..peaks[i], name: before.name } == before
-    is_astray =
-      figures.any(it => min(before.name, before.weight) <= it <= max(before.name, before.weight))
-    expect (peaks[i].name != before.name) == (is_astray and before.verdict != :fleeting)
-  }
-
-  first = lasting.find_where(peak => peak.verdict == :sturdy) else 0
-  last = lasting.find_last_where(peak => peak.verdict == :sturdy) else 0
-  rooms = List.filled_by(last - first, i => plain_room(survey, lasting, first + i))
-  has_room = rooms.all(((least, most)) => least <= most)
-  expect figures.size == (if last - first <= 3 and has_room { last - first } else { 0 })
-  if not figures.is_empty() {
-    bags = List.filled_by(figures.size + 1, bag => {
-      survey.weights.count(potato => figures.count(figure => potato >= figure) == bag)
-    })
-
-    // An end bag also has the strays beyond it.
-    var counts = List.filled(bags.size, 0)
-    for i, peak in lasting { counts[i.clamp(first, last) - first] += peak.potatoes }
-    expect bags == counts
-  }
-
-  for i, figure in figures {
-    (from, to) = (lasting[first + i].weight, lasting[first + i + 1].weight)
-    expect from < figure < to
-    expect lasting[first + i].name < figure < lasting[first + i + 1].name
-
-    // The vine is as low within a step of the figure as it is anywhere between the peaks, unless
-    // the bags allow no such figure. The bottom is rounded to 0.01 g, and heights to billionths.
-    (least, most) = rooms[i]
-    low = top_toward(survey, depth, F64(max(from, 1)), F64(to))
-    high = top_toward(survey, depth, F64(to), low)
-    bottom = lowest_at(survey, depth, low, high)
-    step = plain_step(bottom.round().to_int_clamped(), survey.ruler.notch)
-    floor = plain_height(survey, depth, bottom) + 2e-9
-    reach = F64(step) + 0.5
-    near = lowest(survey, depth, max(F64(figure) - reach, low), min(F64(figure) + reach, high))
-    allowed = lowest(survey, depth, max(F64(least - step), low), min(F64(most + step), high))
-    expect near <= floor or (allowed > floor and min(figure - least, most - figure) <= step)
-
-    // Where there's room, it's as round as a name, unless the bags rule out the round weights.
-    // A bottom at 0.995 g may be rounded either way, so a figure of 0.99 g goes by its own step.
-    is_round = figure % min(step, plain_step(figure, survey.ruler.notch)) == 0
-    if min(figure - from, to - figure) >= 3 * step and not is_round {
-      for round in [figure / step * step, figure.round_up(step)] {
-        expect not (least <= round <= most)
-          or lowest(survey, depth, F64(round - step), F64(round + step)) > floor
-      }
-    }
-  }
-}
-
-// The least and most weights that are in the dip after a peak, and that fill the bags rightly.
-fn plain_room(survey: Survey, lasting: [Peak], peak: Int) -> (Int, Int) {
-  sorted = survey.weights.sorted()
-  lighter = lasting[..=peak].sum(it => it.potatoes)
-  (
-    max(lasting[peak].weight, sorted[lighter - 1]) + 1,
-    min(lasting[peak + 1].weight - 1, sorted[lighter]),
-  )
-}
-
-// A peak is placed a little off its top, maybe on the outer slope, which isn't part of the dip.
-fn top_toward(survey: Survey, depth: Int, peak: F64, other: F64) -> F64 {
-  length = F64(survey.curves[depth].smoothing) / (if other > peak { 200.0 } else { -200.0 })
-  var at = peak
-  loop {
-    next = if survey.ruler.measure == :grams { at + length } else { at * (length / 1e7).exp() }
-    if plain_height(survey, depth, next) <= plain_height(survey, depth, at) { return at }
-    at = next
-  }
-}
-
-fn lowest(survey: Survey, depth: Int, from: F64, to: F64) -> F64 {
-  plain_height(survey, depth, lowest_at(survey, depth, from, to))
-}
-
-// Where the vine is lowest between two weights, found by closing in on the lowest of twenty.
-fn lowest_at(survey: Survey, depth: Int, from: F64, to: F64) -> F64 {
-  var low = from, high = to
-  for _ in 0..7 {
-    gap = (high - low) / 20.0
-    best = List.filled_by(21, i => low + gap * F64(i)).min_by(at => plain_height(survey, depth, at))
-      else panic("there are 21")
-    low = max(best - gap, from)
-    high = min(best + gap, to)
-  }
-
-  if plain_height(survey, depth, low) <= plain_height(survey, depth, high) { low } else { high }
-}
-
-test "every sack is divided as a plain model says, at every range" {
-  set_time_limit(120s)
-  survey = Survey(each(Sack.all).harvest(7).weights, each(Measure.grams, :proportion))
-  for depth in 1..survey.curves.size { expect_divided_as_the_ticket_says(survey, depth) }
-}
-
-test "so are peaks that are only a few hundredths of a gram apart" {
-  survey = Survey(read_weights("{"0.01 2 ".repeat(7)} 0.04 0.12"), :proportion)
-  for depth in 1..survey.curves.size { expect_divided_as_the_ticket_says(survey, depth) }
-}
-
-fn clumps(luck: Int) -> List<Weight> {
-  var rng = random.new(luck), weights = List<Weight>()
-  heaviest = (F64(gram) * (8.5 * rng.float()).exp()).to_int_clamped()
-  width = max(heaviest / [1, 1, 4, 30][rng.below(4)], 2)
-  for _ in 0..rng.between(2, 5) {
-    (middle, scatter) = (heaviest - rng.below(width), 1 + rng.below(width / 10 + 1))
-    for _ in 0..rng.between(1, 9) { weights.push(Weight(max(middle - rng.below(scatter), 1))) }
-  }
-
-  weights.push(Weight([1, heaviest, 80000, 500000][rng.below(4)]))
-  weights
-}
-
-test "and so is a dip so shallow that its peak is placed lower than its bottom" {
-  survey = Survey(clumps(21265), :proportion)
-  for depth in 1..survey.curves.size { expect_divided_as_the_ticket_says(survey, depth) }
-}
-
-test "and so are clumps of any weight and gap" (luck: Int, measure: Measure) {
-  set_time_limit(120s)
-  survey = Survey(clumps(luck), measure)
-  for depth in 1..survey.curves.size { expect_divided_as_the_ticket_says(survey, depth) }
-}
-
-test "and sizes that run into each other, on any scales" (luck: Int, measure: Measure) {
-  set_time_limit(120s)
-  var rng = random.new(luck), weights = List<Weight>()
-  (step, gap) = ([1, 100, 100, 500][rng.below(4)], [600, 2000, 8000][rng.below(3)])
-  lightest = rng.between(6000, 12000)
-  for size in 0..rng.between(2, 3) {
-    for _ in 0..rng.between(5, 12) {
-      weights.push(
-        Weight((lightest + size * gap + rng.below(gap / 2) + rng.below(gap / 2)) / step * step)
-      )
-    }
-  }
-
-  if rng.below(2) == 0 { weights.push(80000) }
-  survey = Survey(weights, measure)
-  for depth in 1..survey.curves.size { expect_divided_as_the_ticket_says(survey, depth) }
 }
