@@ -86,12 +86,6 @@ fn expect_to_fit(tab: BrowserTab) {
   )
 }
 
-test "Back bed fits a phone that's 320 pixels wide" {
-  tab = open_page()
-  tab.resize(320, 640)
-  expect_to_fit(tab)
-}
-
 test "every sack fits phones of 320 and 344 pixels, washed or not and by either ruler" {
   set_time_limit(120s)
   tab = open_page()

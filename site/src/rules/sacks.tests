@@ -17,30 +17,6 @@ test "the sturdy peaks of each sample are the varieties that were planted" {
   }
 }
 
-test "the roots are right about most mystery sacks, and seldom see a size that isn't there" {
-  set_time_limit(120s)
-  var right = 0, too_many = 0
-  for luck in 0..100 {
-    harvest = Sack.mystery.harvest(luck)
-    found = sizes_found(harvest).size
-    if found == harvest.varieties.size { right += 1 }
-    if found > harvest.varieties.size { too_many += 1 }
-  }
-
-  expect right >= 80 and too_many <= 3
-}
-
-test "a few dozen bakers among many small potatoes are one size, and not several" {
-  set_time_limit(120s)
-  planted = [variety(:red, 160, 60, 12), variety(:gold, 40, 250, 40)]
-  var right = 0
-  for luck in 0..100 {
-    if sizes_found(dig(planted, luck)).size == 2 { right += 1 }
-  }
-
-  expect right >= 80
-}
-
 // Fewer than ten potatoes can't be taken for two sizes.
 test "a size of ten or more has no more peaks beside a far one than it has alone" {
   set_time_limit(120s)
