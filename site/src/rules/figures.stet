@@ -86,6 +86,9 @@ fn Dip.room(self, least: Int, most: Int, notch: Int) -> Room? {
 // A name may be rounded right past the bottom, so the names rule figures out only at the first
 // step. After that they just choose among the roundest, and a name that still clashes gives way.
 fn Room.figure_between_names(self, peaks: [Peak]) -> Int {
+  spec rounded = round_to(@dip.bottom, @name_step)
+  claim if @will_take(rounded) and not belies_a_name(rounded, peaks) { result == rounded }
+
   if first_between_names(@figures_at(@name_step), peaks) is some(figure) { return figure }
   finer_figures = @roundest_figures(finer(@name_step))
   first_between_names(finer_figures, peaks) else finer_figures[0]
@@ -102,9 +105,13 @@ fn belies_a_name(figure: Int, peaks: [Peak]) -> Bool {
 // The figures at the first step that has any, going from `coarsest` to finer and finer ones.
 fn Room.roundest_figures(self, coarsest: Int) -> List<Int> {
   claim every figure in result { @is_near_aim(figure) and @keeps_off_the_peaks(figure) }
+  spec rounded = round_to(@dip.bottom, @name_step)
+  claim if coarsest == @name_step and @will_take(rounded) { result.first() == rounded }
 
   var step = coarsest
   loop {
+    invariant if coarsest == @name_step and @will_take(rounded) { step == coarsest }
+
     figures = @figures_at(step)
     if not figures.is_empty() { return figures }
     step = finer(step)
@@ -122,6 +129,13 @@ fn Room.figures_at(self, step: Int) -> List<Int> {
     .filter(figure => @is_near_aim(figure))
     .filter(figure => step == 1 or @dip.is_nearer_than_a_peak(figure, aim))
     .sorted_by(figure => (figure - aim).abs())
+}
+
+// Whether the bottom will do as it's first rounded, leaving the names aside.
+spec fn Room.will_take(self, rounded: Int) -> Bool {
+  @least <= @dip.bottom <= @most
+    and @least <= rounded <= @most
+    and (@name_step == 1 or @dip.is_nearer_than_a_peak(rounded, @dip.bottom))
 }
 
 spec fn Room.keeps_off_the_peaks(self, figure: Int) -> Bool {
