@@ -34,13 +34,13 @@ The page keeps seven rules, by either ruler. What's proved holds for every harve
 
 | | Rule | Proved? | What's only tested |
 |-|-|-|-|
-| 1 | Every potato lands in exactly one bin. | Yes | |
-| 2 | A weight on a boundary goes to the heavier side. | Yes | |
-| 3 | A peak is called sturdy only if it persists across the stated range of smoothing, on the chosen ruler. | Yes, at each level of smoothing that the page tries | |
-| 4 | Switching rulers never adds, drops or alters a potato, and the second opinion is exactly the verdict that you get on switching. | The first half is | That the second opinion matches is tested for every sack. |
-| 5 | Each dividing weight lies in the dip that it's for, and strictly between the weights that the page gives for the peaks on either side, on the ruler and at the range that are shown. | Yes | |
-| 6 | Potatoes that weigh the same never stop a far giant from being left out when the page suggests a range. | It's proved that up to four are picked out | That the suggestion then ignores them is tested on harvests that are full of ties. |
-| 7 | Bags sorted at the dividing weights hold just the potatoes that the peaks count. An end bag also holds any strays beyond it. | It's proved that they part the potatoes just where the counts do | That every potato counts toward a peak in the verdict is tested on many harvests. |
+| 1 | Every potato lands in exactly one bin. | Yes | That the page shows those bins is tested. |
+| 2 | A weight on a boundary goes to the heavier side. | Yes | That the page shows those boundaries is tested. |
+| 3 | A peak is called sturdy only if it persists across the stated range of smoothing, on the chosen ruler. | Yes, at each level that the page tries | That the page shows that range and verdict is tested. |
+| 4 | Switching rulers never adds, drops or alters a potato, and the second opinion is exactly the verdict that you get on switching. | Partly. The potatoes are proved to stay the same. | The second opinion is tested for every sack. |
+| 5 | Each dividing weight lies in the dip that it's for, and strictly between the weights that the page gives for the peaks on either side, on the ruler and at the range that are shown. | Yes | That it's near the dip's lowest point is tested. |
+| 6 | Potatoes that weigh the same never stop a far giant from being left out when the page suggests a range. | Partly. Up to four giants are proved to be picked out. | That the suggestion then ignores them is tested. |
+| 7 | Bags sorted at the dividing weights hold just the potatoes that the peaks count. An end bag also holds any strays beyond it. | Partly. They're proved to part the potatoes just where the counts do. | That every potato counts toward some peak is tested. |
 
 Three things apply to all seven. The proofs stop at the values that the rules return, so the sentences and the drawing are only tested. It isn't proved that the code never panics. By proportion, turning a weight into its place on the ruler, and back into grams, is only tested.
 
@@ -145,80 +145,38 @@ This is only tested, at each ruler's suggested range, on 100 made-up harvests of
 
 Each ruler has one smoothing for the whole harvest. By grams, a wide heavy size then blurs two light ones together, though in at least 80 of the mixed beds some shorter range shows the three. By proportion, it's the heavy sizes that are blurred.
 
-## The proofs and tests in full
+## Which of the fine print is proved
 
-What's proved holds for every input and by either ruler, whenever the functions return. By proportion, what's said of smoothing, peaks, pennants and dips is proved of places on the ruler.
+What's proved holds by either ruler, whenever the functions return. By proportion, what's said of smoothing, peaks, pennants and dips is proved of places on the ruler. Anything that isn't listed as proved is only tested.
 
-### Your list
+**Your list.** It's proved that each entry becomes one potato, in order, of exactly the weight that was typed, and that only separators and the unit `g` are passed over. A list is accepted exactly when the rules and limits above allow it, and just the numbered ones are refused as numbered. Which other mistake is named, and what the advice quotes, are only tested.
 
-It's proved that each entry becomes one potato, in order, of exactly the weight that was typed. Only separators and the unit `g` are passed over. A list is accepted exactly when it has 1 to 1,000 entries, all of them weights that the belt takes, no unclear comma and no numbered lines. Just the lists with such lines are refused as numbered, whatever else is wrong with them.
+**Bins.** It's proved that the piles add up to the harvest, and that the bins have the chosen width, line up with the starting point and leave no gaps. By proportion, the whole percents, the starting point and each boundary are proved to be as given above. Each crate in the picture has its bin's count, and each potato is sent to its own crate. The narrowest and widest bins, and the settings of the sketches, of Jiggle and of a drag, are only tested.
 
-It's only tested which other mistake is named, what the advice quotes, and that your list is kept.
+**Pennants.** It's proved that every hump is found and nothing else is, with a flat top as one hump. A sturdy peak with any hump on its hill gets exactly one pennant, on the nearest of the tallest, and no other hump gets one. A hump is where its middle potato is.
 
-### Bins and pennants
+**Curves.** It's proved that they reach past every potato. At evenly spaced points, a curve's height is the sum of a bell for each potato within about eight standard deviations, to within two billionths of a bell. Each peak has a hill, and the hills meet at the valleys. It's only tested that the farther bells don't matter, and that rounding doesn't ripple a flat top.
 
-These are proved, along with rules 1 and 2:
+**The range.** These are proved:
 
-- The piles add up to the harvest, and the bins have the chosen width, line up with the starting point and leave no gaps.
-- By proportion, the width, the starting point and each boundary are as given above, apart from how narrow or wide a bin may be. No boundary is 0 g.
-- Each crate in the picture has its bin's count, and each potato is sent to its own bin's crate.
-- In a row of heights, every hump is found and nothing else is. A flat top is one hump.
-- A sturdy peak with any hump on its hill gets exactly one pennant, on the tallest, or on the nearest of those that are tallest. No other hump gets one. A hump is where its middle potato is.
-
-The narrowest and widest bins are only tested, and so are the settings of the sketches, of Jiggle and of a drag.
-
-### Smoothing and the range
-
-These are proved:
-
-- The curves are this harvest's, and reach past every potato. A curve is worked out at evenly spaced points. Its height at each is the sum of one bell for each potato within about eight standard deviations, to within two billionths of a bell.
-- Each peak of a curve has a hill that holds it. The hills meet at the valleys, with no gap or overlap.
 - Each level is heavier than the last, by at most a sixth. The stated range takes in just the levels that a sturdy peak has to last through, and the suggested range has at least two.
-- The suggested range reaches the rule of thumb, or a third of the spread if that's less. It ends at most a sixth past that rule, unless it's very short anyway. That means 5 g or less by grams. By proportion, it means a thousandth of the harvest's length, or 0.11% if that's more.
-- However many potatoes weigh the same, up to four giants are picked out as far outliers, if they come after the top quartile and are far beyond all the rest. Far means over three times the rest's length, and over 75 g, or by proportion over three steps of the coarsest scales that have the lower quartile's weight.
+- The suggested range reaches the rule of thumb, or a third of the spread if that's less. It ends at most a sixth past that rule, unless it's very short anyway. That means 5 g or less, or by proportion a thousandth of the harvest's length, or 0.11% if that's more.
+- Up to four giants are picked out as far outliers, if they come after the top quartile and are far beyond all the rest. Far means over three times the rest's length, and over 75 g, or by proportion over three steps of the coarsest scales that have the lower quartile's weight.
 - By grams, if every weight is a multiple of 1, 2, 5, 10, 20 or 25 g, the suggested range reaches at least half that step. By proportion, it reaches half the length of the step that was guessed, up from the fifth lightest potato.
 
-These are only tested:
+It's only tested how many levels there are, that each is exactly its stated percent, how the rule of thumb is worked out, which other outliers it leaves out, which step is guessed, and that half a step merges two marks on the scales.
 
-- The bells that are left out of a height are too small to matter, and rounding doesn't ripple a flat top.
-- There are 20 to 60 levels, and each is exactly its stated percent.
-- The rule of thumb is worked out as given above, and leaves out the giants and the nearer or lighter outliers. On random harvests that are full of ties, the suggested range doesn't follow a giant that's moved further off.
-- The right step of the scales is guessed, and half of it is enough to merge two neighboring marks.
+**Peaks.** It's proved that a peak is sturdy, stray or fleeting just as defined above, though nothing is proved about smoothing between two levels. Every peak of the lightest level has a root, which goes on for as long as its peak does, and two roots never meet. A peak's weight and count are taken at the end of the range, or at its root's tip if it's fleeting, and no potato counts toward two peaks that last. It's only tested that every peak at a heavier level has a root, so that the counts add up to the harvest. One that appeared partway down would get none, and wouldn't be called sturdy.
 
-### Peaks and their names
+**Names.** It's proved that a name is within a twentieth of the peak's weight and half a step of the sliders by grams, except that a peak at 0 g or below is named 0.01 g. Two peaks that last never share a name, unless both are at 0.01 g or below, or by proportion they're the same weight to the nearest 0.01 g. It's only tested that no curve by grams has two such light peaks, and that a name is no finer than the rule gives.
 
-These are proved:
+**Dividing weights.** It's proved which dips get one, and that they go without only as the limits say. Each weight is over 0.01 g, and every peak that lasts is named on its own side of it. It's within a first step of what the code takes for the dip's bottom, if any weight in the dip that fills the bags rightly is. Otherwise it's at most that step further off than the nearest such weight. A first step is proved to be no more than the sliders' step by grams, and no more than a tenth of the weight, or 0.01 g if that's more.
 
-- A sturdy peak is a peak of the harvest's curve at every level in the stated range, and the same peak from each level to the next. Nothing is proved about smoothing between two levels.
-- Every peak of the lightest level has a root, which ends only at the last level, or where the next has no peak that's the same. Two roots never meet.
-- A peak's weight is where its root is at the end of the range, or at its tip if it's fleeting. Its count is the number of potatoes on its hill there, and no potato counts toward two peaks that last.
-- A peak that lasts through the range is sturdy if that count is five or more, and a stray if it isn't. All the others are fleeting.
-- A name is within a twentieth of the peak's weight, and within half a step of the slots' sliders by grams, except that a peak at 0 g or below is named 0.01 g. None is named 0 g.
-- Two peaks that last never share a name, unless both are at 0.01 g or below, or, by proportion, they're the same weight to the nearest 0.01 g.
+Finding the bottom, and giving the roundest figure that will do, are only tested. A plain model works the vine out afresh and fills the bags, at every range, for every sack and for random harvests.
 
-These are only tested:
+**The rulers.** It's proved that switching leaves the harvest and its washing as they were, and forgets the slots and the range that you had set. This rests on Stet's experimental model of a page's state. It's only tested that equal proportions are equally long, and where the ruler's marks go. All 500,000 weights are tried, to see that their places are in order and can be read back.
 
-- Every peak at a heavier level has a root, so the counts of the peaks that last add up to the harvest. One that appeared partway down would get none, and wouldn't be called sturdy.
-- No curve by grams has two peaks at 0.01 g or below, and a name is rounded by just the step that the rule gives.
-
-### Dividing weights
-
-These are proved:
-
-- The dips that count are just those between the lightest sturdy peak and the heaviest, in order. There's a weight for each or for none, and never more than three. One to three dips go without only if one of them has no weight that fills the bags rightly.
-- Each weight is over 0.01 g, and strictly between the weights of its dip's two peaks. Every peak that lasts is named on its own side of each weight, and never on it.
-- A potato is as heavy as a dividing weight just when it's on a hill on the heavier side of that dip, and the hills are what the peaks count.
-- Each weight is within one step of what the code takes for the dip's bottom, if any weight that's in the dip and fills the bags rightly is. Otherwise it's at most a step further off than the nearest such weight. That step is no more than that of the sliders by grams, and no more than a tenth of the bottom's weight, or 0.01 g if that's more.
-
-Finding the bottom is only tested, so it isn't proved that a weight is near the vine's lowest point. Taking a flat bottom at its roundest weight, and giving the roundest figure that will do, are only tested too. The search and the rounding have claims of their own, but the code that joins them has none. A plain model works the vine out afresh, fills the bags and compares them with the counts. It does so for every sack, for random clumps and for sizes that run into each other, at every range.
-
-### The rulers and the page
-
-It's proved that switching leaves the harvest and its washing as they were, and forgets the slots and the range that you had set. This rests on Stet's experimental model of a page's state.
-
-It's only tested that equal proportions are equally long, and where the ruler's marks go. All 500,000 weights are tried, to see that their places are in order and can be read back.
-
-All that's on the page is only tested too. That takes in passing your choices to the rules, the second opinion, the sentences and figures, the drawing, the stakes, the roots' labels, the potatoes' motion and the gestures. Page tests read back its sentences and tables, and sample the canvas's pixels.
+**The page.** Keeping your list, passing your choices to the rules, the sentences, the drawing, the motion and the gestures are only tested. Page tests read back its sentences and tables, and sample the canvas's pixels.
 
 ## The code
 
